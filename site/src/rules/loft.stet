@@ -1,0 +1,13 @@
+// The six lofts, and how many of the truck's two hundred birds belong to each.
+pub table Loft | label: Str | color: Literal | birds: Int {
+  poppy        | "Poppy"    | "#e5433d"      | 34
+  marigold     | "Marigold" | "#f09a0a"      | 34
+  fern         | "Fern"     | "#12a37f"      | 33
+  bluebell     | "Bluebell" | "#2f7fee"      | 33
+  thistle      | "Thistle"  | "#8d55e0"      | 33
+  foxglove     | "Foxglove" | "#f065b5"      | 33
+}
+
+pub const flock_size = 200
+
+expect Loft.all.sum(loft => loft.birds) == flock_size
