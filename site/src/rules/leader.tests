@@ -1,0 +1,33 @@
+import ./course { map_height, map_width }
+import ./plane { point }
+
+const eastbound = Leader { position: point(700.0, 500.0), heading: 0.0 }
+
+fn after_a_second(steering: Steering) -> Point { eastbound.path_ahead(steering, 30)[29].position }
+
+test "left alone, the leader flies straight at 80 units a second" {
+  expect distance(after_a_second(:straight), point(780.0, 500.0)) < 0.001
+}
+
+test "flying east, left is up the map and right is down it" {
+  expect after_a_second(:left).y < 480.0
+  expect after_a_second(:right).y > 520.0
+}
+
+test "the leader reaches a target, even one behind it" {
+  target = each(point(1000.0, 300.0), point(300.0, 500.0), point(700.0, 800.0))
+  path = eastbound.path_ahead(:toward(target), 300)
+  expect path.any(leader => distance(leader.position, target) < 20.0)
+}
+
+test "no steering takes the leader off the map" (orders: List<(u8, i16, i16)>) {
+  var leader = eastbound
+  for (kind, x, y) in orders {
+    choices: [Steering; 4] = [:straight, :left, :right, :toward(point(F64(x), F64(y)))]
+    for _ in 0..150 {
+      leader.step(choices[kind % 4])
+      expect 0.0 <= leader.position.x <= map_width
+      expect 0.0 <= leader.position.y <= map_height
+    }
+  }
+}
