@@ -1,0 +1,55 @@
+// Where a bird wants to fly, given what it's doing and what it has noticed.
+import ./bird { Bird }
+import ./choice { Senses }
+import ./course { Layout }
+import ./leader { Leader, cruising_speed }
+import ./plane { Point, distance, point, toward }
+import ./senses { Neighborhood }
+
+// The speed at which a bird edges away from one that it's touching.
+const elbowing_speed = 42.0
+
+// How much of home's pull shows in a follower's heading. It sorts the flock by color as it flies.
+const homeward_lean = 0.42
+
+// A straggler wheels round to get its bearings, and drifts home too slowly to be relied on.
+const wheeling_speed = 46.0
+const homeward_drift = 1.2
+
+// `length` is how far the flock stretches behind the leader.
+pub fn wanted_velocity(
+  bird: Bird,
+  around: Neighborhood,
+  senses: Senses,
+  leader: Leader,
+  length: F64,
+  layout: Layout,
+) -> Point {
+  homeward = toward(bird.position, layout.place_of(bird.home))
+  elbowing = around.crowding * elbowing_speed
+  match bird.status {
+    :following => {
+      flockward =
+        toward(bird.position, leader.position) * 0.6 + around.flow.normalize_or_zero() * 0.4
+      balance = flockward * senses.neighbor_pull + homeward * (senses.home_pull * homeward_lean)
+      balance.normalize_or_zero() * pace(bird, leader, length) + elbowing
+    }
+    :straggling => wheel(bird) + homeward * homeward_drift + elbowing
+    :descending(loft) => glide(bird.position, layout.place_of(loft))
+    :landed(_) => point(0.0, 0.0)
+  }
+}
+
+// A follower hurries or hangs back to keep its place in the flock.
+fn pace(bird: Bird, leader: Leader, length: F64) -> F64 {
+  lag = distance(bird.position, leader.position) - (22.0 + bird.rank * length)
+  cruising_speed * (1.0 + (lag / 90.0).clamp(-0.25, 0.5))
+}
+
+fn wheel(bird: Bird) -> Point {
+  (bird.velocity + bird.velocity.perpendicular() * 0.55).normalize_or_zero() * wheeling_speed
+}
+
+fn glide(from: Point, to: Point) -> Point {
+  toward(from, to) * min(cruising_speed, 26.0 + distance(from, to) * 0.5)
+}

@@ -1,0 +1,74 @@
+// All two hundred birds. No other file can change one, so the claims here hold for the whole page.
+import random
+
+import ./bird { Bird }
+import ./choice { Senses, choose }
+import ./course { Layout }
+import ./flight { wanted_velocity }
+import ./leader { Leader, cruising_speed }
+import ./loft { Loft, flock_size }
+import ./plane { direction, distance, point }
+import ./senses { landing_range, look_around, sense }
+
+pub type Flock { pub readonly birds: List<Bird> }
+  claim @birds.size == 200
+
+// The birds as they burst from the truck. They're the same birds in every race.
+pub fn Flock.new(layout: Layout) -> Flock {
+  claim every bird in result.birds { bird.status == :following }
+
+  var rng = random.new(1), birds = List<Bird>()
+  for number in 0..flock_size {
+    birds.push(Bird {
+      home: Loft.all[number % Loft.all.size],
+      position: layout.truck + point(rng.float() - 0.5, rng.float() - 0.5) * 40.0,
+      velocity: direction(layout.heading + (rng.float() - 0.5) * 0.6) * cruising_speed,
+      keenness: 0.16 + 0.2 * rng.float(),
+      rank: rng.float(),
+    })
+  }
+
+  Flock { birds }
+}
+
+pub fn Flock.senses_of(self, bird: Bird, leader: Leader, layout: Layout) -> Senses {
+  sense(bird, look_around(bird, @birds, leader), layout)
+}
+
+// Every bird decides by where the others were before any of them moved.
+pub fn Flock.step(edit self, leader: Leader, layout: Layout) {
+  // A bird leaves the flock exactly when home pulls harder than its neighbors do.
+  claim every i, bird in old @birds {
+    senses = (old self).senses_of(bird, leader, layout)
+    if bird.status == :following {
+      (@birds[i].status != :following) == (senses.home_pull > senses.neighbor_pull)
+    }
+  }
+
+  // A bird that has landed never takes off again, or moves at all.
+  claim every i, bird in old @birds {
+    if bird.status is :landed(_) { identical(@birds[i], bird) }
+  }
+
+  // No bird lands at a loft that it hasn't flown to.
+  claim every i, bird in old @birds {
+    if @birds[i].status is :landed(loft) and bird.status is not :landed(_) {
+      distance(bird.position, layout.place_of(loft)) <= landing_range
+    }
+  }
+
+  // No bird changes its home.
+  claim every i, bird in old @birds { @birds[i].home == bird.home }
+
+  length = 12.0 * F64(@birds.count(bird => bird.status == :following)).sqrt()
+  @birds = @birds.map(bird => stepped(bird, @birds, leader, length, layout))
+}
+
+fn stepped(bird: Bird, birds: [Bird], leader: Leader, length: F64, layout: Layout) -> Bird {
+  if bird.has_landed() { return bird }
+  around = look_around(bird, birds, leader)
+  senses = sense(bird, around, layout)
+  var next = Bird { ..bird, status: choose(bird.status, bird.home, senses) }
+  next.fly(wanted_velocity(next, around, senses, leader, length, layout))
+  next
+}

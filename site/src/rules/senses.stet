@@ -1,0 +1,100 @@
+// What a bird notices: who is around it, and how hard they and its home each pull.
+import ./bird { Bird }
+import ./choice { Lure, Senses }
+import ./course { Layout, sight_range }
+import ./leader { Leader, cruising_speed }
+import ./loft { Loft }
+import ./plane { Point, direction, distance, nearness, point }
+
+const neighbor_range = 55.0
+const crowding_range = 15.0
+
+// The leader counts as this many neighbors, and is noticed from further off.
+const leader_weight = 7.0
+const leader_range = 130.0
+
+// This many close neighbors, all going the leader's way, pull half as hard as a whole flock.
+const half_a_flock = 1.6
+
+// The sight of home pulls harder than any flock can.
+const pull_in_sight = 1.0
+
+// How hard one bird that's going down pulls on a straggler right beside it.
+const lure_of_a_bird = 0.6
+const lure_range = 85.0
+
+pub const landing_range = 14.0
+
+// The birds around one bird. Each counts for more the nearer it is.
+pub data Neighborhood {
+  // All that are in the flock or dropping out of it, and those that are going the leader's way.
+  company: F64 = 0.0,
+  agreement: F64 = 0.0,
+  // The sum of the velocities of those in the flock.
+  flow: Point = point(0.0, 0.0),
+  // A push away from those that are too close.
+  crowding: Point = point(0.0, 0.0),
+  // Those that are going down to each loft.
+  descending: [F64; 6] = [0.0; 6],
+}
+
+pub fn look_around(bird: Bird, birds: [Bird], leader: Leader) -> Neighborhood {
+  ahead = direction(leader.heading)
+  lead = leader_weight * nearness(distance(bird.position, leader.position), leader_range)
+  var around = Neighborhood { company: lead, agreement: lead, flow: leader.velocity() * lead }
+  for other in birds {
+    // This runs for every pair of birds, so it does the cheap test first.
+    (dx, dy) = (bird.position.x - other.position.x, bird.position.y - other.position.y)
+    gap_squared = dx * dx + dy * dy
+    if 0.0 < gap_squared < lure_range * lure_range and not other.has_landed() {
+      gap = gap_squared.sqrt()
+      around.notice(other, gap, ahead)
+      if gap < crowding_range {
+        around.crowding += point(dx, dy) * (nearness(gap, crowding_range) / gap)
+      }
+    }
+  }
+
+  around
+}
+
+fn Neighborhood.notice(edit self, other: Bird, gap: F64, ahead: Point) {
+  weight = nearness(gap, neighbor_range)
+  if other.status == :following {
+    alignment = (other.velocity.dot(ahead) / cruising_speed).clamp(0.0, 1.0)
+    @company += weight
+    @agreement += weight * alignment
+    @flow += other.velocity * weight
+  } else if other.status is :descending(loft) {
+    @company += weight
+    @descending[Int(loft)] += nearness(gap, lure_range)
+  }
+}
+
+// The flock's pull is weak where it's thin, where it hasn't yet come round a sharp turn, and where
+// birds are dropping out of it.
+fn Neighborhood.pull(self) -> F64 { @agreement / (@company + half_a_flock) }
+
+// The strongest pull toward a strange loft.
+fn strongest_lure(bird: Bird, around: Neighborhood) -> Lure? {
+  var strongest: Lure? = none
+  for loft in Loft.all {
+    pull = around.descending[Int(loft)] * lure_of_a_bird
+    if loft == bird.home or pull <= (strongest?.pull else 0.0) { continue }
+    strongest = Lure { loft, pull }
+  }
+
+  strongest
+}
+
+pub fn sense(bird: Bird, around: Neighborhood, layout: Layout) -> Senses {
+  sees_home = distance(bird.position, layout.place_of(bird.home)) <= sight_range
+  Senses {
+    home_pull: if sees_home { pull_in_sight } else { bird.keenness },
+    neighbor_pull: around.pull(),
+    sees_home,
+    lure: strongest_lure(bird, around),
+    is_at_landing: bird.status is :descending(loft)
+      and distance(bird.position, layout.place_of(loft)) <= landing_range,
+  }
+}
