@@ -24,6 +24,16 @@ pub fn Course.layout(self) -> Layout {
   }
 }
 
+// A good line round the course.
+pub fn Course.marks(self) -> List<Point> {
+  match self {
+    :valley => [
+      point(450.0, 790.0), point(900.0, 710.0), point(1310.0, 530.0), point(1180.0, 300.0),
+      point(950.0, 160.0), point(650.0, 320.0), point(270.0, 210.0),
+    ]
+  }
+}
+
 pub fn is_on_map(place: Point) -> Bool {
   0.0 <= place.x <= map_width and 0.0 <= place.y <= map_height
 }

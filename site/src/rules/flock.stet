@@ -10,6 +10,9 @@ import ./loft { Loft, flock_size }
 import ./plane { direction, distance, point }
 import ./senses { landing_range, look_around, sense }
 
+// The flock's length, over the square root of the number of birds in it.
+const stretch = 11.0
+
 pub type Flock { pub readonly birds: List<Bird> }
   claim @birds.size == 200
 
@@ -60,7 +63,7 @@ pub fn Flock.step(edit self, leader: Leader, layout: Layout) {
   // No bird changes its home.
   claim every i, bird in old @birds { @birds[i].home == bird.home }
 
-  length = 12.0 * F64(@birds.count(bird => bird.status == :following)).sqrt()
+  length = stretch * F64(@birds.count(bird => bird.status == :following)).sqrt()
   @birds = @birds.map(bird => stepped(bird, @birds, leader, length, layout))
 }
 

@@ -16,6 +16,9 @@ const leader_range = 130.0
 // This many close neighbors, all going the leader's way, pull half as hard as a whole flock.
 const half_a_flock = 1.6
 
+// A bird that's dropping out loosens the flock by this share of what one that flies astray does.
+const distraction = 0.5
+
 // The sight of home pulls harder than any flock can.
 const pull_in_sight = 1.0
 
@@ -66,7 +69,7 @@ fn Neighborhood.notice(edit self, other: Bird, gap: F64, ahead: Point) {
     @agreement += weight * alignment
     @flow += other.velocity * weight
   } else if other.status is :descending(loft) {
-    @company += weight
+    @company += weight * distraction
     @descending[Int(loft)] += nearness(gap, lure_range)
   }
 }

@@ -37,7 +37,7 @@ test "stragglers and birds that have landed don't pull" {
 test "a bird that's going down loosens the flock, and lures toward its loft" {
   diver = eastbound(89.0, 500.0, status: :descending(:poppy))
   senses = among([eastbound(111.0, 500.0), eastbound(100.0, 511.0), diver])
-  expect senses.neighbor_pull.is_near(0.4, 0.0001)
+  expect senses.neighbor_pull.is_near(1.6 / 3.6, 0.0001)
   expect senses.lure?.loft == :poppy
 }
 

@@ -1,0 +1,50 @@
+// One race, from the truck until the last bird lands or the light goes.
+import ./course { Course }
+import ./flock { Flock }
+import ./leader { Leader, Steering, steps_a_second }
+import ./tally { Tally }
+
+pub const daylight_seconds = 90
+pub const daylight_steps = daylight_seconds * steps_a_second
+
+pub type Race {
+  pub readonly course: Course,
+  pub readonly leader: Leader,
+  pub readonly flock: Flock,
+  pub readonly steps: Int = 0,
+}
+  claim 0 <= @steps <= daylight_steps
+
+pub fn Race.new(course: Course) -> Race {
+  layout = course.layout()
+  Race {
+    course,
+    leader: Leader { position: layout.truck, heading: layout.heading },
+    flock: Flock(layout),
+  }
+}
+
+pub fn Race.tally(self) -> Tally {
+  claim result.flying + result.home + result.wrong_loft == 200
+
+  Tally.of(@flock.birds)
+}
+
+pub fn Race.is_over(self) -> Bool { @steps == daylight_steps or @tally().flying == 0 }
+
+pub fn Race.seconds_left(self) -> Int { (daylight_steps - @steps).ceil_div(steps_a_second) }
+
+pub fn Race.step(edit self, steering: Steering) {
+  // However the player steers, a bird that's home stays home.
+  claim every i, bird in old @flock.birds {
+    if bird.status == :landed(bird.home) { identical(@flock.birds[i], bird) }
+  }
+
+  // A result can't change, and until there is one, every step brings dusk nearer.
+  claim if old @is_over() { identical(self, old self) } else { @steps == old @steps + 1 }
+
+  if @is_over() { return }
+  @leader.step(steering)
+  @flock.step(@leader, @course.layout())
+  @steps += 1
+}

@@ -1,0 +1,35 @@
+// Counting the birds. Every count that the page shows comes from here.
+import ./bird { Bird }
+import ./loft { Loft }
+
+// The stragglers are some of those that are flying.
+pub data Tally { flying: Int = 0, home: Int = 0, wrong_loft: Int = 0, stragglers: Int = 0 }
+
+pub fn Tally.of(birds: [Bird]) -> Tally {
+  // Every bird is counted exactly once, and under the right heading.
+  claim result.flying + result.home + result.wrong_loft == birds.size
+  claim result.flying == birds.count(bird => bird.status is not :landed(_))
+  claim result.home == birds.count(bird => bird.status == :landed(bird.home))
+  claim result.wrong_loft == birds.count(bird => bird.status is :landed(loft) and loft != bird.home)
+  claim result.stragglers == birds.count(bird => bird.status == :straggling)
+
+  var tally = Tally {}
+  for bird in birds {
+    match bird.status {
+      :landed(loft) if loft == bird.home => tally.home += 1
+      :landed(_) => tally.wrong_loft += 1
+      else => tally.flying += 1
+    }
+
+    if bird.status == :straggling { tally.stragglers += 1 }
+  }
+
+  tally
+}
+
+// Counts the birds that belong to a loft, wherever they are.
+pub fn Tally.of_loft(birds: [Bird], loft: Loft) -> Tally {
+  claim result.flying + result.home + result.wrong_loft == birds.count(bird => bird.home == loft)
+
+  Tally.of(birds.filter(bird => bird.home == loft))
+}
