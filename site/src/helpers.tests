@@ -1,0 +1,17 @@
+import test_tabs { BrowserTab, css, open_blank_tab, wait }
+
+// In this window the map is drawn at half size, with its corner 110 pixels across and 10 down.
+pub fn open_game() -> BrowserTab {
+  tab = open_blank_tab()
+  tab.resize(1260, 520)
+  tab.set_frame_rate(5)
+  tab.visit("/")
+  wait(400ms)
+  tab
+}
+
+// The color that a canvas has at a place on the map, as in "#e5433d", or "" where it's clear.
+pub fn color_on(tab: BrowserTab, canvas: Str, x: F64, y: F64) -> Text {
+  color = tab.color_at(css(canvas), 110.0 + x / 2.0, 10.0 + y / 2.0)
+  if color.a == 0 { "" } else { "#{color.r.hex(2)}{color.g.hex(2)}{color.b.hex(2)}" }
+}

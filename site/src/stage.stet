@@ -1,0 +1,44 @@
+// The canvases that a race is drawn on.
+import browser
+
+import ./paint/land { paint_land }
+import ./paint/landmarks { paint_landmarks }
+import ./paint/pen { Pen, fit }
+import ./rules/course { Course }
+import ./viewport { Viewport }
+
+// A finer screen than this costs more to paint than it gains.
+const finest_pixel_ratio = 2.0
+
+pub view Stage() {
+  var viewport: Viewport? = none
+
+  fn measure(element: HTMLElement) {
+    box = element.get_bounding_client_rect()
+    pixel_ratio = min(window.device_pixel_ratio, finest_pixel_ratio)
+    @viewport = Viewport { width: max(box.width, 1.0), height: max(box.height, 1.0), pixel_ratio }
+  }
+
+  fn watch_size(element: HTMLElement) {
+    measure(element)
+    ResizeObserver(_ => measure(element)).observe(element)
+  }
+
+  <div class="canvases" on.mount={watch_size(element)}>
+    if @viewport is some(viewport) { <Land viewport={viewport} course={:valley}/> }
+  </div>
+}
+
+view Land(viewport: Viewport, course: Course) {
+  task paint {
+    restart on viewport, course
+
+    await next_draw()
+    pen = document.element("canvas#land").get_context("2d") else return
+    fit(pen, viewport)
+    paint_land(pen, viewport, course)
+    paint_landmarks(pen, viewport, course.layout())
+  }
+
+  <canvas id="land" role="img" aria-label="The fields and lofts of {course.title}"></canvas>
+}

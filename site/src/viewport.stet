@@ -1,0 +1,34 @@
+// How the map is fitted to the screen. On a tall screen it's turned, so that east is up.
+import ./rules/course { map_center, map_height, map_width }
+import ./rules/plane { Point, point }
+
+// A little country shows beyond the map's edge, so that a bird there is never cut off.
+const margin = 20.0
+
+// The size is in CSS pixels, each of which is `pixel_ratio` of the screen's own across.
+pub data Viewport { width: F64, height: F64, pixel_ratio: F64 = 1.0 }
+
+pub fn Viewport.is_turned(self) -> Bool { @height > @width }
+
+// The number of CSS pixels to one unit of the map.
+pub fn Viewport.scale(self) -> F64 {
+  (long_side, short_side) = (max(@width, @height), min(@width, @height))
+  min(long_side / (map_width + 2.0 * margin), short_side / (map_height + 2.0 * margin))
+}
+
+// Birds, lofts and names shrink less than the map does, so that they can be made out on a phone.
+pub fn Viewport.figure_scale(self) -> F64 { max(@scale(), 0.4 + @scale() / 2.0) }
+
+// The way that a direction on the map points on the screen.
+pub fn Viewport.turn(self, vector: Point) -> Point {
+  if @is_turned() { point(vector.y, -vector.x) } else { vector }
+}
+
+pub fn Viewport.to_screen(self, place: Point) -> Point {
+  point(@width, @height) / 2.0 + @turn(place - map_center) * @scale()
+}
+
+pub fn Viewport.to_map(self, pixel: Point) -> Point {
+  offset = (pixel - point(@width, @height) / 2.0) / @scale()
+  map_center + (if @is_turned() { point(-offset.y, offset.x) } else { offset })
+}
