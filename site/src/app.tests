@@ -16,3 +16,12 @@ test "the page fits a phone" {
   wait(400ms)
   expect not tab.overflows_horizontally(css("html"))
 }
+
+test "the first screen shows a flock being led home" {
+  tab = open_game()
+
+  // This is the first seat on Poppy's perches.
+  expect color_on(tab, "#sky", 423.0, 885.0) == ""
+  wait(10s)
+  expect color_on(tab, "#sky", 423.0, 885.0) == "#e5433d"
+}

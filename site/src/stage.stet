@@ -1,9 +1,11 @@
 // The canvases that a race is drawn on.
 import browser
 
+import ./game
 import ./paint/land { paint_land }
 import ./paint/landmarks { paint_landmarks }
 import ./paint/pen { Pen, fit }
+import ./paint/sky { paint_sky }
 import ./rules/course { Course }
 import ./viewport { Viewport }
 
@@ -25,7 +27,10 @@ pub view Stage() {
   }
 
   <div class="canvases" on.mount={watch_size(element)}>
-    if @viewport is some(viewport) { <Land viewport={viewport} course={:valley}/> }
+    if @viewport is some(viewport) {
+      <Land viewport={viewport} course={game.race.course}/>
+      <Sky viewport={viewport}/>
+    }
   </div>
 }
 
@@ -41,4 +46,20 @@ view Land(viewport: Viewport, course: Course) {
   }
 
   <canvas id="land" role="img" aria-label="The fields and lofts of {course.title}"></canvas>
+}
+
+view Sky(viewport: Viewport) {
+  task paint {
+    restart on viewport
+
+    await next_draw()
+    pen = document.element("canvas#sky").get_context("2d") else return
+    fit(pen, viewport)
+    loop {
+      paint_sky(pen, viewport, game.race, game.overrun)
+      _ = await Window.next_frame()
+    }
+  }
+
+  <canvas id="sky" role="img" aria-label="The flock, behind its white leader"></canvas>
 }

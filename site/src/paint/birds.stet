@@ -1,0 +1,126 @@
+// The birds, in the air and on their perches.
+import browser
+
+import ../rules/bird { Bird }
+import ../rules/leader { Leader }
+import ../rules/loft { Loft }
+import ../rules/plane { Point, distance, point }
+import ../rules/course { Layout, sight_range }
+import ../viewport { Viewport }
+import ./pen { Pen, fill_disc, ink, paper, set_frame, shadow, stand_at, stroke_ring }
+
+// How a bird looks in one frame. `spread` is 1 when its wings are right out.
+pub data Pose { place: Point, velocity: Point, size: F64, spread: F64 }
+
+// Where the shadow of a bird at full height falls.
+const shadow_offset = point(11.0, 17.0)
+
+const birds_to_a_perch = 12
+
+// `seconds` is the time on the race's clock, which is `overrun` seconds past its latest step.
+pub fn paint_flock(
+  pen: Pen,
+  viewport: Viewport,
+  birds: [Bird],
+  layout: Layout,
+  seconds: F64,
+  overrun: F64,
+) {
+  for bird in birds {
+    if bird.has_landed() { continue }
+    height = height_of(bird, layout)
+    paint_shadow(pen, viewport, pose_of(bird, height, seconds, overrun), height)
+  }
+
+  for bird in birds {
+    if bird.has_landed() { continue }
+    trace_bird(pen, viewport, pose_of(bird, height_of(bird, layout), seconds, overrun))
+    pen.fill_style = bird.home.color
+    pen.fill()
+    if bird.status == :straggling { stroke_ring(pen, point(0.0, 0.0), 12.0, "{ink}80", 1.2) }
+  }
+}
+
+pub fn paint_leader(pen: Pen, viewport: Viewport, leader: Leader, seconds: F64, overrun: F64) {
+  velocity = leader.velocity()
+  pose = Pose {
+    place: leader.position + velocity * overrun,
+    velocity,
+    size: 1.9,
+    spread: wingbeat(seconds * 13.0),
+  }
+
+  paint_shadow(pen, viewport, pose, 1.0)
+  trace_bird(pen, viewport, pose)
+  pen.stroke_style = ink
+  pen.line_width = 1.7
+  pen.stroke()
+  pen.fill_style = "white"
+  pen.fill()
+}
+
+// A loft's own birds sit in rows below it, and any strangers sit after them.
+pub fn paint_perches(pen: Pen, viewport: Viewport, birds: [Bird], layout: Layout) {
+  for loft in Loft.all {
+    stand_at(pen, viewport, layout.place_of(loft))
+    homes =
+      birds.filter_map(bird => if bird.status == :landed(loft) { some(bird.home) } else { none })
+    for seat, home in homes.sorted_by(home => home != loft) {
+      (row, column) = (seat / birds_to_a_perch, seat % birds_to_a_perch)
+      at = point(F64(column) * 8.0 - 44.0, 27.0 + F64(row) * 10.0)
+      fill_disc(pen, at, 3.4, home.color)
+      fill_disc(pen, at + point(1.8, -3.2), 1.8, home.color)
+    }
+  }
+}
+
+// A bird sinks from 1 to 0 as it glides down to a loft.
+fn height_of(bird: Bird, layout: Layout) -> F64 {
+  :descending(loft) = bird.status else return 1.0
+  min(1.0, distance(bird.position, layout.place_of(loft)) / sight_range)
+}
+
+// Each bird beats its wings at a rate of its own.
+fn pose_of(bird: Bird, height: F64, seconds: F64, overrun: F64) -> Pose {
+  beat = wingbeat(seconds * (12.0 + 20.0 * bird.keenness) + bird.rank * 99.0)
+  Pose {
+    place: bird.position + bird.velocity * overrun,
+    velocity: bird.velocity,
+    size: 0.65 + 0.35 * height,
+    spread: if bird.status is :descending(_) { 0.75 } else { beat },
+  }
+}
+
+fn wingbeat(phase: F64) -> F64 { 0.76 + 0.24 * phase.cos() }
+
+fn paint_shadow(pen: Pen, viewport: Viewport, pose: Pose, height: F64) {
+  trace_bird(pen, viewport, Pose {
+    ..pose,
+    place: pose.place + shadow_offset * height,
+    size: pose.size * 0.8,
+  })
+
+  pen.fill_style = shadow
+  pen.fill()
+}
+
+// Traces each half of a bird from above, from its beak round a wing to its tail.
+fn trace_bird(pen: Pen, viewport: Viewport, pose: Pose) {
+  forward = viewport.turn(pose.velocity.normalize_or_zero())
+  set_frame(
+    pen,
+    viewport,
+    viewport.to_screen(pose.place),
+    forward * (pose.size * viewport.figure_scale()),
+  )
+  pen.begin_path()
+  for side in [1.0, -1.0] {
+    span = side * 10.0 * pose.spread
+    pen.move_to(6.6, 0)
+    pen.quadratic_curve_to(5.4, side * 1.6, 3, side * 1.5)
+    pen.quadratic_curve_to(4.2, span * 0.6, -2.6, span)
+    pen.quadratic_curve_to(-1.2, span * 0.5, -2.2, side * 1.2)
+    pen.line_to(-6.4, side * 2.1)
+    pen.line_to(-7, 0)
+  }
+}

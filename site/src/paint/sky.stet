@@ -1,0 +1,31 @@
+// Everything that moves. It's painted afresh for each frame, over the land.
+import browser
+
+import ../rules/leader { step_seconds }
+import ../rules/race { Race, daylight_seconds }
+import ../viewport { Viewport }
+import ./birds { paint_flock, paint_leader, paint_perches }
+import ./pen { Pen }
+
+// `overrun` is the time since the race's latest step. The birds coast on by that much, so that they
+// move smoothly at any frame rate.
+pub fn paint_sky(pen: Pen, viewport: Viewport, race: Race, overrun: F64) {
+  layout = race.course.layout()
+  seconds = F64(race.steps) * step_seconds + overrun
+  paint_evening(pen, seconds / F64(daylight_seconds))
+  paint_perches(pen, viewport, race.flock.birds, layout)
+  paint_flock(pen, viewport, race.flock.birds, layout, seconds, overrun)
+  paint_leader(pen, viewport, race.leader, seconds, overrun)
+}
+
+// Over the second half of the day, the light turns gold and then violet.
+fn paint_evening(pen: Pen, share_of_day: F64) {
+  pen.reset_transform()
+  pen.clear_rect(0, 0, pen.canvas.width, pen.canvas.height)
+  lateness = share_of_day * 2.0 - 1.0
+  if lateness <= 0.0 { return }
+  gloom = lateness.powi(3)
+  pen.fill_style =
+    "rgb({255.0 - 180.0 * gloom} {160.0 - 110.0 * gloom} {50.0 + 70.0 * gloom} / {0.42 * lateness})"
+  pen.fill_rect(0, 0, pen.canvas.width, pen.canvas.height)
+}
