@@ -86,7 +86,7 @@ fn pose_of(bird: Bird, height: F64, seconds: F64, overrun: F64) -> Pose {
   Pose {
     place: bird.position + bird.velocity * overrun,
     velocity: bird.velocity,
-    size: 0.65 + 0.35 * height,
+    size: 0.55 + 0.3 * height,
     spread: if bird.status is :descending(_) { 0.75 } else { beat },
   }
 }

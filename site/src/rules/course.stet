@@ -7,7 +7,7 @@ pub const map_height = 1000.0
 pub const map_center = point(map_width / 2.0, map_height / 2.0)
 
 // A bird sees its loft from this far away. The page draws it as a ring.
-pub const sight_range = 105.0
+pub const sight_range = 120.0
 
 pub table Course | title: Str        | blurb: Str {
   valley         | "The Long Valley" | "Wide, easy bends."
@@ -28,8 +28,8 @@ pub fn Course.layout(self) -> Layout {
 pub fn Course.marks(self) -> List<Point> {
   match self {
     :valley => [
-      point(450.0, 790.0), point(900.0, 710.0), point(1310.0, 530.0), point(1180.0, 300.0),
-      point(950.0, 160.0), point(650.0, 320.0), point(270.0, 210.0),
+      point(550.0, 780.0), point(900.0, 720.0), point(1170.0, 600.0), point(1260.0, 380.0),
+      point(930.0, 220.0), point(700.0, 390.0), point(220.0, 400.0),
     ]
   }
 }

@@ -6,11 +6,11 @@ import ./leader { Leader, cruising_speed }
 import ./plane { Point, distance, point, toward }
 import ./senses { Neighborhood }
 
-// The speed at which a bird edges away from one that it's touching.
-const elbowing_speed = 42.0
+// The fastest that a bird edges away from a crowd. Any more would fling birds from the truck.
+const elbowing_speed = 30.0
 
 // How much of home's pull shows in a follower's heading. It sorts the flock by color as it flies.
-const homeward_lean = 0.42
+const homeward_lean = 0.6
 
 // A straggler wheels round to get its bearings, and drifts home too slowly to be relied on.
 const wheeling_speed = 46.0
@@ -26,7 +26,7 @@ pub fn wanted_velocity(
   layout: Layout,
 ) -> Point {
   homeward = toward(bird.position, layout.place_of(bird.home))
-  elbowing = around.crowding * elbowing_speed
+  elbowing = around.crowding * (elbowing_speed / max(1.0, around.crowding.length()))
   match bird.status {
     :following => {
       flockward =
@@ -42,7 +42,7 @@ pub fn wanted_velocity(
 
 // A follower hurries or hangs back to keep its place in the flock.
 fn pace(bird: Bird, leader: Leader, length: F64) -> F64 {
-  lag = distance(bird.position, leader.position) - (22.0 + bird.rank * length)
+  lag = distance(bird.position, leader.position) - (30.0 + bird.rank * length)
   cruising_speed * (1.0 + (lag / 90.0).clamp(-0.25, 0.5))
 }
 

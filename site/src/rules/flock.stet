@@ -11,7 +11,7 @@ import ./plane { direction, distance, point }
 import ./senses { landing_range, look_around, sense }
 
 // The flock's length, over the square root of the number of birds in it.
-const stretch = 11.0
+const stretch = 16.0
 
 pub type Flock { pub readonly birds: List<Bird> }
   claim @birds.size == 200
@@ -24,7 +24,7 @@ pub fn Flock.new(layout: Layout) -> Flock {
   for number in 0..flock_size {
     birds.push(Bird {
       home: Loft.all[number % Loft.all.size],
-      position: layout.truck + point(rng.float() - 0.5, rng.float() - 0.5) * 40.0,
+      position: layout.truck + point(rng.float() - 0.5, rng.float() - 0.5) * 56.0,
       velocity: direction(layout.heading + (rng.float() - 0.5) * 0.6) * cruising_speed,
       keenness: 0.16 + 0.2 * rng.float(),
       rank: rng.float(),

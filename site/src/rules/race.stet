@@ -2,10 +2,13 @@
 import ./course { Course }
 import ./flock { Flock }
 import ./leader { Leader, Steering, steps_a_second }
+import ./plane { direction }
 import ./tally { Tally }
 
 pub const daylight_seconds = 90
 pub const daylight_steps = daylight_seconds * steps_a_second
+
+const head_start = 50.0
 
 pub type Race {
   pub readonly course: Course,
@@ -19,7 +22,10 @@ pub fn Race.new(course: Course) -> Race {
   layout = course.layout()
   Race {
     course,
-    leader: Leader { position: layout.truck, heading: layout.heading },
+    leader: Leader {
+      position: layout.truck + direction(layout.heading) * head_start,
+      heading: layout.heading,
+    },
     flock: Flock(layout),
   }
 }

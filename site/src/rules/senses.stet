@@ -6,8 +6,8 @@ import ./leader { Leader, cruising_speed }
 import ./loft { Loft }
 import ./plane { Point, direction, distance, nearness, point }
 
-const neighbor_range = 55.0
-const crowding_range = 15.0
+const neighbor_range = 70.0
+const crowding_range = 23.0
 
 // The leader counts as this many neighbors, and is noticed from further off.
 const leader_weight = 7.0
@@ -21,6 +21,10 @@ const distraction = 0.5
 
 // The sight of home pulls harder than any flock can.
 const pull_in_sight = 1.0
+
+// Home's pull begins to grow this far outside that ring, and has grown by this much at the ring.
+const familiar_range = 150.0
+const familiar_pull = 0.2
 
 // How hard one bird that's going down pulls on a straggler right beside it.
 const lure_of_a_bird = 0.6
@@ -90,12 +94,17 @@ fn strongest_lure(bird: Bird, around: Neighborhood) -> Lure? {
   strongest
 }
 
+fn home_pull(bird: Bird, gap: F64) -> F64 {
+  if gap <= sight_range { return pull_in_sight }
+  bird.keenness + familiar_pull * nearness(gap - sight_range, familiar_range)
+}
+
 pub fn sense(bird: Bird, around: Neighborhood, layout: Layout) -> Senses {
-  sees_home = distance(bird.position, layout.place_of(bird.home)) <= sight_range
+  gap = distance(bird.position, layout.place_of(bird.home))
   Senses {
-    home_pull: if sees_home { pull_in_sight } else { bird.keenness },
+    home_pull: home_pull(bird, gap),
     neighbor_pull: around.pull(),
-    sees_home,
+    sees_home: gap <= sight_range,
     lure: strongest_lure(bird, around),
     is_at_landing: bird.status is :descending(loft)
       and distance(bird.position, layout.place_of(loft)) <= landing_range,

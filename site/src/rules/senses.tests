@@ -23,29 +23,29 @@ test "a bird alone feels only its home" {
 
 test "neighbors pull only while they're going the leader's way" {
   // Each counts as 0.8 of a neighbor, so together they're half a flock.
-  pair = [eastbound(111.0, 500.0), eastbound(100.0, 511.0)]
+  pair = [eastbound(114.0, 500.0), eastbound(100.0, 514.0)]
   expect among(pair).neighbor_pull.is_near(0.5, 0.0001)
   expect among(pair, leader: Leader { ..far_leader, heading: pi / 2.0 }).neighbor_pull < 0.2
 }
 
 test "stragglers and birds that have landed don't pull" {
   status = each(Status.straggling, Status.landed(:poppy))
-  senses = among([eastbound(111.0, 500.0, status: status)])
+  senses = among([eastbound(114.0, 500.0, status: status)])
   expect senses.neighbor_pull == 0.0 and senses.lure is none
 }
 
 test "a bird that's going down loosens the flock, and lures toward its loft" {
-  diver = eastbound(89.0, 500.0, status: :descending(:poppy))
-  senses = among([eastbound(111.0, 500.0), eastbound(100.0, 511.0), diver])
+  diver = eastbound(86.0, 500.0, status: :descending(:poppy))
+  senses = among([eastbound(114.0, 500.0), eastbound(100.0, 514.0), diver])
   expect senses.neighbor_pull.is_near(1.6 / 3.6, 0.0001)
   expect senses.lure?.loft == :poppy
 }
 
 test "inside its ring, home outpulls the tightest flock" {
   home = layout.place_of(:fern)
-  crowd = List.filled(199, eastbound(home.x - 105.0, home.y))
-  gap = each(104.0, 106.0)
+  crowd = List.filled(199, eastbound(home.x - 120.0, home.y))
+  gap = each(119.0, 121.0)
   bird = eastbound(home.x - gap, home.y)
   senses = sense(bird, look_around(bird, crowd, far_leader), layout)
-  expect (senses.home_pull > senses.neighbor_pull) == (gap == 104.0)
+  expect (senses.home_pull > senses.neighbor_pull) == (gap == 119.0)
 }
