@@ -30,7 +30,7 @@ pub fn wanted_velocity(
   match bird.status {
     :following => {
       flockward =
-        toward(bird.position, leader.position) * 0.6 + around.flow.normalize_or_zero() * 0.4
+        toward(bird.position, leader.position) * 0.75 + around.flow.normalize_or_zero() * 0.25
       balance = flockward * senses.neighbor_pull + homeward * (senses.home_pull * homeward_lean)
       balance.normalize_or_zero() * pace(bird, leader, length) + elbowing
     }

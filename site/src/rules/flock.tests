@@ -36,7 +36,7 @@ test "the whole flock follows a straight line and a wide bend" {
 }
 
 test "a hard U-turn throws birds off, and flying back through them gathers them" {
-  counts = stragglers_after([(:straight, 150), (:right, 70), (:straight, 60)])
+  counts = stragglers_after([(:straight, 150), (:bank(1.0), 70), (:straight, 60)])
   expect counts[1] >= 40
   expect counts[2] < counts[1] / 2
 }

@@ -22,7 +22,7 @@ const near_target = 60.0
 const edge_warning = 90.0
 const returning_bank = 0.55
 
-pub type Steering = straight | left | right | toward(Point)
+pub type Steering = straight | bank(F64) | toward(Point)
 
 // `bank` runs from -1, which is the hardest left turn, to 1.
 pub data Leader { position: Point, heading: F64, bank: F64 = 0.0 }
@@ -45,8 +45,7 @@ fn Leader.wanted_bank(self, steering: Steering) -> F64 {
 
   match steering {
     :straight => 0.0
-    :left => -1.0
-    :right => 1.0
+    :bank(bank) => bank.clamp(-1.0, 1.0)
     :toward(target) => @bank_toward(target)
   }
 }

@@ -10,8 +10,8 @@ test "left alone, the leader flies straight at 80 units a second" {
 }
 
 test "flying east, left is up the map and right is down it" {
-  expect after_a_second(:left).y < 480.0
-  expect after_a_second(:right).y > 520.0
+  expect after_a_second(:bank(-1.0)).y < 480.0
+  expect after_a_second(:bank(1.0)).y > 520.0
 }
 
 test "the leader reaches a target, even one behind it" {
@@ -23,7 +23,7 @@ test "the leader reaches a target, even one behind it" {
 test "no steering takes the leader off the map" (orders: List<(u8, i16, i16)>) {
   var leader = eastbound
   for (kind, x, y) in orders {
-    choices: [Steering; 4] = [:straight, :left, :right, :toward(point(F64(x), F64(y)))]
+    choices: [Steering; 4] = [:straight, :bank(-1.0), :bank(1.0), :toward(point(F64(x), F64(y)))]
     for _ in 0..150 {
       leader.step(choices[kind % 4])
       expect 0.0 <= leader.position.x <= map_width

@@ -7,7 +7,7 @@ test "every bird can be brought home before dusk" {
 
 test "scattering the flock and waiting for dusk brings few home" {
   var race = Race(:valley)
-  while not race.is_over() { race.step(:left) }
+  while not race.is_over() { race.step(:bank(-1.0)) }
   expect race.steps == 90 * 30 and race.seconds_left() == 0
   expect race.tally().home < 50
 }

@@ -68,7 +68,7 @@ pub fn look_around(bird: Bird, birds: [Bird], leader: Leader) -> Neighborhood {
 fn Neighborhood.notice(edit self, other: Bird, gap: F64, ahead: Point) {
   weight = nearness(gap, neighbor_range)
   if other.status == :following {
-    alignment = (other.velocity.dot(ahead) / cruising_speed).clamp(0.0, 1.0)
+    alignment = (0.15 + 0.85 * other.velocity.dot(ahead) / cruising_speed).clamp(0.0, 1.0)
     @company += weight
     @agreement += weight * alignment
     @flow += other.velocity * weight
