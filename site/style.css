@@ -19,10 +19,36 @@ body { margin: 0; background: var(--night) }
 .game { display: grid; grid-template: 100dvh / minmax(0, 1fr) 340px; color: var(--cream); outline: none }
 .stage { position: relative; overflow: hidden; background: #ececd2; user-select: none }
 .canvases, .canvases canvas { position: absolute; inset: 0; width: 100%; height: 100% }
+.canvases.steering { cursor: crosshair; touch-action: none }
+
+.banner {
+  position: absolute; top: 50%; left: 50%; translate: -50% -50%;
+  margin: 0; padding: 0 0.55em; border-radius: 1em;
+  font: 600 3.6rem / 1.6 var(--font-heading);
+  background: rgb(23 27 51 / 0.85); pointer-events: none;
+}
 
 .panel { display: flex; flex-direction: column; gap: 18px; padding: 24px; overflow-y: auto; background: var(--night) }
 .panel > * { flex: none; margin: 0 }
 .panel h1 { font-size: 1.9rem; line-height: 1.08; font-weight: 600 }
+.panel h1.compact { font-size: 1.1rem; color: var(--mist) }
+.lede { font-size: 0.95rem; line-height: 1.5 }
+.hint { font-size: 0.85rem; color: var(--mist) }
+.start { min-height: 48px; font-size: 1.05rem; font-weight: 600; background: var(--gold); color: var(--night) }
+.buttons { display: flex; flex-wrap: wrap; gap: 6px }
+.buttons button { flex: 1; min-height: 40px; padding-inline: 8px; white-space: nowrap; background: var(--dusk); border-color: var(--line) }
+.start:hover, .buttons button:hover { filter: brightness(1.12) }
+
+.totals { display: grid; grid-template-columns: repeat(3, 1fr); gap: 6px; text-align: center }
+.totals div { display: block; padding: 10px 0 8px; border-radius: var(--radius); background: var(--dusk) }
+.totals dt { font-size: 0.8rem; color: var(--mist) }
+.totals dd { margin: 0; font: 600 2rem / 1.15 var(--font-heading); font-variant-numeric: lining-nums tabular-nums }
+.totals .home dd { color: var(--gold) }
+.totals .astray dd { color: #ff9a8f }
+
+.daylight { display: flex; align-items: center; gap: 10px; color: var(--gold) }
+.daylight progress { flex: 1; min-width: 0 }
+.daylight span { color: var(--mist); white-space: nowrap; font-variant-numeric: tabular-nums }
 
 @media (max-width: 900px) and (orientation: portrait) {
   .game { grid-template: min(138vw, 66svh) auto / minmax(0, 1fr) }

@@ -1,4 +1,5 @@
 // The state of the game, and all that can change it.
+import ./controls
 import ./rules/leader { step_seconds }
 import ./rules/pilot { Pilot }
 import ./rules/race { Race }
@@ -6,24 +7,79 @@ import ./rules/race { Race }
 // A hidden tab gets no frames, so a longer gap between two counts as this many seconds.
 const longest_frame = 0.25
 
+// A countdown gives the player time to bring the pointer from a button to the map.
+const countdown_beats = 3.0
+const beat_seconds = 0.6
+
+// Until the player starts, a pilot flies the course to show how it's done.
+pub type Phase = demonstration | countdown | flying | paused | finished
+
+pub var phase = Phase.demonstration
 pub var race = Race(:valley)
 
 // The time that has passed since the race's latest step.
 pub var overrun = 0.0
 
+var beats_left = 0.0
 var pilot = Pilot()
 
+pub live count = @beats_left.ceil()
+pub live tally = @race.tally()
+pub live is_steering = @phase is :countdown | :flying
+
+pub fn start() {
+  (@race, @overrun) = (Race(@race.course), 0.0)
+  count_down()
+}
+
+pub fn pause() {
+  if @is_steering { @phase = :paused }
+  controls.let_go()
+}
+
+pub fn resume() {
+  if @phase == :paused { count_down() }
+}
+
+fn count_down() { (@phase, @beats_left) = (:countdown, countdown_beats) }
+
+// A key that's let go in another window is never reported, and nobody is watching the birds.
+task pause_when_away {
+  loop {
+    await Window.wait_for(["blur", "visibilitychange"])
+    pause()
+  }
+}
+
 task keep_time {
+  run while @phase is :demonstration | :countdown | :flying
+
   var last_frame = await Window.next_frame()
   loop {
     now = await Window.next_frame()
-    @overrun += min((now - last_frame) / 1000.0, longest_frame)
+    pass_time(min((now - last_frame) / 1000.0, longest_frame))
     last_frame = now
-    while @overrun >= step_seconds {
-      @overrun -= step_seconds
-      step_demonstration()
-    }
   }
+}
+
+fn pass_time(seconds: F64) {
+  if @phase == :countdown {
+    @beats_left -= seconds / beat_seconds
+    if @beats_left <= 0.0 { @phase = :flying }
+    return
+  }
+
+  @overrun += seconds
+  while @overrun >= step_seconds {
+    @overrun -= step_seconds
+    if @phase == :demonstration { step_demonstration() }
+    if @phase == :flying { step_race() }
+  }
+}
+
+fn step_race() {
+  @race.step(controls.steering)
+  if @race.is_over() { @phase = :finished }
 }
 
 fn step_demonstration() {

@@ -15,3 +15,20 @@ pub fn color_on(tab: BrowserTab, canvas: Str, x: F64, y: F64) -> Text {
   color = tab.color_at(css(canvas), 110.0 + x / 2.0, 10.0 + y / 2.0)
   if color.a == 0 { "" } else { "#{color.r.hex(2)}{color.g.hex(2)}{color.b.hex(2)}" }
 }
+
+// Opens the game and starts a race, whose countdown is then just ending.
+pub fn start_race() -> BrowserTab {
+  tab = open_game()
+  tab.click("Release the birds")
+  wait(2s)
+  tab
+}
+
+pub fn aim_at(tab: BrowserTab, x: F64, y: F64) {
+  tab.point_at(css(".canvases"), 110.0 + x / 2.0, 10.0 + y / 2.0)
+}
+
+// The birds that are flying, home and at the wrong loft, as the page shows them.
+pub fn totals(tab: BrowserTab) -> List<Int> {
+  tab.texts(css(".totals dd")).map(text => text.to_int() else panic("a total isn't a number"))
+}

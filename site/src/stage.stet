@@ -1,18 +1,28 @@
 // The canvases that a race is drawn on.
 import browser
 
+import ./controls
 import ./game
 import ./paint/land { paint_land }
 import ./paint/landmarks { paint_landmarks }
 import ./paint/pen { Pen, fit }
 import ./paint/sky { paint_sky }
 import ./rules/course { Course }
+import ./rules/plane { point }
 import ./viewport { Viewport }
 
 // A finer screen than this costs more to paint than it gains.
 const finest_pixel_ratio = 2.0
 
 pub view Stage() {
+  <section class="stage" aria-label="The race">
+    <Canvases/>
+    if game.phase == :countdown { <p class="banner">"{game.count}"</p> }
+    if game.phase == :paused { <p class="banner">"Paused"</p> }
+  </section>
+}
+
+view Canvases() {
   var viewport: Viewport? = none
 
   fn measure(element: HTMLElement) {
@@ -26,7 +36,18 @@ pub view Stage() {
     ResizeObserver(_ => measure(element)).observe(element)
   }
 
-  <div class="canvases" on.mount={watch_size(element)}>
+  fn aim(event: PointerEvent) {
+    controls.point_at(@viewport?.to_map(point(event.x, event.y)))
+  }
+
+  <div
+    class="canvases"
+    class.steering={game.is_steering}
+    on.mount={watch_size(element)}
+    on.pointerdown={aim(event)}
+    on.pointermove={aim(event)}
+    on.pointerleave={controls.point_at(none)}
+  >
     if @viewport is some(viewport) {
       <Land viewport={viewport} course={game.race.course}/>
       <Sky viewport={viewport}/>
@@ -56,7 +77,8 @@ view Sky(viewport: Viewport) {
     pen = document.element("canvas#sky").get_context("2d") else return
     fit(pen, viewport)
     loop {
-      paint_sky(pen, viewport, game.race, game.overrun)
+      steering = if game.is_steering { some(controls.steering) } else { none }
+      paint_sky(pen, viewport, game.race, steering, game.overrun)
       _ = await Window.next_frame()
     }
   }

@@ -1,19 +1,20 @@
 // Everything that moves. It's painted afresh for each frame, over the land.
 import browser
 
-import ../rules/leader { step_seconds }
+import ../rules/leader { Leader, Steering, gentle_bank, step_seconds }
 import ../rules/race { Race, daylight_seconds }
 import ../viewport { Viewport }
 import ./birds { paint_flock, paint_leader, paint_perches }
-import ./pen { Pen }
+import ./pen { Pen, fill_disc, ink, paper, use_map }
 
 // `overrun` is the time since the race's latest step. The birds coast on by that much, so that they
 // move smoothly at any frame rate.
-pub fn paint_sky(pen: Pen, viewport: Viewport, race: Race, overrun: F64) {
+pub fn paint_sky(pen: Pen, viewport: Viewport, race: Race, steering: Steering?, overrun: F64) {
   layout = race.course.layout()
   seconds = F64(race.steps) * step_seconds + overrun
   paint_evening(pen, seconds / F64(daylight_seconds))
   paint_perches(pen, viewport, race.flock.birds, layout)
+  if steering is some(asked) { paint_path_ahead(pen, viewport, race.leader, asked) }
   paint_flock(pen, viewport, race.flock.birds, layout, seconds, overrun)
   paint_leader(pen, viewport, race.leader, seconds, overrun)
 }
@@ -28,4 +29,16 @@ fn paint_evening(pen: Pen, share_of_day: F64) {
   pen.fill_style =
     "rgb({255.0 - 180.0 * gloom} {160.0 - 110.0 * gloom} {50.0 + 70.0 * gloom} / {0.42 * lateness})"
   pen.fill_rect(0, 0, pen.canvas.width, pen.canvas.height)
+}
+
+// Dots show where the leader is about to fly. They're large and red where the turn is a hard one.
+fn paint_path_ahead(pen: Pen, viewport: Viewport, leader: Leader, steering: Steering) {
+  use_map(pen, viewport)
+  path = leader.path_ahead(steering, 75)
+  for step in 9..path.size by 5 {
+    is_hard = path[step].bank.abs() > gentle_bank + 0.1
+    radius = (if is_hard { 3.8 } else { 2.4 }) * viewport.figure_scale() / viewport.scale()
+    fill_disc(pen, path[step].position, radius * 1.5, paper)
+    fill_disc(pen, path[step].position, radius, if is_hard { "#c81e1e" } else { ink })
+  }
 }

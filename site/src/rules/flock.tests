@@ -1,5 +1,5 @@
 import ./course { Course }
-import ./leader { Steering }
+import ./leader { Steering, gentle_bank }
 
 // The lofts are out of the way, so only the steering can break up the flock.
 const open_country = Layout {
@@ -33,6 +33,10 @@ test "the truck holds each loft's share of the birds" {
 
 test "the whole flock follows a straight line and a wide bend" {
   expect stragglers_after([(:straight, 150), (:toward(point(1100.0, 850.0)), 150)]) == [0, 0]
+}
+
+test "the whole flock follows a quarter turn at a gentle bank" {
+  expect stragglers_after([(:straight, 150), (:bank(gentle_bank), 84), (:straight, 60)])[2] == 0
 }
 
 test "a hard U-turn throws birds off, and flying back through them gathers them" {

@@ -12,6 +12,9 @@ pub const cruising_speed = 80.0
 const hardest_turn = 1.6
 const roll_rate = 2.4
 
+// A whole flock can follow a quarter turn at this bank.
+pub const gentle_bank = 0.3
+
 // A target this many radians off the leader's heading, or more, asks for full bank.
 const full_bank_angle = 1.7
 

@@ -1,0 +1,45 @@
+import test_tabs { BrowserTab, css, wait }
+
+import ./helpers { open_game, start_race, totals }
+
+with test_tabs
+
+fn clock(tab: BrowserTab) -> List<Text> { tab.texts(css(".daylight span")) }
+
+test "a race starts afresh after a countdown, whatever the demonstration had done" {
+  tab = open_game()
+  wait(8s)
+  tab.click("Release the birds")
+  expect tab.texts(css(".banner")) == ["3"] and totals(tab) == [200, 0, 0]
+  wait(1400ms)
+  expect tab.texts(css(".banner")) == ["1"] and clock(tab) == ["90 s to dusk"]
+  wait(3s)
+  expect tab.count(css(".banner")) == 0 and clock(tab) == ["88 s to dusk"]
+}
+
+test "a pause stops the clock and the birds" {
+  tab = start_race()
+  wait(1400ms)
+  tab.click("Pause")
+  wait(20s)
+  expect tab.is_visible("Paused") and clock(tab) == ["89 s to dusk"] and totals(tab) == [200, 0, 0]
+  tab.click("Resume")
+  wait(4s)
+  expect clock(tab) == ["87 s to dusk"]
+}
+
+test "going to another tab pauses the race" {
+  tab = start_race()
+  tab.hide()
+  tab.show()
+  expect tab.is_visible("Paused")
+}
+
+test "a restart puts every bird back in the truck, even from a pause" {
+  tab = start_race()
+  wait(8s)
+  expect totals(tab)[1] > 0
+  tab.click("Pause")
+  tab.double_click("Restart")
+  expect totals(tab) == [200, 0, 0] and clock(tab) == ["90 s to dusk"] and tab.is_visible("Pause")
+}

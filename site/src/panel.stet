@@ -1,0 +1,67 @@
+// The words and buttons beside the map.
+import icons { Icon }
+
+import ./game
+import ./rules/race { daylight_seconds }
+
+pub view Panel() {
+  <aside class="panel">
+    <h1 class.compact={game.phase != :demonstration}>"Leading the Pigeons Home"</h1>
+    match game.phase {
+      :demonstration => <Welcome/>
+      :countdown | :flying | :paused => <InFlight/>
+      :finished => <Results/>
+    }
+  </aside>
+}
+
+view Welcome() {
+  <p class="lede">
+    "Two hundred birds, six lofts, and you in front. Lead the flock through each ring, and "
+    "that loft's birds peel away. Turn too hard, and strangers go down with them."
+  </p>
+  <button class="primary start" on.click={game.start()}>
+    <Icon name={icons.bird}/>"Release the birds"
+  </button>
+  <p class="hint">
+    "The white bird flies toward your pointer or finger. The arrow keys steer it too."
+  </p>
+}
+
+view InFlight() {
+  <Totals/>
+  <div class="daylight">
+    <Icon name={icons.sun}/>
+    <progress
+      aria-label="Daylight"
+      max={daylight_seconds}
+      value={game.race.seconds_left()}
+    ></progress>
+    <span>"{game.race.seconds_left()} s to dusk"</span>
+  </div>
+  <div class="buttons">
+    <button on.click={if game.phase == :paused { game.resume() } else { game.pause() }}>
+      if game.phase == :paused {
+        <Icon name={icons.play}/>"Resume"
+      } else {
+        <Icon name={icons.pause}/>"Pause"
+      }
+    </button>
+    <button on.click={game.start()}><Icon name={icons.rotate_ccw}/>"Restart"</button>
+  </div>
+}
+
+view Results() {
+  <Totals/>
+  <button class="primary start" on.click={game.start()}>"Fly it again"</button>
+}
+
+view Totals() {
+  <dl class="totals">
+    <div><dt>"Flying"</dt><dd>"{game.tally.flying}"</dd></div>
+    <div class="home"><dt>"Home"</dt><dd>"{game.tally.home}"</dd></div>
+    <div class.astray={game.tally.wrong_loft > 0}>
+      <dt>"Wrong loft"</dt><dd>"{game.tally.wrong_loft}"</dd>
+    </div>
+  </dl>
+}
