@@ -2,7 +2,9 @@
 import ./course { Course }
 import ./flock { Flock }
 import ./leader { Leader, Steering, steps_a_second }
+import ./logbook { Entry, steps_between_entries }
 import ./plane { direction }
+import ./river { Thread, river_of }
 import ./tally { Tally }
 
 pub const daylight_seconds = 90
@@ -15,19 +17,16 @@ pub type Race {
   pub readonly leader: Leader,
   pub readonly flock: Flock,
   pub readonly steps: Int = 0,
+  logbook: List<Entry>,
 }
   claim 0 <= @steps <= daylight_steps
 
 pub fn Race.new(course: Course) -> Race {
   layout = course.layout()
-  Race {
-    course,
-    leader: Leader {
-      position: layout.truck + direction(layout.heading) * head_start,
-      heading: layout.heading,
-    },
-    flock: Flock(layout),
-  }
+  flock = Flock(layout)
+  position = layout.truck + direction(layout.heading) * head_start
+  leader = Leader { position, heading: layout.heading }
+  Race { course, leader, logbook: [Entry.of(leader, flock.birds)], flock }
 }
 
 pub fn Race.tally(self) -> Tally {
@@ -53,4 +52,11 @@ pub fn Race.step(edit self, steering: Steering) {
   @leader.step(steering)
   @flock.step(@leader, @course.layout())
   @steps += 1
+  if @steps % steps_between_entries == 0 or @is_over() {
+    @logbook.push(Entry.of(@leader, @flock.birds))
+  }
+}
+
+pub fn Race.river(self) -> List<Thread> {
+  river_of(@flock.birds.map(bird => bird.home), @logbook, @course.layout())
 }

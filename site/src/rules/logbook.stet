@@ -1,0 +1,19 @@
+// Where everyone was during a race, which is what the final map is drawn from.
+import ./bird { Bird }
+import ./choice { Status }
+import ./leader { Leader }
+import ./plane { Point }
+
+pub const steps_between_entries = 4
+
+pub data Sighting { position: Point, status: Status }
+
+// The sightings are in the order of the flock's birds.
+pub data Entry { leader: Leader, sightings: List<Sighting> }
+
+pub fn Entry.of(leader: Leader, birds: [Bird]) -> Entry {
+  Entry {
+    leader,
+    sightings: birds.map(bird => Sighting { position: bird.position, status: bird.status }),
+  }
+}

@@ -1,0 +1,68 @@
+import ./choice { Status }
+import ./leader { Leader }
+import ./logbook { Sighting }
+import ./plane { point }
+import ./race { Race }
+
+// The leader flies east along y = 500. Poppy is to the south, and the other lofts are to the north.
+const north = point(900.0, 300.0)
+
+const layout = Layout {
+  truck: point(0.0, 500.0),
+  heading: 0.0,
+  lofts: [point(900.0, 700.0), north, north, north, north, north],
+}
+
+// Every bird flies 30 units south of the leader, and does what `status` says at each entry.
+fn eastward(birds: Size, status: fn(Int, Int) -> Status) -> List<Entry> {
+  List.filled_by(120, entry => Entry {
+    leader: Leader { position: point(F64(entry) * 10.0, 500.0), heading: 0.0 },
+    sightings: List.filled_by(birds, bird => Sighting {
+      position: point(F64(entry) * 10.0, 530.0),
+      status: status(bird, entry),
+    }),
+  })
+}
+
+// How far south of the leader's path each thread is at an entry.
+fn offsets(threads: [Thread], entry: Int) -> List<F64> {
+  threads.map(thread => (thread.points[entry + 1].y - 500.0).round_to(2))
+}
+
+test "followers run side by side, by color, on the side that their loft is on" {
+  threads = river_of([:poppy, :fern, :poppy], eastward(3, (_, _) => :following), layout)
+  expect threads.map(thread => thread.home) == [:fern, :poppy, :poppy]
+  expect offsets(threads, 60) == [-0.34, 0.0, 0.34]
+}
+
+test "a straggler leaves the river, which narrows, and comes back to it when it's gathered" {
+  logbook = eastward(2, (bird, entry) => if bird == 0 and 30 <= entry < 80 {
+    :straggling
+  } else {
+    :following
+  })
+
+  threads = river_of([:poppy, :fern], logbook, layout)
+  expect offsets(threads, 55) == [0.0, 30.0]
+  expect offsets(threads, 105) == [-0.17, 0.17]
+}
+
+test "after a careless race, each bird's thread runs from the truck to the loft that it landed at" {
+  var race = Race(:valley)
+  for step in 0..400 {
+    race.step(if step < 80 { :straight } else { :bank(1.0) })
+  }
+
+  (birds, valley) = (race.flock.birds, race.course.layout())
+  threads = race.river()
+  expect race.tally().wrong_loft > 0
+  expect threads.size == 200 and threads.all(thread => thread.points[0] == valley.truck)
+  for home in Loft.all {
+    for loft in Loft.all {
+      drawn = threads.count(
+        thread => thread.home == home and thread.points.last() == valley.place_of(loft)
+      )
+      expect drawn == birds.count(bird => bird.home == home and bird.status == :landed(loft))
+    }
+  }
+}
