@@ -20,6 +20,8 @@ body { margin: 0; background: var(--night) }
 .stage { position: relative; overflow: hidden; background: #ececd2; user-select: none }
 .canvases, .canvases canvas { position: absolute; inset: 0; width: 100%; height: 100% }
 .canvases.steering { cursor: crosshair; touch-action: none }
+#river { background: #10142b; animation: nightfall 0.6s }
+@keyframes nightfall { from { opacity: 0 } }
 
 .banner {
   position: absolute; top: 50%; left: 50%; translate: -50% -50%;

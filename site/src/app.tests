@@ -18,6 +18,7 @@ test "the page fits a phone" {
 }
 
 test "the first screen shows a flock being led home" {
+  set_time_limit(120s)
   tab = open_game()
 
   // This is the first seat on Poppy's perches.

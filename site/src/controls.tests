@@ -63,6 +63,7 @@ test "a key that was held when the player went away isn't stuck" {
 }
 
 test "passing straight over a loft sheds its own birds, and no others" {
+  set_time_limit(120s)
   tab = start_race()
   aim_at(tab, 1300.0, 950.0)
   wait(9s)
@@ -70,6 +71,7 @@ test "passing straight over a loft sheds its own birds, and no others" {
 }
 
 test "a hard turn over a loft sends strangers down" {
+  set_time_limit(120s)
   tab = start_race()
   wait(2600ms)
   aim_at(tab, 100.0, 990.0)

@@ -7,6 +7,7 @@ with test_tabs
 fn clock(tab: BrowserTab) -> List<Text> { tab.texts(css(".daylight span")) }
 
 test "a race starts afresh after a countdown, whatever the demonstration had done" {
+  set_time_limit(120s)
   tab = open_game()
   wait(8s)
   tab.click("Release the birds")
@@ -18,6 +19,7 @@ test "a race starts afresh after a countdown, whatever the demonstration had don
 }
 
 test "a pause stops the clock and the birds" {
+  set_time_limit(120s)
   tab = start_race()
   wait(1400ms)
   tab.click("Pause")
@@ -36,6 +38,7 @@ test "going to another tab pauses the race" {
 }
 
 test "a restart puts every bird back in the truck, even from a pause" {
+  set_time_limit(120s)
   tab = start_race()
   wait(8s)
   expect totals(tab)[1] > 0

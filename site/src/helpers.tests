@@ -32,3 +32,15 @@ pub fn aim_at(tab: BrowserTab, x: F64, y: F64) {
 pub fn totals(tab: BrowserTab) -> List<Int> {
   tab.texts(css(".totals dd")).map(text => text.to_int() else panic("a total isn't a number"))
 }
+
+// Points at each of the valley's lofts in turn, for about as long as it takes to get there.
+pub fn fly_round_valley(tab: BrowserTab) {
+  legs = [
+    (480.0, 850.0, 3600ms), (880.0, 660.0, 5600ms), (1260.0, 590.0, 4400ms),
+    (1020.0, 150.0, 6600ms), (620.0, 360.0, 6s), (230.0, 200.0, 12s),
+  ]
+  for (x, y, time) in legs {
+    aim_at(tab, x, y)
+    wait(time)
+  }
+}

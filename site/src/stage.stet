@@ -2,6 +2,7 @@
 import browser
 
 import ./controls
+import ./final_map { FinalMap }
 import ./game
 import ./paint/land { paint_land }
 import ./paint/landmarks { paint_landmarks }
@@ -50,7 +51,11 @@ view Canvases() {
   >
     if @viewport is some(viewport) {
       <Land viewport={viewport} course={game.race.course}/>
-      <Sky viewport={viewport}/>
+      if game.phase == :finished {
+        <FinalMap viewport={viewport}/>
+      } else {
+        <Sky viewport={viewport}/>
+      }
     }
   </div>
 }

@@ -6,7 +6,7 @@ import ./loft { Loft }
 import ./logbook { Entry }
 import ./plane { Point, direction, distance }
 
-const lane_width = 0.34
+const lane_width = 0.44
 
 // A follower is never more than this many entries of the logbook behind the leader.
 const longest_lag = 36

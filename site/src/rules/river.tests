@@ -32,7 +32,7 @@ fn offsets(threads: [Thread], entry: Int) -> List<F64> {
 test "followers run side by side, by color, on the side that their loft is on" {
   threads = river_of([:poppy, :fern, :poppy], eastward(3, (_, _) => :following), layout)
   expect threads.map(thread => thread.home) == [:fern, :poppy, :poppy]
-  expect offsets(threads, 60) == [-0.34, 0.0, 0.34]
+  expect offsets(threads, 60) == [-0.44, 0.0, 0.44]
 }
 
 test "a straggler leaves the river, which narrows, and comes back to it when it's gathered" {
@@ -44,7 +44,7 @@ test "a straggler leaves the river, which narrows, and comes back to it when it'
 
   threads = river_of([:poppy, :fern], logbook, layout)
   expect offsets(threads, 55) == [0.0, 30.0]
-  expect offsets(threads, 105) == [-0.17, 0.17]
+  expect offsets(threads, 105) == [-0.22, 0.22]
 }
 
 test "after a careless race, each bird's thread runs from the truck to the loft that it landed at" {

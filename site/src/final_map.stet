@@ -1,0 +1,49 @@
+// The map that takes the place of the race once it's over.
+import browser
+
+import ./game
+import ./paint/pen { Pen, fit }
+import ./paint/river_map { paint_legend, paint_night, paint_stretch }
+import ./viewport { Viewport }
+
+// How long the river takes to flow from the truck to its end.
+const flowing_milliseconds = 2400.0
+
+pub view FinalMap(viewport: Viewport) {
+  // The shortest threads are painted last, so that a branch shows where it crosses the main stream.
+  var threads = game.race.river().sorted_by(thread => -thread.points.size)
+  var began: F64? = none
+
+  task paint {
+    restart on viewport
+
+    await next_draw()
+    pen = document.element("canvas#river").get_context("2d") else return
+    fit(pen, viewport)
+    paint_night(pen, viewport, game.race)
+    await flow(pen)
+    paint_legend(pen, viewport, game.race)
+  }
+
+  // After a resize, this catches up with where the river had got to.
+  fn flow(pen: Pen) {
+    length = @threads.first()?.points.size else 0
+    is_instant = Window.matches_media("(prefers-reduced-motion: reduce)")
+    var painted = 0
+    while painted < length {
+      now = await Window.next_frame()
+      start = @began else now
+      @began = start
+      share = if is_instant { 1.0 } else { (now - start) / flowing_milliseconds }
+      reached = (share * F64(length)).to_int_clamped(painted, length)
+      paint_stretch(pen, viewport, @threads, painted, reached)
+      painted = reached
+    }
+  }
+
+  <canvas
+    id="river"
+    role="img"
+    aria-label="The race as a river of colors, branching to each loft"
+  ></canvas>
+}
