@@ -52,6 +52,15 @@ body { margin: 0; background: var(--night) }
 .daylight progress { flex: 1; min-width: 0 }
 .daylight span { color: var(--mist); white-space: nowrap; font-variant-numeric: tabular-nums }
 
+.advice { min-height: 2.8em; padding-left: 12px; border-left: 3px solid var(--line); font: italic 1.1rem / 1.4 var(--font-heading) }
+.advice.urgent { border-color: #ff9a8f; color: #ffc4bd }
+
+.panel .lofts { border: 0; background: none; --row-background: transparent }
+.lofts :is(table, th, td) { background: none }
+.lofts :is(th, td) { height: auto; padding: 6px 4px; border-color: var(--line) }
+.lofts .zero { color: #858bb0 }
+.swatch { display: inline-block; width: 10px; height: 10px; margin-right: 8px; border-radius: 50% }
+
 @media (max-width: 900px) and (orientation: portrait) {
   .game { grid-template: min(138vw, 66svh) auto / minmax(0, 1fr) }
   .panel { gap: 14px; padding: 16px; overflow: visible }

@@ -1,7 +1,9 @@
 // The words and buttons beside the map.
 import icons { Icon }
 
+import ./counts { LoftTable, Totals }
 import ./game
+import ./rules/advice { advise }
 import ./rules/race { daylight_seconds }
 
 pub view Panel() {
@@ -29,6 +31,8 @@ view Welcome() {
 }
 
 view InFlight() {
+  live advice = advise(game.race.flock.birds)
+
   <Totals/>
   <div class="daylight">
     <Icon name={icons.sun}/>
@@ -39,6 +43,7 @@ view InFlight() {
     ></progress>
     <span>"{game.race.seconds_left()} s to dusk"</span>
   </div>
+  <p class="advice" class.urgent={@advice.is_warning}>{@advice.words}</p>
   <div class="buttons">
     <button on.click={if game.phase == :paused { game.resume() } else { game.pause() }}>
       if game.phase == :paused {
@@ -49,19 +54,11 @@ view InFlight() {
     </button>
     <button on.click={game.start()}><Icon name={icons.rotate_ccw}/>"Restart"</button>
   </div>
+  <LoftTable/>
 }
 
 view Results() {
   <Totals/>
   <button class="primary start" on.click={game.start()}>"Fly it again"</button>
-}
-
-view Totals() {
-  <dl class="totals">
-    <div><dt>"Flying"</dt><dd>"{game.tally.flying}"</dd></div>
-    <div class="home"><dt>"Home"</dt><dd>"{game.tally.home}"</dd></div>
-    <div class.astray={game.tally.wrong_loft > 0}>
-      <dt>"Wrong loft"</dt><dd>"{game.tally.wrong_loft}"</dd>
-    </div>
-  </dl>
+  <LoftTable/>
 }
