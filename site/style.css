@@ -34,6 +34,7 @@ body { margin: 0; background: var(--night) }
 .panel > * { flex: none; margin: 0 }
 .panel h1 { font-size: 1.9rem; line-height: 1.08; font-weight: 600 }
 .panel h1.compact { font-size: 1.1rem; color: var(--mist) }
+.panel h2 { font-size: 1.6rem; line-height: 1.15 }
 .lede { font-size: 0.95rem; line-height: 1.5 }
 .hint { font-size: 0.85rem; color: var(--mist) }
 .start { min-height: 48px; font-size: 1.05rem; font-weight: 600; background: var(--gold); color: var(--night) }
@@ -60,6 +61,13 @@ body { margin: 0; background: var(--night) }
 .lofts :is(th, td) { height: auto; padding: 6px 4px; border-color: var(--line) }
 .lofts .zero { color: #858bb0 }
 .swatch { display: inline-block; width: 10px; height: 10px; margin-right: 8px; border-radius: 50% }
+
+.courses { display: grid; gap: 6px }
+.courses button { display: grid; grid-template-columns: 1fr auto; gap: 1px 8px; padding: 9px 12px; text-align: start; border: 1px solid var(--line); border-radius: var(--radius) }
+.courses button:hover { background: var(--dusk) }
+.courses button[aria-pressed="true"] { border-color: var(--gold); background: var(--dusk) }
+.courses strong { font: 600 1.1rem / 1.3 var(--font-heading) }
+.courses small { grid-column: 1 / -1; color: var(--mist) }
 
 @media (max-width: 900px) and (orientation: portrait) {
   .game { grid-template: min(138vw, 66svh) auto / minmax(0, 1fr) }

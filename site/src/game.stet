@@ -1,5 +1,6 @@
 // The state of the game, and all that can change it.
 import ./controls
+import ./rules/course { Course }
 import ./rules/leader { step_seconds }
 import ./rules/pilot { Pilot }
 import ./rules/race { Race }
@@ -26,6 +27,8 @@ var pilot = Pilot()
 pub live count = @beats_left.ceil()
 pub live tally = @race.tally()
 pub live is_steering = @phase is :countdown | :flying
+
+pub fn show(course: Course) { (@phase, @race, @pilot) = (:demonstration, Race(course), Pilot()) }
 
 pub fn start() {
   (@race, @overrun) = (Race(@race.course), 0.0)
@@ -83,7 +86,7 @@ fn step_race() {
 }
 
 fn step_demonstration() {
-  if @race.is_over() { (@race, @pilot) = (Race(@race.course), Pilot()) }
+  if @race.is_over() { show(@race.course) }
   steering = @pilot.steer(@race)
   @race.step(steering)
 }

@@ -2,6 +2,7 @@
 import icons { Icon }
 
 import ./counts { LoftTable, Totals }
+import ./courses { Courses }
 import ./game
 import ./rules/advice { advise }
 import ./rules/race { daylight_seconds }
@@ -28,11 +29,13 @@ view Welcome() {
   <p class="hint">
     "The white bird flies toward your pointer or finger. The arrow keys steer it too."
   </p>
+  <Courses/>
 }
 
 view InFlight() {
   live advice = advise(game.race.flock.birds)
 
+  <h2 class="course-title">{game.race.course.title}</h2>
   <Totals/>
   <div class="daylight">
     <Icon name={icons.sun}/>
@@ -61,4 +64,5 @@ view Results() {
   <Totals/>
   <button class="primary start" on.click={game.start()}>"Fly it again"</button>
   <LoftTable/>
+  <Courses/>
 }

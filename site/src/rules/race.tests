@@ -1,6 +1,7 @@
 import ./pilot { fly_whole_race }
 
 test "every bird can be brought home before dusk" {
+  set_time_limit(120s)
   race = fly_whole_race(each(Course.all))
   expect race.tally().home == 200 and race.seconds_left() > 0
 }

@@ -1,0 +1,16 @@
+import test_tabs { css, wait }
+
+import ./helpers { color_on, open_game }
+
+with test_tabs
+
+test "choosing a course repaints the map, and that's the course that's raced" {
+  tab = open_game()
+  tab.click(css(".courses strong", text: "The Village"))
+  expect tab.texts(css(".courses [aria-pressed=true] strong")) == ["The Village"]
+  tab.click("Release the birds")
+  wait(400ms)
+  expect tab.texts(css("h2")) == ["The Village"]
+  expect color_on(tab, "#land", 494.0, 350.0) == "#e5433d"
+  expect color_on(tab, "#land", 474.0, 830.0) != "#e5433d"
+}
