@@ -68,6 +68,13 @@ body { margin: 0; background: var(--night) }
 .courses button[aria-pressed="true"] { border-color: var(--gold); background: var(--dusk) }
 .courses strong { font: 600 1.1rem / 1.3 var(--font-heading) }
 .courses small { grid-column: 1 / -1; color: var(--mist) }
+.courses .record { color: var(--cream) }
+
+.verdict p { margin: 8px 0 0; color: var(--mist) }
+.rosette { display: inline-flex; align-items: center; gap: 3px; padding: 0 8px 0 5px; border-radius: 1em; font-size: 0.8rem; font-weight: 600; color: var(--night); vertical-align: bottom }
+.rosette-gold { background: var(--gold) }
+.rosette-silver { background: #d5dae6 }
+.rosette-bronze { background: #dda071 }
 
 @media (max-width: 900px) and (orientation: portrait) {
   .game { grid-template: min(138vw, 66svh) auto / minmax(0, 1fr) }

@@ -1,13 +1,19 @@
 // The list of courses to choose from.
 import ./game
+import ./results { RosetteBadge }
 import ./rules/course { Course }
 
 pub view Courses() {
   <div class="courses" role="group" aria-label="Courses">
     for course in Course.all {
+      best = game.records.best.get(course.name)
       <button class="plain" aria-pressed={course == game.race.course} on.click={game.show(course)}>
         <strong>{course.title}</strong>
+        if best?.rosette() is some(rosette) { <RosetteBadge rosette={rosette}/> }
         <small>{course.blurb}</small>
+        if best is some(score) {
+          <small class="record">"Your best: {score.home} home in {score.time()}"</small>
+        }
       </button>
     }
   </div>

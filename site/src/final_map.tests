@@ -1,6 +1,6 @@
 import test_tabs { BrowserTab, css, wait }
 
-import ./helpers { color_on, fly_round_valley, start_race }
+import ./helpers { color_on, fly_round_valley, start_race, totals }
 
 with test_tabs
 
@@ -13,6 +13,8 @@ test "the final map shows the river where the flock flew, and goes when the next
   tab = start_race()
   fly_round_valley(tab)
   expect tab.count(css("#river")) == 1 and tab.count(css("#sky")) == 0
+  expect totals(tab) == [0, 200, 0] and tab.is_visible("Every bird home")
+  expect tab.texts(css(".rosette")) == ["Gold"]
 
   // Only Foxglove's birds are left between the last two lofts, and nothing flew south of them.
   colors = across_last_leg(tab)

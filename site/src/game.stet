@@ -1,9 +1,12 @@
 // The state of the game, and all that can change it.
+import storage
+
 import ./controls
 import ./rules/course { Course }
 import ./rules/leader { step_seconds }
 import ./rules/pilot { Pilot }
 import ./rules/race { Race }
+import ./rules/score { Records }
 
 // A hidden tab gets no frames, so a longer gap between two counts as this many seconds.
 const longest_frame = 0.25
@@ -21,14 +24,21 @@ pub var race = Race(:valley)
 // The time that has passed since the race's latest step.
 pub var overrun = 0.0
 
+pub var is_new_record = false
+
 var beats_left = 0.0
 var pilot = Pilot()
+
+live saved = storage.slot("records", Records {})
+pub live records = @saved.value
 
 pub live count = @beats_left.ceil()
 pub live tally = @race.tally()
 pub live is_steering = @phase is :countdown | :flying
 
-pub fn show(course: Course) { (@phase, @race, @pilot) = (:demonstration, Race(course), Pilot()) }
+pub fn show(course: Course) {
+  (@phase, @race, @pilot) = (:demonstration, Race(course), Pilot())
+}
 
 pub fn start() {
   (@race, @overrun) = (Race(@race.course), 0.0)
@@ -42,6 +52,18 @@ pub fn pause() {
 
 pub fn resume() {
   if @phase == :paused { count_down() }
+}
+
+// The player can end a race early, and then the birds in the air stay counted as flying.
+pub fn end() {
+  if @race.steps == 0 {
+    show(@race.course)
+    return
+  }
+
+  (course, score) = (@race.course, @race.score())
+  @is_new_record = @saved.change(it => it.enter(course.name, score))
+  @phase = :finished
 }
 
 fn count_down() { (@phase, @beats_left) = (:countdown, countdown_beats) }
@@ -82,7 +104,7 @@ fn pass_time(seconds: F64) {
 
 fn step_race() {
   @race.step(controls.steering)
-  if @race.is_over() { @phase = :finished }
+  if @race.is_over() { end() }
 }
 
 fn step_demonstration() {

@@ -16,7 +16,7 @@ pub fn color_on(tab: BrowserTab, canvas: Str, x: F64, y: F64) -> Text {
   if color.a == 0 { "" } else { "#{color.r.hex(2)}{color.g.hex(2)}{color.b.hex(2)}" }
 }
 
-// Opens the game and starts a race, whose countdown is then just ending.
+// Opens the game and starts a race, which is then 0.2 seconds past its countdown.
 pub fn start_race() -> BrowserTab {
   tab = open_game()
   tab.click("Release the birds")

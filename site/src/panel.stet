@@ -4,6 +4,7 @@ import icons { Icon }
 import ./counts { LoftTable, Totals }
 import ./courses { Courses }
 import ./game
+import ./results { Results }
 import ./rules/advice { advise }
 import ./rules/race { daylight_seconds }
 
@@ -56,13 +57,7 @@ view InFlight() {
       }
     </button>
     <button on.click={game.start()}><Icon name={icons.rotate_ccw}/>"Restart"</button>
+    <button on.click={game.end()}><Icon name={icons.flag}/>"End"</button>
   </div>
   <LoftTable/>
-}
-
-view Results() {
-  <Totals/>
-  <button class="primary start" on.click={game.start()}>"Fly it again"</button>
-  <LoftTable/>
-  <Courses/>
 }

@@ -11,8 +11,8 @@ pub const sight_range = 120.0
 
 pub table Course | title: Str        | blurb: Str {
   valley         | "The Long Valley" | "Wide, easy bends."
-  village | "The Village" | "Close lofts, and no room to turn."
-  corners | "Four Corners" | "Every ring is on a bend."
+  village        | "The Village"     | "Close lofts, and no room to turn."
+  corners        | "Four Corners"    | "Every ring is on a bend."
 }
 
 // `heading` is the way that the birds leave the truck, and `lofts` is in the order of `Loft.all`.
@@ -31,9 +31,18 @@ pub fn Course.layout(self) -> Layout {
 // A good line round the course.
 pub fn Course.marks(self) -> List<Point> {
   match self {
-    :valley => [point(550.0, 780.0), point(890.0, 720.0), point(1170.0, 600.0), point(1260.0, 380.0), point(970.0, 220.0), point(690.0, 360.0), point(220.0, 400.0)]
-    :village => [point(500.0, 330.0), point(760.0, 250.0), point(1050.0, 330.0), point(1120.0, 620.0), point(880.0, 760.0), point(560.0, 760.0), point(380.0, 560.0), point(750.0, 490.0)]
-    :corners => [point(700.0, 700.0), point(1130.0, 790.0), point(1260.0, 520.0), point(1160.0, 180.0), point(700.0, 300.0), point(270.0, 200.0), point(150.0, 480.0), point(200.0, 800.0)]
+    :valley => [
+      point(550.0, 780.0), point(890.0, 720.0), point(1170.0, 600.0), point(1260.0, 380.0),
+      point(970.0, 220.0), point(690.0, 360.0), point(220.0, 400.0),
+    ]
+    :village => [
+      point(500.0, 330.0), point(760.0, 250.0), point(1050.0, 330.0), point(1120.0, 620.0),
+      point(880.0, 760.0), point(560.0, 760.0), point(380.0, 560.0), point(750.0, 490.0),
+    ]
+    :corners => [
+      point(700.0, 700.0), point(1130.0, 790.0), point(1260.0, 520.0), point(1160.0, 180.0),
+      point(700.0, 300.0), point(270.0, 200.0), point(150.0, 480.0), point(200.0, 800.0),
+    ]
   }
 }
 
@@ -57,11 +66,17 @@ const valley = Layout {
 const village = Layout {
   truck: point(110.0, 520.0),
   heading: -0.3,
-  lofts: [point(500.0, 370.0), point(1000.0, 400.0), point(560.0, 710.0), point(750.0, 240.0), point(740.0, 510.0), point(900.0, 720.0)],
+  lofts: [
+    point(500.0, 370.0), point(1000.0, 400.0), point(560.0, 710.0), point(750.0, 240.0),
+    point(740.0, 510.0), point(900.0, 720.0),
+  ],
 }
 
 const corners = Layout {
   truck: point(330.0, 520.0),
   heading: 0.2,
-  lofts: [point(1220.0, 180.0), point(180.0, 820.0), point(700.0, 340.0), point(180.0, 180.0), point(1220.0, 820.0), point(740.0, 680.0)],
+  lofts: [
+    point(1220.0, 180.0), point(180.0, 820.0), point(700.0, 340.0), point(180.0, 180.0),
+    point(1220.0, 820.0), point(740.0, 680.0),
+  ],
 }

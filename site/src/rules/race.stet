@@ -5,6 +5,7 @@ import ./leader { Leader, Steering, steps_a_second }
 import ./logbook { Entry, steps_between_entries }
 import ./plane { direction }
 import ./river { Thread, river_of }
+import ./score { Score }
 import ./tally { Tally }
 
 pub const daylight_seconds = 90
@@ -35,6 +36,8 @@ pub fn Race.tally(self) -> Tally {
   Tally.of(@flock.birds)
 }
 
+pub fn Race.score(self) -> Score { Score { home: @tally().home, steps: @steps } }
+
 pub fn Race.is_over(self) -> Bool { @steps == daylight_steps or @tally().flying == 0 }
 
 pub fn Race.seconds_left(self) -> Int { (daylight_steps - @steps).ceil_div(steps_a_second) }
@@ -52,11 +55,13 @@ pub fn Race.step(edit self, steering: Steering) {
   @leader.step(steering)
   @flock.step(@leader, @course.layout())
   @steps += 1
-  if @steps % steps_between_entries == 0 or @is_over() {
-    @logbook.push(Entry.of(@leader, @flock.birds))
-  }
+  if @steps % steps_between_entries == 0 { @logbook.push(Entry.of(@leader, @flock.birds)) }
 }
 
 pub fn Race.river(self) -> List<Thread> {
-  river_of(@flock.birds.map(bird => bird.home), @logbook, @course.layout())
+  river_of(
+    @flock.birds.map(bird => bird.home),
+    @logbook + [Entry.of(@leader, @flock.birds)],
+    @course.layout(),
+  )
 }

@@ -1,0 +1,44 @@
+// What the panel shows beside the final map.
+import icons { Icon }
+
+import ./counts { LoftTable, Totals }
+import ./game
+import ./rules/score { Rosette, Score }
+
+table verdict(rosette: Rosette?) -> Str {
+  some(:gold)   => "Every bird home"
+  some(:silver) => "Very nearly all"
+  some(:bronze) => "Most of them made it"
+  none          => "Empty perches tonight"
+}
+
+fn next_goal(score: Score) -> Text {
+  next = Rosette.all.last_where(rosette => rosette.birds_home > score.home)
+    else return "Skim the rings for a faster time."
+
+  "{next.birds_home - score.home} more for {next.name}."
+}
+
+pub view Results() {
+  live score = game.race.score()
+
+  <div class="verdict" role="status">
+    <h2>{verdict(@score.rosette())}</h2>
+    <p>
+      if @score.rosette() is some(rosette) { <RosetteBadge rosette={rosette}/>" " }
+      "{@score.home} home in {@score.time()}. "
+      if game.is_new_record { "That's your best yet. " }
+      {next_goal(@score)}
+    </p>
+  </div>
+  <Totals/>
+  <button class="primary start" autofocus on.click={game.start()}>"Fly it again"</button>
+  <div class="buttons">
+    <button on.click={game.show(game.race.course)}><Icon name={icons.map}/>"Courses"</button>
+  </div>
+  <LoftTable/>
+}
+
+pub view RosetteBadge(rosette: Rosette) {
+  <span class="rosette rosette-{rosette.name}"><Icon name={icons.award}/>{rosette.label}</span>
+}

@@ -1,0 +1,58 @@
+import test_tabs { BrowserTab, css, wait }
+
+import ./helpers { aim_at, open_game, start_race, totals }
+
+with test_tabs
+
+// Sheds Poppy's birds, and gives up.
+fn deliver_poppy(tab: BrowserTab) {
+  aim_at(tab, 1300.0, 950.0)
+  wait(9s)
+  tab.click("End")
+}
+
+fn records_shown(tab: BrowserTab) -> List<Text> { tab.texts(css(".courses .record")) }
+
+test "a race that's ended early keeps its count, and a worse one leaves the record alone" {
+  set_time_limit(120s)
+  tab = start_race()
+  deliver_poppy(tab)
+  wait(3s)
+  expect totals(tab) == [166, 34, 0] and tab.is_visible("Empty perches tonight")
+  expect tab.texts(css(".verdict p")) == ["34 home in 9.2 s. 116 more for bronze."]
+
+  tab.click("Fly it again")
+  wait(3s)
+  tab.click("End")
+  tab.reload()
+  expect records_shown(tab) == ["Your best: 34 home in 9.2 s"]
+}
+
+test "beating a saved record says so" {
+  set_time_limit(120s)
+  tab = start_race()
+  tab.store(
+    :local,
+    "records",
+    `{"best":{"valley":{"home":33,"steps":30},"corners":{"home":190,"steps":1500}}}`,
+  )
+  deliver_poppy(tab)
+  expect tab.has_text(css(".verdict"), "That's your best yet.")
+  tab.click("Courses")
+  expect records_shown(tab) == ["Your best: 34 home in 9.2 s", "Your best: 190 home in 50.0 s"]
+  expect tab.texts(css(".courses .rosette")) == ["Silver"]
+}
+
+test "ending a race before it has begun goes back to the courses, with no record" {
+  tab = open_game()
+  tab.click("Release the birds")
+  tab.click("End")
+  expect tab.is_visible("Release the birds") and records_shown(tab).is_empty()
+}
+
+test "a saved record that can't be true isn't shown" {
+  tab = open_game()
+  tab.store(:local, "records", `{"best":{"valley":{"home":201,"steps":30}}}`)
+  tab.reload()
+  expect tab.is_visible("Release the birds") and records_shown(tab).is_empty()
+}

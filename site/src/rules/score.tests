@@ -1,0 +1,16 @@
+test "gold takes every bird, silver 185 and bronze 150" {
+  names =
+    [200, 199, 185, 184, 150, 149].map(home => Score { home, steps: 1 }.rosette()?.name else "")
+  expect names == ["gold", "silver", "silver", "bronze", "bronze", ""]
+}
+
+test "birds count before time does, and each course has its own record" {
+  var records = Records {}
+  expect not records.enter("valley", Score { home: 190, steps: 900 })
+  expect not records.enter("valley", Score { home: 189, steps: 500 })
+  expect not records.enter("valley", Score { home: 190, steps: 900 })
+  expect records.enter("valley", Score { home: 190, steps: 899 })
+  expect records.enter("valley", Score { home: 191, steps: 1245 })
+  expect not records.enter("village", Score { home: 200, steps: 100 })
+  expect records.best.get("valley")?.time() == "41.5 s"
+}
