@@ -14,3 +14,13 @@ test "choosing a course repaints the map, and that's the course that's raced" {
   expect color_on(tab, "#land", 494.0, 350.0) == "#e5433d"
   expect color_on(tab, "#land", 474.0, 830.0) != "#e5433d"
 }
+
+test "the falcon is drawn over the moor, and nowhere else" {
+  tab = open_game()
+  title = each("Falcon Moor", "Four Corners")
+  tab.click(css(".courses strong", text: title))
+  tab.click("Release the birds")
+  wait(400ms)
+  expect color_on(tab, "#sky", 897.0, 679.0)
+    == (if title == "Falcon Moor" { "#4a3222" } else { "" })
+}

@@ -2,19 +2,21 @@
 import browser
 
 import ../rules/bird { Bird }
+import ../rules/course { Layout, sight_range }
+import ../rules/falcon { Falcon, beat_center, beat_radius, fear_range }
 import ../rules/leader { Leader }
 import ../rules/loft { Loft }
 import ../rules/plane { Point, distance, point }
-import ../rules/course { Layout, sight_range }
 import ../viewport { Viewport }
-import ./pen { Pen, fill_disc, ink, paper, set_frame, shadow, stand_at, stroke_ring }
+import ./pen { Pen, fill_disc, ink, paper, set_frame, shadow, stand_at, stroke_ring, use_map }
 
 // How a bird looks in one frame. `spread` is 1 when its wings are right out.
-pub data Pose { place: Point, velocity: Point, size: F64, spread: F64 }
+data Pose { place: Point, velocity: Point, size: F64, spread: F64 }
 
 // Where the shadow of a bird at full height falls.
 const shadow_offset = point(11.0, 17.0)
 
+const falcon_brown = "#4a3222"
 const birds_to_a_perch = 12
 
 // `seconds` is the time on the race's clock, which is `overrun` seconds past its latest step.
@@ -56,6 +58,20 @@ pub fn paint_leader(pen: Pen, viewport: Viewport, leader: Leader, seconds: F64, 
   pen.line_width = 1.7
   pen.stroke()
   pen.fill_style = "white"
+  pen.fill()
+}
+
+// The falcon's circle is drawn too, and so is how far it scares birds.
+pub fn paint_falcon(pen: Pen, viewport: Viewport, falcon: Falcon, overrun: F64) {
+  place = falcon.position + falcon.velocity * overrun
+  use_map(pen, viewport)
+  stroke_ring(pen, beat_center, beat_radius, "{falcon_brown}38", 1.5)
+  fill_disc(pen, place, fear_range, "{falcon_brown}22")
+
+  pose = Pose { place, velocity: falcon.velocity, size: 2.6, spread: 1.25 }
+  paint_shadow(pen, viewport, pose, 1.6)
+  trace_bird(pen, viewport, pose)
+  pen.fill_style = falcon_brown
   pen.fill()
 }
 

@@ -4,19 +4,20 @@ import browser
 import ../rules/leader { Leader, Steering, gentle_bank, step_seconds }
 import ../rules/race { Race, daylight_seconds }
 import ../viewport { Viewport }
-import ./birds { paint_flock, paint_leader, paint_perches }
+import ./birds { paint_falcon, paint_flock, paint_leader, paint_perches }
 import ./pen { Pen, fill_disc, ink, paper, use_map }
 
 // `overrun` is the time since the race's latest step. The birds coast on by that much, so that they
 // move smoothly at any frame rate.
 pub fn paint_sky(pen: Pen, viewport: Viewport, race: Race, steering: Steering?, overrun: F64) {
   layout = race.course.layout()
-  seconds = F64(race.steps) * step_seconds + overrun
+  seconds = race.seconds() + overrun
   paint_evening(pen, seconds / F64(daylight_seconds))
   paint_perches(pen, viewport, race.flock.birds, layout)
   if steering is some(asked) { paint_path_ahead(pen, viewport, race.leader, asked) }
   paint_flock(pen, viewport, race.flock.birds, layout, seconds, overrun)
   paint_leader(pen, viewport, race.leader, seconds, overrun)
+  if race.falcon() is some(falcon) { paint_falcon(pen, viewport, falcon, overrun) }
 }
 
 // Over the second half of the day, the light turns gold and then violet.

@@ -13,6 +13,7 @@ pub table Course | title: Str        | blurb: Str {
   valley         | "The Long Valley" | "Wide, easy bends."
   village        | "The Village"     | "Close lofts, and no room to turn."
   corners        | "Four Corners"    | "Every ring is on a bend."
+  moor           | "Falcon Moor"     | "Cross its circle at the right time."
 }
 
 // `heading` is the way that the birds leave the truck, and `lofts` is in the order of `Loft.all`.
@@ -25,6 +26,7 @@ pub fn Course.layout(self) -> Layout {
     :valley => valley
     :village => village
     :corners => corners
+    :moor => moor
   }
 }
 
@@ -40,9 +42,10 @@ pub fn Course.marks(self) -> List<Point> {
       point(880.0, 760.0), point(560.0, 760.0), point(380.0, 560.0), point(750.0, 490.0),
     ]
     :corners => [
-      point(700.0, 700.0), point(1130.0, 790.0), point(1260.0, 520.0), point(1160.0, 180.0),
-      point(700.0, 300.0), point(270.0, 200.0), point(150.0, 480.0), point(200.0, 800.0),
+      point(680.0, 710.0), point(1130.0, 790.0), point(1260.0, 520.0), point(1110.0, 120.0),
+      point(760.0, 270.0), point(210.0, 190.0), point(90.0, 540.0), point(110.0, 800.0),
     ]
+    :moor => [point(270.0, 800.0), point(750.0, 950.0), point(1100.0, 830.0), point(1320.0, 370.0), point(1100.0, 170.0), point(760.0, 400.0), point(460.0, 410.0), point(370.0, 140.0)]
   }
 }
 
@@ -78,5 +81,14 @@ const corners = Layout {
   lofts: [
     point(1220.0, 180.0), point(180.0, 820.0), point(700.0, 340.0), point(180.0, 180.0),
     point(1220.0, 820.0), point(740.0, 680.0),
+  ],
+}
+
+const moor = Layout {
+  truck: point(110.0, 520.0),
+  heading: 0.15,
+  lofts: [
+    point(720.0, 500.0), point(1060.0, 170.0), point(1090.0, 820.0), point(370.0, 810.0),
+    point(340.0, 190.0), point(1230.0, 490.0),
   ],
 }

@@ -1,9 +1,9 @@
 // Where a bird wants to fly, given what it's doing and what it has noticed.
 import ./bird { Bird }
 import ./choice { Senses }
-import ./course { Layout }
 import ./leader { Leader, cruising_speed }
 import ./plane { Point, distance, point, toward }
+import ./scene { Scene }
 import ./senses { Neighborhood }
 
 // The fastest that a bird edges away from a crowd. Any more would fling birds from the truck.
@@ -21,20 +21,21 @@ pub fn wanted_velocity(
   bird: Bird,
   around: Neighborhood,
   senses: Senses,
-  leader: Leader,
+  scene: Scene,
   length: F64,
-  layout: Layout,
 ) -> Point {
+  (leader, layout) = (scene.leader, scene.layout)
   homeward = toward(bird.position, layout.place_of(bird.home))
   elbowing = around.crowding * (elbowing_speed / max(1.0, around.crowding.length()))
+  dodging = elbowing + (scene.falcon?.scare(bird.position) else point(0.0, 0.0))
   match bird.status {
     :following => {
       flockward =
         toward(bird.position, leader.position) * 0.75 + around.flow.normalize_or_zero() * 0.25
       balance = flockward * senses.neighbor_pull + homeward * (senses.home_pull * homeward_lean)
-      balance.normalize_or_zero() * pace(bird, leader, length) + elbowing
+      balance.normalize_or_zero() * pace(bird, leader, length) + dodging
     }
-    :straggling => wheel(bird) + homeward * homeward_drift + elbowing
+    :straggling => wheel(bird) + homeward * homeward_drift + dodging
     :descending(loft) => glide(bird.position, layout.place_of(loft))
     :landed(_) => point(0.0, 0.0)
   }

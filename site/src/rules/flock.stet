@@ -5,9 +5,10 @@ import ./bird { Bird }
 import ./choice { Senses, choose }
 import ./course { Layout }
 import ./flight { wanted_velocity }
-import ./leader { Leader, cruising_speed }
+import ./leader { cruising_speed }
 import ./loft { Loft, flock_size }
 import ./plane { direction, distance, point }
+import ./scene { Scene }
 import ./senses { landing_range, look_around, sense }
 
 // The flock's length, over the square root of the number of birds in it.
@@ -34,15 +35,11 @@ pub fn Flock.new(layout: Layout) -> Flock {
   Flock { birds }
 }
 
-pub fn Flock.senses_of(self, bird: Bird, leader: Leader, layout: Layout) -> Senses {
-  sense(bird, look_around(bird, @birds, leader), layout)
-}
-
 // Every bird decides by where the others were before any of them moved.
-pub fn Flock.step(edit self, leader: Leader, layout: Layout) {
+pub fn Flock.step(edit self, scene: Scene) {
   // A bird leaves the flock exactly when home pulls harder than its neighbors do.
   claim every i, bird in old @birds {
-    senses = (old self).senses_of(bird, leader, layout)
+    senses = sense(bird, look_around(bird, old @birds, scene.leader), scene.layout)
     if bird.status == :following {
       (@birds[i].status != :following) == (senses.home_pull > senses.neighbor_pull)
     }
@@ -56,7 +53,7 @@ pub fn Flock.step(edit self, leader: Leader, layout: Layout) {
   // No bird lands at a loft that it hasn't flown to.
   claim every i, bird in old @birds {
     if @birds[i].status is :landed(loft) and bird.status is not :landed(_) {
-      distance(bird.position, layout.place_of(loft)) <= landing_range
+      distance(bird.position, scene.layout.place_of(loft)) <= landing_range
     }
   }
 
@@ -64,14 +61,14 @@ pub fn Flock.step(edit self, leader: Leader, layout: Layout) {
   claim every i, bird in old @birds { @birds[i].home == bird.home }
 
   length = stretch * F64(@birds.count(bird => bird.status == :following)).sqrt()
-  @birds = @birds.map(bird => stepped(bird, @birds, leader, length, layout))
+  @birds = @birds.map(bird => stepped(bird, @birds, scene, length))
 }
 
-fn stepped(bird: Bird, birds: [Bird], leader: Leader, length: F64, layout: Layout) -> Bird {
+fn stepped(bird: Bird, birds: [Bird], scene: Scene, length: F64) -> Bird {
   if bird.has_landed() { return bird }
-  around = look_around(bird, birds, leader)
-  senses = sense(bird, around, layout)
+  around = look_around(bird, birds, scene.leader)
+  senses = sense(bird, around, scene.layout)
   var next = Bird { ..bird, status: choose(bird.status, bird.home, senses) }
-  next.fly(wanted_velocity(next, around, senses, leader, length, layout))
+  next.fly(wanted_velocity(next, around, senses, scene, length))
   next
 }

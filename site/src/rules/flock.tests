@@ -1,5 +1,5 @@
 import ./course { Course }
-import ./leader { Steering, gentle_bank }
+import ./leader { Leader, Steering, gentle_bank }
 
 // The lofts are out of the way, so only the steering can break up the flock.
 const open_country = Layout {
@@ -15,7 +15,7 @@ fn stragglers_after(legs: [(Steering, Int)]) -> List<Int> {
   for (steering, steps) in legs {
     for _ in 0..steps {
       leader.step(steering)
-      flock.step(leader, open_country)
+      flock.step(Scene { layout: open_country, leader })
     }
 
     counts.push(flock.birds.count(bird => bird.status == :straggling))

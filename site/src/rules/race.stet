@@ -1,10 +1,12 @@
 // One race, from the truck until the last bird lands or the light goes.
 import ./course { Course }
+import ./falcon { Falcon }
 import ./flock { Flock }
-import ./leader { Leader, Steering, steps_a_second }
+import ./leader { Leader, Steering, step_seconds, steps_a_second }
 import ./logbook { Entry, steps_between_entries }
 import ./plane { direction }
 import ./river { Thread, river_of }
+import ./scene { Scene }
 import ./score { Score }
 import ./tally { Tally }
 
@@ -40,6 +42,12 @@ pub fn Race.score(self) -> Score { Score { home: @tally().home, steps: @steps } 
 
 pub fn Race.is_over(self) -> Bool { @steps == daylight_steps or @tally().flying == 0 }
 
+pub fn Race.seconds(self) -> F64 { F64(@steps) * step_seconds }
+
+pub fn Race.falcon(self) -> Falcon? {
+  if @course == :moor { Falcon.at(@seconds()) } else { none }
+}
+
 pub fn Race.seconds_left(self) -> Int { (daylight_steps - @steps).ceil_div(steps_a_second) }
 
 pub fn Race.step(edit self, steering: Steering) {
@@ -53,7 +61,7 @@ pub fn Race.step(edit self, steering: Steering) {
 
   if @is_over() { return }
   @leader.step(steering)
-  @flock.step(@leader, @course.layout())
+  @flock.step(Scene { layout: @course.layout(), leader: @leader, falcon: @falcon() })
   @steps += 1
   if @steps % steps_between_entries == 0 { @logbook.push(Entry.of(@leader, @flock.birds)) }
 }
