@@ -9,6 +9,18 @@ import ./viewport { Viewport }
 // How long the river takes to flow from the truck to its end.
 const flowing_milliseconds = 2400.0
 
+// Until the river has reached its end, there's no finished picture to save.
+pub var is_painted = false
+
+pub action save_picture() {
+  skip if running
+
+  name = "pigeons-{game.race.course.name}.png"
+  picture = await document.element("canvas#river").blob("image/png")
+    else panic("the map couldn't be made into a picture")
+  Files.download(File([picture], name, type: "image/png"))
+}
+
 pub view FinalMap(viewport: Viewport) {
   // The shortest threads are painted last, so that a branch shows where it crosses the main stream.
   var threads = game.race.river().sorted_by(thread => -thread.points.size)
@@ -17,12 +29,14 @@ pub view FinalMap(viewport: Viewport) {
   task paint {
     restart on viewport
 
+    @is_painted = false
     await next_draw()
     pen = document.element("canvas#river").get_context("2d") else return
     fit(pen, viewport)
     paint_night(pen, viewport, game.race)
     await flow(pen)
     paint_legend(pen, viewport, game.race)
+    @is_painted = true
   }
 
   // After a resize, this catches up with where the river had got to.

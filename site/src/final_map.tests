@@ -1,4 +1,4 @@
-import test_tabs { BrowserTab, css, wait }
+import test_tabs { BrowserTab, becomes_true, css, wait }
 
 import ./helpers { color_on, fly_round_valley, start_race, totals }
 
@@ -28,4 +28,17 @@ test "the final map shows the river where the flock flew, and goes when the next
 
   tab.click("Fly it again")
   expect tab.count(css("#river")) == 0 and tab.count(css("#sky")) == 1
+}
+
+test "the map can be saved as a picture, once it's finished" {
+  tab = start_race()
+  wait(1s)
+  tab.click("End")
+  wait(1s)
+  expect tab.is_disabled("Save the map")
+  wait(2s)
+  tab.click("Save the map")
+  expect becomes_true(10s, () => tab.downloads().size == 1)
+  picture = tab.downloads()[0]
+  expect picture.name == "pigeons-valley.png" and picture.body[1..].starts_with("PNG")
 }

@@ -2,6 +2,7 @@
 import icons { Icon }
 
 import ./counts { LoftTable, Totals }
+import ./final_map
 import ./game
 import ./rules/score { Rosette, Score }
 
@@ -35,6 +36,7 @@ pub view Results() {
   <button class="primary start" autofocus on.click={game.start()}>"Fly it again"</button>
   <div class="buttons">
     <button on.click={game.show(game.race.course)}><Icon name={icons.map}/>"Courses"</button>
+    <button disabled={not final_map.is_painted} on.click={final_map.save_picture()}><Icon name={icons.download}/>"Save the map"</button>
   </div>
   <LoftTable/>
 }
