@@ -32,7 +32,9 @@ body { margin: 0; background: var(--night) }
 
 .panel { display: flex; flex-direction: column; gap: 18px; padding: 24px; overflow-y: auto; background: var(--night) }
 .panel > * { flex: none; margin: 0 }
-.panel h1 { font-size: 1.9rem; line-height: 1.08; font-weight: 600 }
+.panel header { display: flex; align-items: center }
+.panel header button { flex: none; color: var(--mist); background: none }
+.panel h1 { flex: 1; margin: 0; font-size: 1.9rem; line-height: 1.08; font-weight: 600 }
 .panel h1.compact { font-size: 1.1rem; color: var(--mist) }
 .panel h2 { font-size: 1.6rem; line-height: 1.15 }
 .lede { font-size: 0.95rem; line-height: 1.5 }

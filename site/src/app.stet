@@ -1,4 +1,6 @@
 // Leading the Pigeons Home: a game in which the player flies at the head of a mixed flock.
+import widgets/tooltips
+
 import ./controls
 import ./game
 import ./panel { Panel }
@@ -12,5 +14,6 @@ view Page() {
   >
     <Stage/>
     <Panel/>
+    <tooltips.Tooltips/>
   </main>
 }

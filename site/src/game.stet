@@ -4,9 +4,12 @@ import storage
 import ./controls
 import ./rules/course { Course }
 import ./rules/leader { step_seconds }
+import ./rules/loft { Loft }
 import ./rules/pilot { Pilot }
 import ./rules/race { Race }
 import ./rules/score { Records }
+import ./rules/tally { Tally }
+import ./sound
 
 // A hidden tab gets no frames, so a longer gap between two counts as this many seconds.
 const longest_frame = 0.25
@@ -41,6 +44,7 @@ pub fn show(course: Course) {
 }
 
 pub fn start() {
+  sound.wake()
   (@race, @overrun) = (Race(@race.course), 0.0)
   count_down()
 }
@@ -103,9 +107,17 @@ fn pass_time(seconds: F64) {
 }
 
 fn step_race() {
+  before = tally_by_loft()
   @race.step(controls.steering)
+  for i, after in tally_by_loft() {
+    if after.home > before[i].home { sound.chime(Loft.all[i]) }
+    if after.wrong_loft > before[i].wrong_loft { sound.thud() }
+  }
+
   if @race.is_over() { end() }
 }
+
+fn tally_by_loft() -> List<Tally> { Loft.all.map(loft => Tally.of_loft(@race.flock.birds, loft)) }
 
 fn step_demonstration() {
   if @race.is_over() { show(@race.course) }

@@ -7,10 +7,16 @@ import ./game
 import ./results { Results }
 import ./rules/advice { advise }
 import ./rules/race { daylight_seconds }
+import ./sound
 
 pub view Panel() {
   <aside class="panel">
-    <h1 class.compact={game.phase != :demonstration}>"Leading the Pigeons Home"</h1>
+    <header>
+      <h1 class.compact={game.phase != :demonstration}>"Leading the Pigeons Home"</h1>
+      <button class="icon ghost" aria-label="Sound" data-tip="Sound" aria-pressed={sound.is_on} on.click={sound.toggle()}>
+        <Icon name={if sound.is_on { icons.volume_2 } else { icons.volume_x }}/>
+      </button>
+    </header>
     match game.phase {
       :demonstration => <Welcome/>
       :countdown | :flying | :paused => <InFlight/>
