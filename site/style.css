@@ -78,6 +78,11 @@ body { margin: 0; background: var(--night) }
 .rosette-silver { background: #d5dae6 }
 .rosette-bronze { background: #dda071 }
 
+dialog.help { color: var(--cream); background: var(--night) }
+.help h2 { font-size: 1.6rem; outline: none }
+.help p { color: var(--mist) }
+.help strong { color: var(--gold) }
+
 @media (max-width: 900px) and (orientation: portrait) {
   .game { grid-template: min(138vw, 66svh) auto / minmax(0, 1fr) }
   .panel { gap: 14px; padding: 16px; overflow: visible }

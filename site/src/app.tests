@@ -26,3 +26,8 @@ test "the first screen shows a flock being led home" {
   wait(10s)
   expect color_on(tab, "#sky", 423.0, 885.0) == "#e5433d"
 }
+
+test "no run of clicks and keys breaks the page" {
+  set_time_limit(180s)
+  open_game().run_random_steps(40)
+}

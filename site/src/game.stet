@@ -54,8 +54,8 @@ pub fn pause() {
   controls.let_go()
 }
 
-pub fn resume() {
-  if @phase == :paused { count_down() }
+pub fn toggle_pause() {
+  if @phase == :paused { count_down() } else { pause() }
 }
 
 // The player can end a race early, and then the birds in the air stay counted as flying.

@@ -4,6 +4,7 @@ import icons { Icon }
 import ./counts { LoftTable, Totals }
 import ./courses { Courses }
 import ./game
+import ./help
 import ./results { Results }
 import ./rules/advice { advise }
 import ./rules/race { daylight_seconds }
@@ -13,8 +14,22 @@ pub view Panel() {
   <aside class="panel">
     <header>
       <h1 class.compact={game.phase != :demonstration}>"Leading the Pigeons Home"</h1>
-      <button class="icon ghost" aria-label="Sound" data-tip="Sound" aria-pressed={sound.is_on} on.click={sound.toggle()}>
+      <button
+        class="icon ghost"
+        aria-label="Sound"
+        data-tip="Sound"
+        aria-pressed={sound.is_on}
+        on.click={sound.toggle()}
+      >
         <Icon name={if sound.is_on { icons.volume_2 } else { icons.volume_x }}/>
+      </button>
+      <button
+        class="icon ghost"
+        aria-label="How to play"
+        data-tip="How to play"
+        on.click={help.open()}
+      >
+        <Icon name={icons.circle_question_mark}/>
       </button>
     </header>
     match game.phase {
@@ -34,7 +49,8 @@ view Welcome() {
     <Icon name={icons.bird}/>"Release the birds"
   </button>
   <p class="hint">
-    "The white bird flies toward your pointer or finger. The arrow keys steer it too."
+    "The white bird flies toward your pointer or finger, so keep that well ahead. "
+    "The arrow keys steer it too."
   </p>
   <Courses/>
 }
@@ -55,7 +71,7 @@ view InFlight() {
   </div>
   <p class="advice" class.urgent={@advice.is_warning}>{@advice.words}</p>
   <div class="buttons">
-    <button on.click={if game.phase == :paused { game.resume() } else { game.pause() }}>
+    <button on.click={game.toggle_pause()}>
       if game.phase == :paused {
         <Icon name={icons.play}/>"Resume"
       } else {

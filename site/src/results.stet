@@ -36,7 +36,9 @@ pub view Results() {
   <button class="primary start" autofocus on.click={game.start()}>"Fly it again"</button>
   <div class="buttons">
     <button on.click={game.show(game.race.course)}><Icon name={icons.map}/>"Courses"</button>
-    <button disabled={not final_map.is_painted} on.click={final_map.save_picture()}><Icon name={icons.download}/>"Save the map"</button>
+    <button disabled={not final_map.is_painted} on.click={final_map.save_picture()}>
+      <Icon name={icons.download}/>"Save the map"
+    </button>
   </div>
   <LoftTable/>
 }

@@ -45,7 +45,10 @@ pub fn Course.marks(self) -> List<Point> {
       point(680.0, 710.0), point(1130.0, 790.0), point(1260.0, 520.0), point(1110.0, 120.0),
       point(760.0, 270.0), point(210.0, 190.0), point(90.0, 540.0), point(110.0, 800.0),
     ]
-    :moor => [point(270.0, 800.0), point(750.0, 950.0), point(1100.0, 830.0), point(1320.0, 370.0), point(1100.0, 170.0), point(760.0, 400.0), point(460.0, 410.0), point(370.0, 140.0)]
+    :moor => [
+      point(270.0, 800.0), point(750.0, 950.0), point(1100.0, 830.0), point(1320.0, 370.0),
+      point(1100.0, 170.0), point(760.0, 400.0), point(460.0, 410.0), point(370.0, 140.0),
+    ]
   }
 }
 

@@ -1,0 +1,28 @@
+// The keyboard's shortcuts. The keys that steer are held down, and are in controls.stet.
+import widgets/shortcuts { Command }
+
+import ./game
+import ./help
+import ./sound
+
+pub type Action = pause | restart | sound | help
+
+pub live all = [
+  Command { id: Action.pause, label: "Pause or resume", keys: "p" },
+  Command { id: Action.restart, label: "Start the race afresh", keys: "r" },
+  Command { id: Action.sound, label: "Sound on or off", keys: "m" },
+  Command { id: Action.help, label: "How to play", keys: "?" },
+]
+
+var listener = shortcuts.Listener()
+
+pub fn press(event: KeyEvent) {
+  if event.repeat { return }
+  chosen = @listener.press(event, @all) else return
+  match chosen {
+    :pause => game.toggle_pause()
+    :restart => game.start()
+    :sound => sound.toggle()
+    :help => help.open()
+  }
+}

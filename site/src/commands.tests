@@ -1,0 +1,28 @@
+import test_tabs { css, wait }
+
+import ./helpers { open_game, start_race }
+
+with test_tabs
+
+test "R starts a race, P pauses and resumes it, and M turns the sound off" {
+  tab = open_game()
+  tab.press("p")
+  expect tab.count(css(".banner")) == 0
+  tab.press("r")
+  tab.press("p")
+  expect tab.texts(css(".banner")) == ["Paused"]
+  tab.press("p")
+  expect tab.texts(css(".banner")) == ["3"]
+  tab.press("m")
+  expect tab.attribute("Sound", "aria-pressed") == "false"
+}
+
+test "asking for help pauses the race, and it stays paused afterward" {
+  tab = start_race()
+  tab.click("How to play")
+  expect tab.is_visible("How to lead pigeons")
+  wait(5s)
+  tab.click("Got it")
+  expect not tab.is_visible("How to lead pigeons")
+  expect tab.is_visible("Paused") and tab.is_visible("90 s to dusk")
+}
