@@ -14,6 +14,7 @@
 }
 
 body { margin: 0; background: var(--night) }
+h2 { font-family: var(--font-heading) }
 
 /* The stage takes all the room that the panel leaves. */
 .game { display: grid; grid-template: 100dvh / minmax(0, 1fr) 340px; color: var(--cream); outline: none }
@@ -80,11 +81,18 @@ body { margin: 0; background: var(--night) }
 
 dialog.help { color: var(--cream); background: var(--night) }
 .help h2 { font-size: 1.6rem; outline: none }
+.help .start { width: 100% }
 .help p { color: var(--mist) }
 .help strong { color: var(--gold) }
 
 @media (max-width: 900px) and (orientation: portrait) {
   .game { grid-template: min(138vw, 66svh) auto / minmax(0, 1fr) }
-  .panel { gap: 14px; padding: 16px; overflow: visible }
-  .panel h1 { font-size: 1.4rem }
+  .panel { gap: 8px; padding: 6px 16px 24px; overflow: visible }
+  .panel h1, .panel h2 { font-size: 1.35rem }
+
+  /* These keep Pause on the screen along with the map. */
+  .course-title { display: none }
+  .totals div { padding: 3px 0 }
+  .totals dd { font-size: 1.4rem }
+  .advice { font-size: 0.95rem }
 }

@@ -31,3 +31,13 @@ test "no run of clicks and keys breaks the page" {
   set_time_limit(180s)
   open_game().run_random_steps(40)
 }
+
+test "on a phone, a race starts with the whole map and Pause in view" {
+  tab = open_game()
+  tab.resize(390, 740)
+  tab.click(css(".courses strong", text: "Falcon Moor"))
+  tab.click("Release the birds")
+  wait(400ms)
+  pause = tab.bounding_box("Pause")
+  expect tab.bounding_box(css(".stage")).y == 0.0 and pause.y + pause.height <= 740.0
+}

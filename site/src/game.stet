@@ -70,7 +70,12 @@ pub fn end() {
   @phase = :finished
 }
 
-fn count_down() { (@phase, @beats_left) = (:countdown, countdown_beats) }
+fn count_down() {
+  (@phase, @beats_left) = (:countdown, countdown_beats)
+
+  // On a phone, the player may have scrolled the map away to reach a button.
+  Window.scroll("html", 0, 0)
+}
 
 // A key that's let go in another window is never reported, and nobody is watching the birds.
 task pause_when_away {

@@ -37,6 +37,11 @@ pub fn paint_flock(
   for bird in birds {
     if bird.has_landed() { continue }
     trace_bird(pen, viewport, pose_of(bird, height_of(bird, layout), seconds, overrun))
+
+    // A pale edge keeps a bird clear of the woods, and of the birds below it.
+    pen.stroke_style = paper
+    pen.line_width = 1.8
+    pen.stroke()
     pen.fill_style = bird.home.color
     pen.fill()
     if bird.status == :straggling { stroke_ring(pen, point(0.0, 0.0), 12.0, "{ink}80", 1.2) }

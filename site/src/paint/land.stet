@@ -13,7 +13,7 @@ const crops: [Str; 8] = [
   "#dfe5bd", "#d3deb0", "#e9e7c0", "#efe6bf", "#cbd9ab", "#e3e8c6", "#e8dcb8", "#d9e2b8",
 ]
 
-const leaves: [Str; 3] = ["#9db88a", "#a9c092", "#91ae85"]
+const leaves: [Str; 3] = ["#adc498", "#b7cb9f", "#a3bc93"]
 
 // The corners run clockwise from the top left.
 data Field { corners: [Point; 4] }
