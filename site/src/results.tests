@@ -1,6 +1,7 @@
 import test_tabs { BrowserTab, css, wait }
 
 import ./helpers { aim_at, open_game, start_race, totals }
+import ./rules/race { Race }
 
 with test_tabs
 
@@ -55,4 +56,30 @@ test "a saved record that can't be true isn't shown" {
   tab.store(:local, "records", `{"best":{"valley":{"home":201,"steps":30}}}`)
   tab.reload()
   expect tab.is_visible("Release the birds") and records_shown(tab).is_empty()
+}
+
+test "a double click on End doesn't throw the map away" {
+  tab = start_race()
+  tab.resize(each(390, 1260), 800)
+  wait(1s)
+  tab.double_click("End")
+  expect tab.count(css("#river")) == 1
+}
+
+test "at dusk the race ends by itself, and the birds that are out still count as flying" {
+  set_time_limit(300s)
+  tab = open_game()
+  tab.click("Release the birds")
+  tab.key_down("left")
+  tab.key_down("down")
+  wait(91200ms)
+  expect tab.is_visible("1 s to dusk")
+  wait(2s)
+  expect tab.is_visible("Empty perches tonight") and tab.has_text(css(".verdict"), "in 90.0 s.")
+
+  // The same race is flown again here, without the page.
+  var race = Race(:valley)
+  while not race.is_over() { race.step(:bank(-1.0)) }
+  tally = race.tally()
+  expect tally.flying > 0 and totals(tab) == [tally.flying, tally.home, tally.wrong_loft]
 }
