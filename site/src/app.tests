@@ -41,3 +41,15 @@ test "on a phone, a race starts with the whole map and Pause in view" {
   pause = tab.bounding_box("Pause")
   expect tab.bounding_box(css(".stage")).y == 0.0 and pause.y + pause.height <= 740.0
 }
+
+test "with reduced motion, nothing flies until the player starts" {
+  set_time_limit(120s)
+  tab = open_game()
+  tab.set_reduced_motion(true)
+  tab.reload()
+  wait(8s)
+  expect color_on(tab, "#sky", 423.0, 885.0) == ""
+  tab.click("Release the birds")
+  wait(10s)
+  expect color_on(tab, "#sky", 423.0, 885.0) == "#e5433d"
+}

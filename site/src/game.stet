@@ -88,6 +88,9 @@ task pause_when_away {
 task keep_time {
   run while @phase is :demonstration | :countdown | :flying
 
+  // Someone who has asked for less motion gets none until they start a race.
+  if Window.matches_media("(prefers-reduced-motion: reduce)") { await until @is_steering }
+
   var last_frame = await Window.next_frame()
   loop {
     now = await Window.next_frame()

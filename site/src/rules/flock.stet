@@ -57,6 +57,12 @@ pub fn Flock.step(edit self, scene: Scene) {
     }
   }
 
+  // A bird in the flock is safe: its next step can't take it down to a strange loft.
+  claim every i, bird in old @birds {
+    if bird.status == :following {
+      @birds[i].status is :following | :straggling or @birds[i].status == :descending(bird.home)
+    }
+  }
   // No bird changes its home.
   claim every i, bird in old @birds { @birds[i].home == bird.home }
 

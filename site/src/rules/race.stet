@@ -34,6 +34,7 @@ pub fn Race.new(course: Course) -> Race {
 
 pub fn Race.tally(self) -> Tally {
   claim result.flying + result.home + result.wrong_loft == 200
+  claim result.home == @flock.birds.count(bird => bird.status == :landed(bird.home))
 
   Tally.of(@flock.birds)
 }
