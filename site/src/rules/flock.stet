@@ -63,6 +63,7 @@ pub fn Flock.step(edit self, scene: Scene) {
       @birds[i].status is :following | :straggling or @birds[i].status == :descending(bird.home)
     }
   }
+
   // No bird changes its home.
   claim every i, bird in old @birds { @birds[i].home == bird.home }
 
