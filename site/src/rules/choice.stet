@@ -28,6 +28,11 @@ pub fn choose(status: Status, home: Loft, senses: Senses) -> Status {
   // A bird that has landed stays where it is.
   claim if status is :landed(_) { result == status }
 
+  // A bird that has begun to go down can't be called back, even by the sight of its own loft.
+  claim if status is :descending(loft) {
+    result == (if senses.is_at_landing { :landed(loft) } else { status })
+  }
+
   // A bird lands only at the loft that it was descending to, and only once it's there.
   claim if result is :landed(loft) and result != status {
     status == :descending(loft) and senses.is_at_landing
@@ -36,6 +41,25 @@ pub fn choose(status: Status, home: Loft, senses: Senses) -> Status {
   // Only a straggler can be led astray, so a bird that's kept in the flock is safe.
   claim if result is :descending(loft) and loft != home and result != status {
     status == :straggling
+  }
+
+  // Even then, it takes a lure to that very loft, which pulls harder than a home that's out of
+  // sight.
+  claim if result is :descending(loft) and loft != home and result != status {
+    senses.lure is some(lure)
+      and lure.loft == loft
+      and lure.pull > senses.home_pull
+      and not senses.sees_home
+  }
+
+  // A bird that's loose, or has just come loose, goes down to its own loft as soon as it sees it.
+  claim if status == :straggling or (status == :following and result != :following) {
+    if senses.sees_home { result == :descending(home) }
+  }
+
+  // A straggler is never gathered while its home pulls harder than its neighbors do.
+  claim if status == :straggling and result == :following {
+    not (senses.home_pull > senses.neighbor_pull)
   }
 
   match status {

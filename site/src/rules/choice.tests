@@ -29,3 +29,19 @@ test "a bird on its way down can't be called back, and lands when it gets there"
   arrived = Senses { ..pulled(0.3, 0.9), is_at_landing: true }
   expect choose(:descending(:poppy), :fern, arrived) == :landed(:poppy)
 }
+
+test "neither the sight of home nor another lure turns a bird that's on its way down" {
+  tempted = Senses {
+    ..pulled(1.0, 0.0),
+    sees_home: each(true, false),
+    lure: Lure { loft: :thistle, pull: 9.0 },
+  }
+
+  expect choose(:descending(:poppy), :fern, tempted) == :descending(:poppy)
+}
+
+test "a straggler that sees home ignores the flock and any lure, and else prefers the flock" {
+  torn = Senses { ..pulled(0.3, 0.9), lure: Lure { loft: :poppy, pull: 9.0 } }
+  expect choose(:straggling, :fern, Senses { ..torn, sees_home: true }) == :descending(:fern)
+  expect choose(:straggling, :fern, torn) == :following
+}

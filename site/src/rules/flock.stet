@@ -50,6 +50,14 @@ pub fn Flock.step(edit self, scene: Scene) {
     if bird.status is :landed(_) { identical(@birds[i], bird) }
   }
 
+  // A bird that has begun to go down to a loft keeps on, and lands once it's there.
+  claim every i, bird in old @birds {
+    if bird.status is :descending(loft) {
+      is_there = distance(bird.position, scene.layout.place_of(loft)) <= landing_range
+      @birds[i].status == (if is_there { :landed(loft) } else { bird.status })
+    }
+  }
+
   // No bird lands at a loft that it hasn't flown to.
   claim every i, bird in old @birds {
     if @birds[i].status is :landed(loft) and bird.status is not :landed(_) {
