@@ -4,10 +4,11 @@ import ./falcon { Falcon }
 import ./flock { Flock }
 import ./leader { Leader, Steering, step_seconds, steps_a_second }
 import ./logbook { Entry, steps_between_entries }
-import ./plane { direction }
+import ./plane { direction, distance }
 import ./river { Thread, river_of }
 import ./scene { Scene }
 import ./score { Score }
+import ./senses { landing_range, look_around, sense }
 import ./tally { Tally }
 
 pub const daylight_seconds = 90
@@ -25,6 +26,9 @@ pub type Race {
   claim 0 <= @steps <= daylight_steps
 
 pub fn Race.new(course: Course) -> Race {
+  claim result.course == course and result.steps == 0
+  claim every bird in result.flock.birds { bird.status == :following }
+
   layout = course.layout()
   flock = Flock(layout)
   position = layout.truck + direction(layout.heading) * head_start
@@ -33,15 +37,30 @@ pub fn Race.new(course: Course) -> Race {
 }
 
 pub fn Race.tally(self) -> Tally {
+  // Every bird is counted exactly once, and under the right heading.
   claim result.flying + result.home + result.wrong_loft == 200
+  claim result.flying == @flock.birds.count(bird => bird.status is not :landed(_))
   claim result.home == @flock.birds.count(bird => bird.status == :landed(bird.home))
+  claim result.wrong_loft
+    == @flock.birds.count(bird => bird.status is :landed(loft) and loft != bird.home)
+  claim result.stragglers == @flock.birds.count(bird => bird.status == :straggling)
 
   Tally.of(@flock.birds)
 }
 
-pub fn Race.score(self) -> Score { Score { home: @tally().home, steps: @steps } }
+pub fn Race.score(self) -> Score {
+  claim result.home == @flock.birds.count(bird => bird.status == :landed(bird.home))
+  claim result.steps == @steps
 
-pub fn Race.is_over(self) -> Bool { @steps == daylight_steps or @tally().flying == 0 }
+  Score { home: @tally().home, steps: @steps }
+}
+
+pub fn Race.is_over(self) -> Bool {
+  claim result
+    == (@steps == 90 * steps_a_second or every bird in @flock.birds { bird.status is :landed(_) })
+
+  @steps == daylight_steps or @tally().flying == 0
+}
 
 pub fn Race.seconds(self) -> F64 { F64(@steps) * step_seconds }
 
@@ -51,11 +70,48 @@ pub fn Race.falcon(self) -> Falcon? {
 
 pub fn Race.seconds_left(self) -> Int { (daylight_steps - @steps).ceil_div(steps_a_second) }
 
+// This is what the page calls, so the flock's rules are claimed again here, for any steering.
 pub fn Race.step(edit self, steering: Steering) {
-  // However the player steers, a bird that's home stays home.
+  // A bird leaves the flock exactly when home pulls harder than its neighbors do. The leader moves
+  // first, so the birds go by where it is now.
   claim every i, bird in old @flock.birds {
-    if bird.status == :landed(bird.home) { identical(@flock.birds[i], bird) }
+    senses = sense(bird, look_around(bird, old @flock.birds, @leader), @course.layout())
+    if bird.status == :following and not old @is_over() {
+      (@flock.birds[i].status != :following) == (senses.home_pull > senses.neighbor_pull)
+    }
   }
+
+  // A bird that has landed stays just as it is, whether it's home or at the wrong loft.
+  claim every i, bird in old @flock.birds {
+    if bird.status is :landed(_) { identical(@flock.birds[i], bird) }
+  }
+
+  // A bird that has begun to go down to a loft keeps on, and lands once it's there.
+  claim every i, bird in old @flock.birds {
+    if bird.status is :descending(loft) and not old @is_over() {
+      is_there = distance(bird.position, @course.layout().place_of(loft)) <= landing_range
+      @flock.birds[i].status == (if is_there { :landed(loft) } else { bird.status })
+    }
+  }
+
+  // No bird lands at a loft that it hasn't flown to.
+  claim every i, bird in old @flock.birds {
+    if @flock.birds[i].status is :landed(loft) and bird.status is not :landed(_) {
+      distance(bird.position, @course.layout().place_of(loft)) <= landing_range
+    }
+  }
+
+  // A bird in the flock is safe: its next step can't take it down to a strange loft.
+  claim every i, bird in old @flock.birds {
+    after = @flock.birds[i].status
+    if bird.status == :following {
+      after is :following | :straggling or after == :descending(bird.home)
+    }
+  }
+
+  // No bird changes its home, and no race its course.
+  claim every i, bird in old @flock.birds { @flock.birds[i].home == bird.home }
+  claim @course == old @course
 
   // A result can't change, and until there is one, every step brings dusk nearer.
   claim if old @is_over() { identical(self, old self) } else { @steps == old @steps + 1 }

@@ -30,6 +30,10 @@ pub fn Tally.of(birds: [Bird]) -> Tally {
 // Counts the birds that belong to a loft, wherever they are.
 pub fn Tally.of_loft(birds: [Bird], loft: Loft) -> Tally {
   claim result.flying + result.home + result.wrong_loft == birds.count(bird => bird.home == loft)
+  claim result.flying == birds.count(bird => bird.home == loft and bird.status is not :landed(_))
+  claim result.home == birds.count(bird => bird.home == loft and bird.status == :landed(loft))
+  claim result.wrong_loft
+    == birds.count(bird => bird.home == loft and bird.status is :landed(other) and other != loft)
 
   Tally.of(birds.filter(bird => bird.home == loft))
 }
