@@ -6,7 +6,7 @@ import ./rules/course { Course }
 pub view Courses() {
   <div class="courses" role="group" aria-label="Courses">
     for course in Course.all {
-      best = game.records.best.get(course.name)
+      best = game.records.best_on(course)
       <button class="plain" aria-pressed={course == game.race.course} on.click={game.show(course)}>
         <strong>{course.title}</strong>
         if best?.rosette() is some(rosette) { <RosetteBadge rosette={rosette}/> }

@@ -1,6 +1,6 @@
 import test_tabs { css, wait }
 
-import ./helpers { color_on, open_game }
+import ./helpers { choose_course, color_on, open_game }
 
 with test_tabs
 
@@ -23,4 +23,20 @@ test "the falcon is drawn over the moor, and nowhere else" {
   wait(400ms)
   expect color_on(tab, "#sky", 897.0, 679.0)
     == (if title == "Falcon Moor" { "#4a3222" } else { "" })
+}
+
+test "restarting, flying again and going back to the list all keep the course" {
+  tab = open_game()
+  choose_course(tab, :corners)
+  tab.click("Release the birds")
+  tab.click("Restart")
+  for next in ["Fly it again", "Courses"] {
+    wait(3s)
+    expect tab.texts(css("h2")) == ["Four Corners"]
+    tab.click("End")
+    wait(1s)
+    tab.click(next)
+  }
+
+  expect tab.texts(css(".courses [aria-pressed=true] strong")) == ["Four Corners"]
 }

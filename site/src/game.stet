@@ -66,7 +66,7 @@ pub fn end() {
   }
 
   (course, score) = (@race.course, @race.score())
-  @is_new_record = @saved.change(it => it.enter(course.name, score))
+  @is_new_record = @saved.change(it => it.enter(course, score))
   @phase = :finished
 }
 

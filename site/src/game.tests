@@ -1,6 +1,7 @@
 import test_tabs { BrowserTab, css, wait }
 
-import ./helpers { open_game, start_race, totals }
+import ./helpers { color_on, open_game, start_race, totals }
+import ./rules/pilot { fly_whole_race }
 
 with test_tabs
 
@@ -45,4 +46,16 @@ test "a restart puts every bird back in the truck, even from a pause" {
   tab.click("Pause")
   tab.double_click("Restart")
   expect totals(tab) == [200, 0, 0] and clock(tab) == ["90 s to dusk"] and tab.is_visible("Pause")
+}
+
+test "the demonstration starts over when it's done, and sets no record" {
+  set_time_limit(300s)
+  tab = open_game()
+  wait(Duration.from_ms(fly_whole_race(:valley).steps * 1000 / 30) - 1s)
+
+  // This is the first seat on Poppy's perches.
+  expect color_on(tab, "#sky", 423.0, 885.0) == "#e5433d"
+  wait(2s)
+  expect color_on(tab, "#sky", 423.0, 885.0) == ""
+  expect tab.is_visible("Release the birds") and tab.stored(:local, "records") is none
 }

@@ -1,5 +1,7 @@
 import test_tabs { BrowserTab, css, open_blank_tab, wait }
 
+import ./rules/course { Course }
+
 // In this window the map is drawn at half size, with its corner 110 pixels across and 10 down.
 pub fn open_game() -> BrowserTab {
   tab = open_blank_tab()
@@ -22,6 +24,10 @@ pub fn start_race() -> BrowserTab {
   tab.click("Release the birds")
   wait(2s)
   tab
+}
+
+pub fn choose_course(tab: BrowserTab, course: Course) {
+  tab.click(css(".courses strong", text: course.title))
 }
 
 pub fn aim_at(tab: BrowserTab, x: F64, y: F64) {

@@ -1,6 +1,7 @@
 import test_tabs { BrowserTab, css, wait }
 
-import ./helpers { aim_at, open_game, start_race, totals }
+import ./helpers { aim_at, choose_course, open_game, start_race, totals }
+import ./rules/course { Course }
 import ./rules/race { Race }
 
 with test_tabs
@@ -42,6 +43,48 @@ test "beating a saved record says so" {
   tab.click("Courses")
   expect records_shown(tab) == ["Your best: 34 home in 9.2 s", "Your best: 190 home in 50.0 s"]
   expect tab.texts(css(".courses .rosette")) == ["Silver"]
+}
+
+test "a race is saved under the course that it was flown on, and no other" {
+  set_time_limit(120s)
+  course = each(Course.all)
+  tab = open_game()
+  choose_course(tab, course)
+  tab.click("Release the birds")
+  wait(3s)
+  tab.click("End")
+  expect tab.stored(:local, "records") == `{"best":{"` + course.name + `":{"home":0,"steps":36}}}`
+
+  tab.reload()
+  expect tab.texts(css(".courses button:has(.record) strong")) == [course.title]
+  expect records_shown(tab) == ["Your best: 0 home in 1.2 s"]
+}
+
+test "tabs that race at the same time don't spoil each other's records" {
+  set_time_limit(120s)
+  tabs = [open_game(), open_game(), open_game()]
+  choose_course(tabs[1], :moor)
+  for tab in tabs { tab.click("Release the birds") }
+  wait(2s)
+  for tab in tabs {
+    wait(1s)
+    tab.click("End")
+  }
+
+  // The third tab took longer over the valley than the first did.
+  for tab in tabs {
+    tab.click("Courses")
+    expect records_shown(tab) == ["Your best: 0 home in 1.2 s", "Your best: 0 home in 2.2 s"]
+  }
+}
+
+test "a race still ends with its map when there's no room to save it" {
+  tab = start_race()
+  tab.set_storage_full(true)
+  wait(1s)
+  tab.click("End")
+  expect tab.count(css("#river")) == 1 and tab.stored(:local, "records") is none
+  expect tab.texts(css(".verdict p")) == ["0 home in 1.2 s. 150 more for bronze."]
 }
 
 test "ending a race before it has begun goes back to the courses, with no record" {

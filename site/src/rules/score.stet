@@ -1,6 +1,7 @@
 // How races are ranked.
 import json { Json }
 
+import ./course { Course }
 import ./leader { steps_a_second }
 
 pub table Rosette | label: Str | birds_home: Int {
@@ -19,6 +20,13 @@ pub fn Score.rosette(self) -> Rosette? {
 pub fn Score.time(self) -> Text { "{(F64(@steps) / F64(steps_a_second)).to_fixed(1)} s" }
 
 pub fn Score.beats(self, other: Score) -> Bool {
+  // Birds home count first, and time only settles a tie.
+  claim if @home == other.home {
+    result == (@steps < other.steps)
+  } else {
+    result == (@home > other.home)
+  }
+
   @home > other.home or (@home == other.home and @steps < other.steps)
 }
 
@@ -26,17 +34,31 @@ pub fn Score.beats(self, other: Score) -> Bool {
 pub data Records { best: Map<Text, Score> = Map() }
 pub Records is Json
 
+pub fn Records.best_on(self, course: Course) -> Score? { @best.get(course.name) }
+
 // Returns true if the score is better than one that was there before.
-pub fn Records.enter(edit self, course: Str, score: Score) -> Bool {
+pub fn Records.enter(edit self, course: Course, score: Score) -> Bool {
   // A record never gets worse, on this course or any other.
   claim every name, before in old @best {
     @best.get(name) is some(after) and after.home >= before.home and not before.beats(after)
   }
 
-  claim @best.get(course) is some(record) and not score.beats(record)
+  claim @best_on(course) is some(record) and not score.beats(record)
 
-  had_record = @best.has(course)
-  if @best.get(course) is some(record) and not score.beats(record) { return false }
-  @best[course] = score
+  // The score becomes its course's record if it's the first or the best, and is never another's.
+  claim result == (old @best_on(course) is some(before) and score.beats(before))
+  claim if result or old @best_on(course) is none {
+    @best_on(course) == score
+  } else {
+    identical(self, old self)
+  }
+
+  claim every other: Course {
+    if other != course { @best_on(other) == (old self).best_on(other) }
+  }
+
+  had_record = @best.has(course.name)
+  if @best_on(course) is some(record) and not score.beats(record) { return false }
+  @best[course.name] = score
   had_record
 }

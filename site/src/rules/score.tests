@@ -6,11 +6,14 @@ test "gold takes every bird, silver 185 and bronze 150" {
 
 test "birds count before time does, and each course has its own record" {
   var records = Records {}
-  expect not records.enter("valley", Score { home: 190, steps: 900 })
-  expect not records.enter("valley", Score { home: 189, steps: 500 })
-  expect not records.enter("valley", Score { home: 190, steps: 900 })
-  expect records.enter("valley", Score { home: 190, steps: 899 })
-  expect records.enter("valley", Score { home: 191, steps: 1245 })
-  expect not records.enter("village", Score { home: 200, steps: 100 })
+  expect not records.enter(:valley, Score { home: 190, steps: 900 })
+  expect not records.enter(:valley, Score { home: 189, steps: 500 })
+  expect not records.enter(:valley, Score { home: 190, steps: 900 })
+  expect records.enter(:valley, Score { home: 190, steps: 899 })
+  expect records.enter(:valley, Score { home: 191, steps: 1245 })
+  expect not records.enter(:village, Score { home: 200, steps: 100 })
   expect records.best.get("valley")?.time() == "41.5 s"
 }
+
+// A course that was renamed would lose the records that players have already saved.
+expect Course.all.map(course => course.name) == ["valley", "village", "corners", "moor"]
