@@ -1,6 +1,11 @@
 import test_tabs { BrowserTab, becomes_true, css, wait }
 
-import ./helpers { color_on, fly_round_valley, start_race, totals }
+import ./helpers {
+  aim_at, choose_course, color_on, fly_round_valley, open_game, start_race, totals, whiteness_on,
+}
+import ./rules/course { Course }
+import ./rules/loft { Loft }
+import ./rules/race { Race }
 
 with test_tabs
 
@@ -31,6 +36,7 @@ test "the final map shows the river where the flock flew, and goes when the next
 }
 
 test "the map can be saved as a picture, once it's finished" {
+  set_time_limit(120s)
   tab = start_race()
   wait(1s)
   tab.click("End")
@@ -41,4 +47,86 @@ test "the map can be saved as a picture, once it's finished" {
   expect becomes_true(10s, () => tab.downloads().size == 1)
   picture = tab.downloads()[0]
   expect picture.name == "pigeons-valley.png" and picture.body[1..].starts_with("PNG")
+
+  // The land is the same in every race, so this shows that it's the river that's saved.
+  tab.click("Fly it again")
+  wait(4s)
+  tab.click("End")
+  wait(1s)
+  expect tab.is_disabled("Save the map")
+  wait(2s)
+  tab.click("Save the map")
+  expect becomes_true(10s, () => tab.downloads().size == 2)
+  expect tab.downloads()[1].body != picture.body
+}
+
+// Which pixels are lit along a line through a caption. In any font, the same words light the same
+// ones, and other words light others.
+fn lettering(tab: BrowserTab, x: F64, y: F64, pixels: Size) -> List<Bool> {
+  List.filled_by(pixels, i => whiteness_on(tab, "#river", x + F64(2 * i - pixels), y) > 140)
+}
+
+data Captions { poppy: List<Bool>, foxglove: List<Bool>, foot: List<Bool> }
+
+fn end_and_read(tab: BrowserTab) -> Captions {
+  tab.click("End")
+  wait(3s)
+  Captions {
+    poppy: lettering(tab, 480.0, 886.0, 50),
+    foxglove: lettering(tab, 230.0, 236.0, 50),
+    foot: lettering(tab, 700.0, 984.0, 100),
+  }
+}
+
+test "the map's captions change with the birds that are home, and with no other count" {
+  set_time_limit(180s)
+  tab = start_race()
+  none_home = end_and_read(tab)
+  expect totals(tab) == [200, 0, 0]
+
+  tab.click("Fly it again")
+  wait(2s)
+  aim_at(tab, 1300.0, 950.0)
+  wait(9s)
+  careful = end_and_read(tab)
+  expect totals(tab) == [166, 34, 0]
+
+  // This turn comes late enough for all of Poppy's birds to get home too.
+  tab.click("Fly it again")
+  wait(5800ms)
+  aim_at(tab, 100.0, 990.0)
+  wait(8s)
+  careless = end_and_read(tab)
+  expect totals(tab)[1] == 34 and totals(tab)[2] >= 20
+
+  expect careless == careful
+  expect careful.poppy != none_home.poppy and careful.foot != none_home.foot
+  expect careful.foxglove == none_home.foxglove and careful.foxglove.has(true)
+}
+
+test "another course's map has its own lofts and file name, and a dot for each bird that's out" {
+  set_time_limit(120s)
+  tab = open_game()
+  choose_course(tab, :village)
+  tab.click("Release the birds")
+  wait(4s)
+  tab.click("End")
+  wait(3s)
+  for loft in Loft.all {
+    place = Course.village.layout().place_of(loft)
+    expect color_on(tab, "#river", place.x - 5.0, place.y - 18.0) == loft.color
+  }
+
+  // The last bird is painted on top. Some of the rest are hidden, but chance would match one in
+  // six.
+  var race = Race(:village)
+  for _ in 0..66 { race.step(:straight) }
+  seen = race.flock.birds.map(
+    bird => color_on(tab, "#river", bird.position.x, bird.position.y) == bird.home.color
+  )
+  expect seen[199] and seen.count(is_seen => is_seen) > 100
+
+  tab.click("Save the map")
+  expect becomes_true(10s, () => tab.downloads().size == 1)
+  expect tab.downloads()[0].name == "pigeons-village.png"
 }

@@ -1,4 +1,4 @@
-import test_tabs { BrowserTab, css, open_blank_tab, wait }
+import test_tabs { BrowserTab, TestColor, css, open_blank_tab, wait }
 
 import ./rules/course { Course }
 
@@ -12,10 +12,21 @@ pub fn open_game() -> BrowserTab {
   tab
 }
 
+pub fn pixel_on(tab: BrowserTab, canvas: Str, x: F64, y: F64) -> TestColor {
+  tab.color_at(css(canvas), 110.0 + x / 2.0, 10.0 + y / 2.0)
+}
+
 // The color that a canvas has at a place on the map, as in "#e5433d", or "" where it's clear.
 pub fn color_on(tab: BrowserTab, canvas: Str, x: F64, y: F64) -> Text {
-  color = tab.color_at(css(canvas), 110.0 + x / 2.0, 10.0 + y / 2.0)
+  color = pixel_on(tab, canvas, x, y)
   if color.a == 0 { "" } else { "#{color.r.hex(2)}{color.g.hex(2)}{color.b.hex(2)}" }
+}
+
+// How much of a place's weakest primary color there is: 255 for white, and about 100 or less for a
+// loft's color.
+pub fn whiteness_on(tab: BrowserTab, canvas: Str, x: F64, y: F64) -> Int {
+  color = pixel_on(tab, canvas, x, y)
+  min(color.r, min(color.g, color.b))
 }
 
 // Opens the game and starts a race, which is then 0.2 seconds past its countdown.

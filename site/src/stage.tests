@@ -1,8 +1,11 @@
-import test_tabs { wait }
+import test_tabs { BrowserTab, css, wait }
 
-import ./helpers { aim_at, color_on, start_race }
+import ./helpers { aim_at, choose_course, color_on, open_game, pixel_on, start_race, whiteness_on }
 import ./rules/loft { Loft }
+import ./rules/plane { Point, direction }
 import ./rules/race { Race }
+import ./rules/senses { Neighborhood, sense }
+import ./rules/bird { Bird }
 
 with test_tabs
 
@@ -22,6 +25,65 @@ test "the birds are drawn where they're flying, each in its loft's color" {
     bird => color_on(tab, "#sky", bird.position.x, bird.position.y) == bird.home.color
   )
   expect seen > 67
+}
+
+// The seam between a bird's halves is a shade off white. The dots ahead of it have cream edges,
+// at 240.
+fn is_white(tab: BrowserTab, place: Point) -> Bool {
+  whiteness_on(tab, "#sky", place.x, place.y) >= 250
+}
+
+test "the white leader is drawn where it's flying, all through a turn" {
+  set_time_limit(120s)
+  tab = open_game()
+  tab.click("Release the birds")
+  tab.key_down("left")
+  wait(1800ms)
+
+  var leader = Race(:valley).leader
+  for _ in 0..4 {
+    expect is_white(tab, leader.position)
+
+    // Its tail is behind it, and narrow.
+    ahead = direction(leader.heading)
+    tail = leader.position - ahead * 13.0
+    expect is_white(tab, tail)
+    expect not is_white(tab, tail + ahead.perpendicular() * 9.0)
+
+    wait(1s)
+    for _ in 0..30 { leader.step(:bank(-0.3)) }
+  }
+}
+
+// Whether a bird that was at this place would see its loft, and so peel away.
+fn sees_home(loft: Loft, course: Course, place: Point) -> Bool {
+  bird = Bird { home: loft, position: place, velocity: point(0.0, 0.0) }
+  sense(bird, Neighborhood {}, course.layout()).sees_home
+}
+
+// The land is pale, so only a ring's dots have much color.
+fn is_vivid(tab: BrowserTab, place: Point) -> Bool {
+  color = pixel_on(tab, "#land", place.x, place.y)
+  max(color.r, max(color.g, color.b)) - min(color.r, min(color.g, color.b)) > 85
+}
+
+test "each ring is drawn just where its loft's birds begin to peel away" {
+  set_time_limit(120s)
+  course = each(Course.all)
+  tab = open_game()
+  choose_course(tab, course)
+  wait(400ms)
+  for loft in Loft.all {
+    center = course.layout().place_of(loft)
+    expect sees_home(loft, course, center + point(119.0, 0.0))
+    expect not sees_home(loft, course, center + point(121.0, 0.0))
+
+    // The ring is dotted, so this looks along a short arc.
+    for radius in [114.0, 120.0, 126.0] {
+      arc = List.filled_by(12, i => center + direction(F64(i) * 0.012) * radius)
+      expect arc.any(place => is_vivid(tab, place)) == (radius == 120.0)
+    }
+  }
 }
 
 test "a stranger perches after a loft's own birds, and keeps its own color" {

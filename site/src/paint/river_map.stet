@@ -58,21 +58,32 @@ pub fn paint_legend(pen: Pen, viewport: Viewport, race: Race) {
   }
 
   paint_truck(pen, viewport, layout)
-  for loft in Loft.all {
-    stand_at(pen, viewport, layout.place_of(loft))
-    caption(pen, loft.label, -34.0, paper, night)
-    caption(pen, "{Tally.of_loft(birds, loft).home} of {loft.birds}", 34.0, paper, night)
-    pen.scale(0.7, 0.7)
-    paint_loft(pen, loft)
-  }
+  for loft in Loft.all { paint_counted_loft(pen, viewport, race, loft) }
+  paint_title(pen, viewport, race)
+}
+
+fn paint_counted_loft(pen: Pen, viewport: Viewport, race: Race, loft: Loft) {
+  // A test can't read a canvas's words, so they're claimed: a loft's name, and its birds that are
+  // home.
+  spec home = race.flock.birds.count(bird => bird.home == loft and bird.status == :landed(loft))
+  claim caption(words: loft.label) called and caption(words: "{home} of {loft.birds}") called
+  claim caption.calls.size == 2
+
+  stand_at(pen, viewport, race.course.layout().place_of(loft))
+  caption(pen, loft.label, -34.0, paper, night)
+  caption(pen, "{Tally.of_loft(race.flock.birds, loft).home} of {loft.birds}", 34.0, paper, night)
+  pen.scale(0.7, 0.7)
+  paint_loft(pen, loft)
+}
+
+fn paint_title(pen: Pen, viewport: Viewport, race: Race) {
+  // The map's foot names the course, and counts the birds that are at their own lofts.
+  spec home = race.flock.birds.count(bird => bird.status == :landed(bird.home))
+  claim caption(words: "{race.course.title} · {home} of 200 home") called
+  claim caption.calls.size == 1
 
   foot = point(viewport.width / 2.0, viewport.height - 14.0)
   set_frame(pen, viewport, foot, point(viewport.figure_scale(), 0.0))
-  caption(
-    pen,
-    "{race.course.title} · {race.tally().home} of {birds.size} home",
-    0.0,
-    "#b4b9d9",
-    night,
-  )
+  words = "{race.course.title} · {race.tally().home} of {race.flock.birds.size} home"
+  caption(pen, words, 0.0, "#b4b9d9", night)
 }
