@@ -18,7 +18,10 @@ pub fn pixel_on(tab: BrowserTab, canvas: Str, x: F64, y: F64) -> TestColor {
 
 // The color that a canvas has at a place on the map, as in "#e5433d", or "" where it's clear.
 pub fn color_on(tab: BrowserTab, canvas: Str, x: F64, y: F64) -> Text {
-  color = pixel_on(tab, canvas, x, y)
+  name_of(pixel_on(tab, canvas, x, y))
+}
+
+pub fn name_of(color: TestColor) -> Text {
   if color.a == 0 { "" } else { "#{color.r.hex(2)}{color.g.hex(2)}{color.b.hex(2)}" }
 }
 

@@ -35,6 +35,12 @@ view Canvases() {
   fn watch_size(element: HTMLElement) {
     measure(element)
     ResizeObserver(_ => measure(element)).observe(element)
+
+    // A window that's moved to another screen can keep its size, and have a new pixel ratio.
+    loop {
+      _ = await window.match_media("(resolution: {window.device_pixel_ratio}dppx)").next_change()
+      measure(element)
+    }
   }
 
   fn aim(event: PointerEvent) {
@@ -44,7 +50,7 @@ view Canvases() {
   <div
     class="canvases"
     class.steering={game.is_steering}
-    on.mount={watch_size(element)}
+    on.mount={await watch_size(element)}
     on.pointerdown={aim(event)}
     on.pointermove={aim(event)}
     on.pointerleave={controls.point_at(none)}

@@ -1,6 +1,8 @@
 import test_tabs { BrowserTab, css, wait }
 
-import ./helpers { aim_at, choose_course, color_on, open_game, pixel_on, start_race, whiteness_on }
+import ./helpers {
+  aim_at, choose_course, color_on, name_of, open_game, pixel_on, start_race, whiteness_on,
+}
 import ./rules/loft { Loft }
 import ./rules/plane { Point, direction }
 import ./rules/race { Race }
@@ -97,4 +99,44 @@ test "a stranger perches after a loft's own birds, and keeps its own color" {
   expect color_on(tab, "#sky", 423.0, 885.0) == Loft.poppy.color
   stranger = color_on(tab, "#sky", 423.0, 924.0)
   expect Loft.all.any(loft => loft != :poppy and loft.color == stranger)
+}
+
+test "the canvases are painted afresh when the window moves to a finer or a coarser screen" {
+  tab = open_game()
+  for (pixel_ratio, width) in [(2.0, "1840"), (1.5, "1380"), (3.0, "1840"), (1.0, "920")] {
+    tab.resize(1260, 520, pixel_ratio: pixel_ratio)
+    wait(400ms)
+    expect tab.attribute(css("#land"), "width") == width
+      and tab.attribute(css("#sky"), "width") == width
+    expect color_on(tab, "#land", 474.0, 830.0) == Loft.poppy.color
+  }
+}
+
+// In a window of 520 by 1200, the stage is 717.6 pixels high, and the map just fits it, east up.
+fn on_phone(place: Point) -> Point {
+  point(260.0, 358.8) + point(place.y - 500.0, 700.0 - place.x) * (717.6 / 1440.0)
+}
+
+fn color_on_phone(tab: BrowserTab, canvas: Str, pixel: Point) -> Text {
+  name_of(tab.color_at(css(canvas), pixel.x, pixel.y))
+}
+
+test "on a phone, the lofts, the leader and the steering all turn with the map" {
+  tab = open_game()
+  tab.resize(520, 1200, pixel_ratio: 3.0)
+  tab.click("Release the birds")
+  wait(400ms)
+  for loft in Loft.all {
+    // A loft stays upright, so its roof is up the screen.
+    roof = on_phone(Course.valley.layout().place_of(loft)) - point(3.0, 12.0)
+    expect color_on_phone(tab, "#land", roof) == loft.color
+  }
+
+  (leader, target) = (Race(:valley).leader, point(700.0, 400.0))
+  expect color_on_phone(tab, "#sky", on_phone(leader.position + point(0.0, 4.0))) == "#ffffff"
+
+  tab.finger_down(css(".canvases"), on_phone(target).x, on_phone(target).y)
+  wait(200ms)
+  last_dot = leader.path_ahead(:toward(target), 75)[74].position
+  expect color_on_phone(tab, "#sky", on_phone(last_dot)) == "#2b2a3d"
 }
