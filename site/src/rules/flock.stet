@@ -3,7 +3,7 @@ import random
 
 import ./bird { Bird }
 import ./choice { Senses, choose }
-import ./course { Layout }
+import ./course { Layout, sight_range }
 import ./flight { wanted_velocity }
 import ./leader { cruising_speed }
 import ./loft { Loft, flock_size }
@@ -16,6 +16,8 @@ const stretch = 16.0
 
 pub type Flock { pub readonly birds: List<Bird> }
   claim @birds.size == 200
+  // Each loft has its share of them, which is the second number in "30 of 34" on the final map.
+  claim every loft: Loft { @birds.count(bird => bird.home == loft) == loft.birds }
 
 // The birds as they burst from the truck. They're the same birds in every race.
 pub fn Flock.new(layout: Layout) -> Flock {
@@ -23,6 +25,10 @@ pub fn Flock.new(layout: Layout) -> Flock {
 
   var rng = random.new(1), birds = List<Bird>()
   for number in 0..flock_size {
+    invariant every loft: Loft {
+      birds.count(bird => bird.home == loft) == (number + 5 - Int(loft)) / 6
+    }
+
     birds.push(Bird {
       home: Loft.all[number % Loft.all.size],
       position: layout.truck + point(rng.float() - 0.5, rng.float() - 0.5) * 56.0,
@@ -42,6 +48,16 @@ pub fn Flock.step(edit self, scene: Scene) {
     senses = sense(bird, look_around(bird, old @birds, scene.leader), scene.layout)
     if bird.status == :following {
       (@birds[i].status != :following) == (senses.home_pull > senses.neighbor_pull)
+    }
+  }
+
+  // A bird peels away to its loft exactly when it's in the ring, however tight the flock is. That
+  // no pull is ever NaN is only tested.
+  claim every i, bird in old @birds {
+    senses = sense(bird, look_around(bird, old @birds, scene.leader), scene.layout)
+    is_in_ring = distance(bird.position, scene.layout.place_of(bird.home)) <= sight_range
+    if bird.status is :following | :straggling and not senses.neighbor_pull.is_nan() {
+      (@birds[i].status == :descending(bird.home)) == is_in_ring
     }
   }
 

@@ -1,5 +1,5 @@
 // One race, from the truck until the last bird lands or the light goes.
-import ./course { Course }
+import ./course { Course, sight_range }
 import ./falcon { Falcon }
 import ./flock { Flock }
 import ./leader { Leader, Steering, step_seconds, steps_a_second }
@@ -24,6 +24,13 @@ pub type Race {
   logbook: List<Entry>,
 }
   claim 0 <= @steps <= daylight_steps
+  // A bird that the logbook has ever seen at a loft is there still. This binds any method that's
+  // added later, too.
+  claim every entry in @logbook {
+    entry.sightings.size == 200 and every i, sighting in entry.sightings {
+      if sighting.status is :landed(_) { @flock.birds[i].status == sighting.status }
+    }
+  }
 
 pub fn Race.new(course: Course) -> Race {
   claim result.course == course and result.steps == 0
@@ -78,6 +85,16 @@ pub fn Race.step(edit self, steering: Steering) {
     senses = sense(bird, look_around(bird, old @flock.birds, @leader), @course.layout())
     if bird.status == :following and not old @is_over() {
       (@flock.birds[i].status != :following) == (senses.home_pull > senses.neighbor_pull)
+    }
+  }
+
+  // A bird peels away to its loft exactly when it's in the ring, unless its pull is NaN.
+  claim every i, bird in old @flock.birds {
+    senses = sense(bird, look_around(bird, old @flock.birds, @leader), @course.layout())
+    is_in_ring = distance(bird.position, @course.layout().place_of(bird.home)) <= sight_range
+    is_free = bird.status is :following | :straggling and not senses.neighbor_pull.is_nan()
+    if is_free and not old @is_over() {
+      (@flock.birds[i].status == :descending(bird.home)) == is_in_ring
     }
   }
 

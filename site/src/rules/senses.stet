@@ -45,17 +45,34 @@ pub data Neighborhood {
   descending: [F64; 6] = [0.0; 6],
 }
 
+// No more neighbors agree than there are, and they're too few for rounding to lose `half_a_flock`
+// beside them. A bird adds at most 1, and the 2 here leaves room for rounding.
+spec fn are_bounded(agreement: F64, company: F64, birds: Size) -> Bool {
+  company.is_nan()
+    or (not (agreement > company) and 0.0 <= company <= leader_weight + 2.0 * F64(birds))
+}
+
 pub fn look_around(bird: Bird, birds: [Bird], leader: Leader) -> Neighborhood {
+  claim if birds.size <= 200 { are_bounded(result.agreement, result.company, birds.size) }
+
   ahead = direction(leader.heading)
   lead = leader_weight * nearness(distance(bird.position, leader.position), leader_range)
+  prove lead.is_nan() or 0.0 <= lead <= leader_weight
   var around = Neighborhood { company: lead, agreement: lead, flow: leader.velocity() * lead }
-  for other in birds {
+  prove every seen in 0..=200 { are_bounded(around.agreement, around.company, seen) }
+  for seen, other in birds {
+    invariant if birds.size <= 200 { are_bounded(around.agreement, around.company, seen) }
+
+    prove if birds.size <= 200 { are_bounded(around.agreement, around.company, seen + 1) }
+
     // This runs for every pair of birds, so it does the cheap test first.
     (dx, dy) = (bird.position.x - other.position.x, bird.position.y - other.position.y)
     gap_squared = dx * dx + dy * dy
     if 0.0 < gap_squared < lure_range * lure_range and not other.has_landed() {
       gap = gap_squared.sqrt()
+      prove gap >= 0.0
       around.notice(other, gap, ahead)
+      prove if birds.size <= 200 { are_bounded(around.agreement, around.company, seen + 1) }
       if gap < crowding_range {
         around.crowding += point(dx, dy) * (nearness(gap, crowding_range) / gap)
       }
@@ -66,9 +83,17 @@ pub fn look_around(bird: Bird, birds: [Bird], leader: Leader) -> Neighborhood {
 }
 
 fn Neighborhood.notice(edit self, other: Bird, gap: F64, ahead: Point) {
+  claim every seen in 0..200 {
+    if gap >= 0.0 and are_bounded(old @agreement, old @company, seen) {
+      are_bounded(@agreement, @company, seen + 1)
+    }
+  }
+
   weight = nearness(gap, neighbor_range)
+  prove if gap >= 0.0 { 0.0 <= weight <= 1.0 }
   if other.status == :following {
     alignment = (0.15 + 0.85 * other.velocity.dot(ahead) / cruising_speed).clamp(0.0, 1.0)
+    prove if gap >= 0.0 { not (weight * alignment > weight) }
     @company += weight
     @agreement += weight * alignment
     @flow += other.velocity * weight
@@ -100,6 +125,16 @@ fn home_pull(bird: Bird, gap: F64) -> F64 {
 }
 
 pub fn sense(bird: Bird, around: Neighborhood, layout: Layout) -> Senses {
+  // A bird sees home from inside its ring, and there home pulls with its full strength of 1.
+  claim result.sees_home == (distance(bird.position, layout.place_of(bird.home)) <= sight_range)
+  claim if result.sees_home { result.home_pull == 1.0 }
+
+  // No flock pulls as hard as that.
+  claim if are_bounded(around.agreement, around.company, 200) { not (result.neighbor_pull >= 1.0) }
+
+  // A lure is always to a strange loft.
+  claim if result.lure is some(lure) { lure.loft != bird.home }
+
   gap = distance(bird.position, layout.place_of(bird.home))
   Senses {
     home_pull: home_pull(bird, gap),
