@@ -1,3 +1,5 @@
+import math { tau }
+
 import ./course { map_height, map_width }
 import ./plane { point }
 
@@ -29,5 +31,16 @@ test "no steering takes the leader off the map" (orders: List<(u8, i16, i16)>) {
       expect 0.0 <= leader.position.x <= map_width
       expect 0.0 <= leader.position.y <= map_height
     }
+  }
+}
+
+test "the leader turns back from each edge and corner, even while it's steered out" {
+  heading = F64(each(0..16)) * tau / 16.0
+  outward = each(Steering.straight, Steering.toward(map_center + direction(heading) * 5000.0))
+  path = Leader { position: map_center, heading }.path_ahead(outward, 1800)
+
+  // One that only slid along the edge would come to a stop there.
+  for step in 30..path.size {
+    expect distance(path[step - 30].position, path[step].position) > 20.0
   }
 }

@@ -21,5 +21,6 @@ pub fn turn_between(from: F64, to: F64) -> F64 { (to - from + pi).floor_mod(tau)
 // Falls from 1, when there's no gap, to 0 at `range` and beyond.
 pub fn nearness(gap: F64, range: F64) -> F64 { max(0.0, 1.0 - gap / range) }
 
+expect distance(point(1.0, 2.0), point(4.0, -2.0)) == 5.0
 expect turn_between(0.1, tau - 0.1).is_near(-0.2, 0.000001)
 expect nearness(25.0, 100.0) == 0.75 and nearness(300.0, 100.0) == 0.0

@@ -1,3 +1,5 @@
+import random
+
 import ./course { nearest_on_map }
 import ./pilot { fly_whole_race }
 import ./plane { distance }
@@ -26,4 +28,39 @@ test "a flock that's left to wander all day stays near the map" {
       bird => distance(bird.position, nearest_on_map(bird.position)) < 100.0
     )
   }
+}
+
+// The claims say what a bird decides, and not how it moves. So these are the harms that they miss.
+test "under wild steering, no bird jumps, hangs in the air or has a pull that's NaN" {
+  set_time_limit(120s)
+  course = each(Course.all)
+  layout = course.layout()
+  var race = Race(course), rng = random.new(Int(course)), steering = Steering.straight
+  var steps_descending = List.filled(200, 0)
+  while not race.is_over() {
+    if rng.chance(0.02) {
+      choices: [Steering; 4] = [
+        :bank(rng.float() * 4.0 - 2.0),
+        :toward(layout.lofts[rng.below(6)]),
+        :toward(race.leader.position),
+        :straight,
+      ]
+      steering = choices[rng.below(4)]
+    }
+
+    before = copy race.flock.birds
+    race.step(steering)
+    for i, bird in race.flock.birds {
+      // Even a bird that's fleeing the falcon flies at under 420 units a second.
+      expect distance(before[i].position, bird.position) < 14.0
+      if bird.status is :descending(_) { steps_descending[i] += 1 }
+    }
+
+    watched = before[race.steps % 200]
+    senses = sense(watched, look_around(watched, before, race.leader), layout)
+    expect 0.0 <= senses.neighbor_pull < 1.0 and 0.0 < senses.home_pull <= 1.0
+  }
+
+  expect race.tally().home > 0
+  expect steps_descending.all(steps => steps < 6 * 30)
 }

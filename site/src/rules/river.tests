@@ -1,6 +1,9 @@
+import ./bird { Bird }
 import ./choice { Status }
+import ./course { Course }
 import ./leader { Leader }
 import ./logbook { Sighting }
+import ./pilot { Pilot }
 import ./plane { point }
 import ./race { Race }
 
@@ -64,5 +67,58 @@ test "after a careless race, each bird's thread runs from the truck to the loft 
       )
       expect drawn == birds.count(bird => bird.home == home and bird.status == :landed(loft))
     }
+  }
+}
+
+// A place that a loft's branch of the river has to pass.
+data Glimpse { home: Loft, place: Point, leeway: F64 }
+
+// A follower's lane is up to 44 units from the leader's path, and 20 more allow for smoothing.
+fn glimpse_of(bird: Bird, path_so_far: [Point]) -> Glimpse {
+  if bird.status != :following {
+    return Glimpse { home: bird.home, place: bird.position, leeway: 20.0 }
+  }
+
+  abreast = path_so_far.min_by(place => distance(place, bird.position)) else panic("no path")
+  Glimpse { home: bird.home, place: abreast, leeway: 64.0 }
+}
+
+test "on every course, each branch passes where its birds flew, and ends at their loft" {
+  set_time_limit(120s)
+  var race = Race(each(Course.all)), pilot = Pilot()
+  var glimpses = List<Glimpse>(), path = List<Point>()
+  while not race.is_over() {
+    race.step(pilot.steer(race))
+    path.push(race.leader.position)
+    glimpses.push(glimpse_of(race.flock.birds[race.steps % 200], path))
+  }
+
+  (threads, country) = (race.river(), race.course.layout())
+  for loft in Loft.all {
+    expect threads.count(thread => thread.home == loft) == loft.birds
+  }
+
+  for thread in threads {
+    expect thread.points.first() == country.truck
+    expect thread.points.last() == country.place_of(thread.home)
+  }
+
+  for glimpse in glimpses {
+    expect threads.any(
+      thread => thread.home == glimpse.home
+        and thread.points.any(drawn => distance(drawn, glimpse.place) < glimpse.leeway)
+    )
+  }
+}
+
+test "a race that's ended between two entries of the logbook still shows its last landing" {
+  var race = Race(:valley), landings = 0
+  poppy = race.course.layout().place_of(:poppy)
+  while landings < 8 {
+    race.step(:toward(point(1300.0, 950.0)))
+    expect not race.is_over()
+    if race.tally().home == landings { continue }
+    landings = race.tally().home
+    expect race.river().count(thread => thread.points.last() == poppy) == landings
   }
 }

@@ -49,3 +49,25 @@ test "inside its ring, home outpulls the tightest flock" {
   senses = sense(bird, look_around(bird, crowd, far_leader), layout)
   expect (senses.home_pull > senses.neighbor_pull) == (gap == 119.0)
 }
+
+test "a bird has reached the loft that it's going down to when it's within 14 units" {
+  (loft, gap) = (each(Loft.fern, Loft.poppy), each(13.9, 14.1))
+  poppy = point(480.0, 850.0)
+  bird = eastbound(poppy.x, poppy.y - gap, status: :descending(loft))
+  expect sense(bird, Neighborhood {}, layout).is_at_landing == (loft == :poppy and gap == 13.9)
+}
+
+test "home pulls harder over the last 150 units before its ring" {
+  home = layout.place_of(:fern)
+  pulls = [400.0, 270.0, 195.0, 120.0].map(
+    gap => sense(eastbound(home.x - gap, home.y), Neighborhood {}, layout).home_pull.round_to(3)
+  )
+  expect pulls == [0.3, 0.3, 0.4, 1.0]
+}
+
+test "a straggler is lured to where most of the birds near it are going" {
+  (many, few) = each((Loft.poppy, Loft.thistle), (Loft.thistle, Loft.poppy))
+  divers = [few, many, many].map(loft => eastbound(117.0, 500.0, status: :descending(loft)))
+  lure = among(divers).lure else panic("no lure")
+  expect lure.loft == many and lure.pull.is_near(2.0 * 0.8 * 0.6, 0.0001)
+}
