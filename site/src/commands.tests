@@ -26,3 +26,22 @@ test "asking for help pauses the race, and it stays paused afterward" {
   expect not tab.is_visible("How to lead pigeons")
   expect tab.is_visible("Paused") and tab.is_visible("90 s to dusk")
 }
+
+test "? opens the help, and no shortcut sets the birds flying behind it" {
+  tab = start_race()
+  tab.press("?")
+  tab.press("p")
+  tab.press("r")
+  expect tab.is_visible("How to lead pigeons") and tab.texts(css(".banner")) == ["Paused"]
+}
+
+test "a race that has been ended can't be paused and resumed" {
+  tab = start_race()
+  tab.click("End")
+  tab.press("p")
+  tab.hide()
+  tab.show()
+  tab.press("p")
+  wait(3s)
+  expect tab.texts(css(".verdict p")) == ["0 home in 0.2 s. 150 more for bronze."]
+}

@@ -40,4 +40,5 @@ pub fn release(event: KeyEvent) { @held_codes.swap_remove(event.code) }
 
 pub fn point_at(place: Point?) { @pointer = place }
 
-pub fn let_go() { (@held_codes, @pointer) = (Set<Text>(), none) }
+// The pointer is kept, since one that stays still won't be reported again.
+pub fn let_go() { @held_codes = Set<Text>() }

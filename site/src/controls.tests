@@ -35,6 +35,42 @@ test "an arrow key makes a gentle turn until it's let go, and Down makes it a ha
   expect last_dot(tab, :straight) == calm_dot
 }
 
+test "the arrows and A, D and S all steer, and left and right together cancel out" {
+  set_time_limit(120s)
+  (left, right, tighten) = each(("left", "right", "down"), ("a", "d", "s"))
+  tab = counting_down()
+  tab.key_down(right)
+  expect last_dot(tab, :bank(0.3)) == calm_dot
+  tab.key_down(tighten)
+  expect last_dot(tab, :bank(1.0)) == red_dot
+  tab.key_down(left)
+  expect last_dot(tab, :straight) == calm_dot
+  tab.key_up(right)
+  expect last_dot(tab, :bank(-1.0)) == red_dot
+}
+
+test "the browser's own shortcuts don't steer" {
+  tab = counting_down()
+  tab.key_down("ctrl")
+  tab.key_down("a")
+  expect last_dot(tab, :straight) == calm_dot
+}
+
+test "a pointer that stays where it was still steers after a pause" {
+  tab = counting_down()
+  aim_at(tab, 700.0, 400.0)
+  tab.press("p")
+  tab.press("p")
+  expect last_dot(tab, :toward(point(700.0, 400.0))) == calm_dot
+}
+
+test "a finger that's interrupted stops steering" {
+  tab = counting_down()
+  tab.finger_down(css(".canvases"), 460.0, 210.0)
+  tab.cancel_touch()
+  expect last_dot(tab, :straight) == calm_dot
+}
+
 test "the keys take over from a pointer that's been left on the map" {
   tab = counting_down()
   aim_at(tab, 700.0, 400.0)

@@ -59,3 +59,12 @@ test "the demonstration starts over when it's done, and sets no record" {
   expect color_on(tab, "#sky", 423.0, 885.0) == ""
   expect tab.is_visible("Release the birds") and tab.stored(:local, "records") is none
 }
+
+test "a race runs at the same speed on a fast screen, and slows down on one that stalls" {
+  set_time_limit(120s)
+  tab = start_race()
+  (rate, expected) = each((60, "88 s to dusk"), (1, "89 s to dusk"))
+  tab.set_frame_rate(rate)
+  wait(if rate == 1 { 5s } else { 2400ms })
+  expect clock(tab) == [expected]
+}

@@ -126,3 +126,12 @@ test "at dusk the race ends by itself, and the birds that are out still count as
   tally = race.tally()
   expect tally.flying > 0 and totals(tab) == [tally.flying, tally.home, tally.wrong_loft]
 }
+
+test "the next goal is the lowest rosette that hasn't been won" {
+  expect [149, 150, 185, 200].map(home => next_goal(Score { home, steps: 1 })) == [
+    "1 more for bronze.",
+    "35 more for silver.",
+    "15 more for gold.",
+    "Skim the rings for a faster time.",
+  ]
+}
