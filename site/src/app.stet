@@ -6,7 +6,10 @@ import ./controls
 import ./game
 import ./help { Help }
 import ./panel { Panel }
+import ./sound { BrowserSpeaker, Speaker }
 import ./stage { Stage }
+
+with Speaker = BrowserSpeaker {}
 
 view Page() {
   <main

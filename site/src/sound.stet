@@ -38,7 +38,21 @@ pub fn chime(loft: Loft) {
 pub fn thud() { play(116.0, 0.1, 0.2) }
 
 fn play(frequency: F64, loudness: F64, seconds: F64) {
-  if not @is_on { return }
+  if @is_on { Speaker.play(frequency, loudness, seconds) }
+}
+
+// This is a port so that a test can listen.
+pub port Speaker {
+  play(frequency: F64, loudness: F64, seconds: F64)
+}
+
+pub data BrowserSpeaker {}
+
+pub BrowserSpeaker is Speaker {
+  fn play(self, frequency: F64, loudness: F64, seconds: F64) { ring(frequency, loudness, seconds) }
+}
+
+fn ring(frequency: F64, loudness: F64, seconds: F64) {
   context = @audio else return
   now = context.current_time
   tone = OscillatorNode(context, frequency: frequency, type: :triangle)

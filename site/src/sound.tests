@@ -1,6 +1,8 @@
-import test_tabs
+import test_tabs { wait }
 
-import ./helpers { open_game }
+import ./helpers { aim_at, open_game, start_race, totals }
+import ./rules/plane { point }
+import ./rules/race { Race }
 
 test "the sound stays off after a reload" with test_tabs {
   tab = open_game()
@@ -8,4 +10,44 @@ test "the sound stays off after a reload" with test_tabs {
   tab.click("Sound")
   tab.reload()
   expect tab.attribute("Sound", "aria-pressed") == "false"
+}
+
+data SilentSpeaker {}
+
+SilentSpeaker is Speaker {
+  fn play(self, _frequency: F64, _loudness: F64, _seconds: F64) {}
+}
+
+// Flies the test's race without the page. A loft's birds that land in one step share a sound.
+fn count_chimes_and_thuds() -> (Int, Int) {
+  var race = Race(:valley), chimes = Set<(Int, Loft)>(), thuds = Set<(Int, Loft)>()
+  for step in 0..264 {
+    before = copy race.flock.birds
+    race.step(if step < 84 { :straight } else { :toward(point(100.0, 990.0)) })
+    for i, bird in race.flock.birds {
+      if bird.status is :landed(loft) and not before[i].has_landed() {
+        if loft == bird.home { chimes.add((step, loft)) } else { thuds.add((step, bird.home)) }
+      }
+    }
+  }
+
+  (chimes.size, thuds.size)
+}
+
+test "a homecoming rings its loft's note and a stray thuds, unless the sound is off"
+    with test_tabs, Speaker = SilentSpeaker {} {
+  set_time_limit(120s)
+  is_muted = each(false, true)
+  tab = start_race()
+  if is_muted { tab.press("m") }
+  wait(2600ms)
+  aim_at(tab, 100.0, 990.0)
+  wait(6s)
+
+  // The flock has been near no loft but Poppy, whose note is 392 Hz.
+  notes = Speaker.play.calls.map(call => call.args.frequency)
+  chimes = notes.count(note => [392.0, 588.0, 784.0].has(note))
+  thuds = notes.count(note => note == 116.0)
+  expect totals(tab).all(count => count > 0) and notes.size == chimes + thuds
+  expect (chimes, thuds) == (if is_muted { (0, 0) } else { count_chimes_and_thuds() })
 }
