@@ -3,11 +3,11 @@ import test_tabs { BrowserTab, css, wait }
 import ./helpers {
   aim_at, choose_course, color_on, name_of, open_game, pixel_on, start_race, whiteness_on,
 }
+import ./rules/bird { Bird }
 import ./rules/loft { Loft }
 import ./rules/plane { Point, direction }
 import ./rules/race { Race }
 import ./rules/senses { Neighborhood, sense }
-import ./rules/bird { Bird }
 
 with test_tabs
 

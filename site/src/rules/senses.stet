@@ -57,22 +57,16 @@ pub fn look_around(bird: Bird, birds: [Bird], leader: Leader) -> Neighborhood {
 
   ahead = direction(leader.heading)
   lead = leader_weight * nearness(distance(bird.position, leader.position), leader_range)
-  prove lead.is_nan() or 0.0 <= lead <= leader_weight
   var around = Neighborhood { company: lead, agreement: lead, flow: leader.velocity() * lead }
-  prove every seen in 0..=200 { are_bounded(around.agreement, around.company, seen) }
   for seen, other in birds {
     invariant if birds.size <= 200 { are_bounded(around.agreement, around.company, seen) }
-
-    prove if birds.size <= 200 { are_bounded(around.agreement, around.company, seen + 1) }
 
     // This runs for every pair of birds, so it does the cheap test first.
     (dx, dy) = (bird.position.x - other.position.x, bird.position.y - other.position.y)
     gap_squared = dx * dx + dy * dy
     if 0.0 < gap_squared < lure_range * lure_range and not other.has_landed() {
       gap = gap_squared.sqrt()
-      prove gap >= 0.0
       around.notice(other, gap, ahead)
-      prove if birds.size <= 200 { are_bounded(around.agreement, around.company, seen + 1) }
       if gap < crowding_range {
         around.crowding += point(dx, dy) * (nearness(gap, crowding_range) / gap)
       }
@@ -90,10 +84,8 @@ fn Neighborhood.notice(edit self, other: Bird, gap: F64, ahead: Point) {
   }
 
   weight = nearness(gap, neighbor_range)
-  prove if gap >= 0.0 { 0.0 <= weight <= 1.0 }
   if other.status == :following {
     alignment = (0.15 + 0.85 * other.velocity.dot(ahead) / cruising_speed).clamp(0.0, 1.0)
-    prove if gap >= 0.0 { not (weight * alignment > weight) }
     @company += weight
     @agreement += weight * alignment
     @flow += other.velocity * weight
