@@ -21,27 +21,40 @@ been tried only in Chromium.
 
 ## The rules that it keeps
 
-These are **proved**, for every course and any steering:
+These are **proved**, for every course and any steering. The rules about birds are claimed in
+rules/race.stet, on the calls that the page makes.
 
-- A bird leaves the flock when home pulls harder than its neighbors do, and at no other time. How
-  strong each pull is, is only tested.
-- There are always 200 birds, and each is counted exactly once, as flying, home or at the wrong
-  loft. That the page shows those counts is only tested.
-- A bird that has landed never takes off again, or moves at all.
-- No bird goes straight from the flock down to a strange loft. It has to come loose first.
-- A bird lands only at a loft that it has reached, and never changes its home.
-- Entering a score never makes a course's record worse. Saving the records is only tested.
+| What's proved | Where the proof stops, and only tests go on |
+|-|-|
+| A bird leaves the flock when home pulls harder than its neighbors do, and at no other time. | How strong each pull is. |
+| A follower or a straggler peels away to its loft when it's inside that loft's ring, and nowhere else, as long as its neighbors' pull isn't NaN. | That the pull never is NaN, that a ring's radius is 120 units, and that it's drawn at that size. |
+| There are always 200 birds, and each loft has its 33 or 34. Each is counted exactly once, and under the right heading: flying, home or at the wrong loft. | That the panel shows those counts. |
+| A bird that has landed, at home or at the wrong loft, never takes off again in that race, or moves at all. | That it's drawn on its perch. |
+| No bird goes straight from the flock down to a strange loft. It has to come loose first, and then feel a lure that's stronger than home. | How strong a lure is, and which loft it's to. |
+| A bird that has begun to go down can't be called back, or turned to another loft. It lands when it has reached that loft, and no sooner. No bird changes its home. | That it does fly there, and that reaching a loft means coming within 14 units. |
+| A race is over just when every bird has landed or it has run for 90 seconds, and then nothing in it changes. | The page's clock, pausing, and End. |
+| A score becomes its course's record just when it's the first or the best. No record gets worse, and no other course's changes. | That the page enters a race's score under that race's course, and saves it. |
+| The final map's captions are worded with the number of birds that are home, for each loft and in all. | That those words are painted, and in the right places. |
 
 These are **only tested**:
 
-- A pass over a loft sheds its own birds, and a hard turn there sends strangers down.
+- A pass over a loft lands its own birds, and a hard turn there sends strangers down.
 - The flock follows gentle turns. A hard turn or the falcon scatters it, and stragglers can be
   gathered again.
+- The leader turns back at the map's edge, and no bird jumps or strays far off the map.
 - All 200 birds can be brought home on every course.
-- The river has a thread for each bird, from the truck to the loft that it landed at.
-- The controls, pausing, dusk, the table, the rosettes and saving the map.
+- The river has a thread for each bird, from the truck, along the way that it flew, to the loft that
+  it landed at.
+- The leader, the birds, the lofts and the falcon are drawn where they are. On a phone, the leader,
+  the lofts and the steering turn with the map.
+- The controls, the table, the rosettes and saving the map.
+- The demonstration sets no record, and tabs that race side by side keep each other's records.
+- Which notes are asked for as birds land, and that none are while the sound is off.
 
-No test listens to the sound, and the scenery has only been looked at.
+These are **checked at run time**: a saved score must have from 0 to 200 birds home, and a time
+that isn't negative. If one doesn't, the page starts with no records.
+
+No test hears what the browser makes of a note, and the scenery has only been looked at.
 
 ## Where the brief was silent
 
