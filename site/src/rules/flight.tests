@@ -1,4 +1,8 @@
+import math { tau }
+
 import ../viewport { Viewport }
+import ./course { Course, map_center, nearest_on_map }
+import ./plane { direction }
 import ./race { Race }
 
 // No window shows less of the country than this one does.
@@ -18,4 +22,24 @@ test "birds that come loose in a corner circle where the player can see them" {
 
   expect race.tally().stragglers > 0
   expect race.flock.birds.count(bird => not is_in_view(bird)) == 0
+}
+
+test "whichever edge the flock is led to, and however it turns there, no bird stays out of view" {
+  set_time_limit(120s)
+  var race = Race(each(Course.all))
+  edge = nearest_on_map(map_center + direction(F64(each(0..8)) * tau / 8.0) * 900.0)
+  (bank, turning_steps) = each((1.0, 70), (-1.0, 70), (0.3, 360))
+  while distance(race.leader.position, edge) >= 110.0 {
+    expect not race.is_over()
+    race.step(:toward(edge))
+  }
+
+  var steps_unseen = List.filled(200, 0)
+  for step in 0..360 {
+    race.step(if step < turning_steps { :bank(bank) } else { :toward(map_center) })
+    for i, bird in race.flock.birds {
+      steps_unseen[i] = if is_in_view(bird) { 0 } else { steps_unseen[i] + 1 }
+      expect steps_unseen[i] <= 2 * 30
+    }
+  }
 }
