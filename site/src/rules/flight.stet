@@ -1,6 +1,7 @@
 // Where a bird wants to fly, given what it's doing and what it has noticed.
 import ./bird { Bird }
 import ./choice { Senses }
+import ./course { nearest_on_map }
 import ./leader { Leader, cruising_speed }
 import ./plane { Point, distance, point, toward }
 import ./scene { Scene }
@@ -16,6 +17,10 @@ const homeward_lean = 0.6
 const wheeling_speed = 46.0
 const homeward_drift = 1.2
 
+// A bird that's carried off the map makes back for it, faster by this much for each unit that it's
+// out. Otherwise it would circle where the player can't see it.
+const returning_rate = 3.0
+
 // `length` is how far the flock stretches behind the leader.
 pub fn wanted_velocity(
   bird: Bird,
@@ -27,7 +32,8 @@ pub fn wanted_velocity(
   (leader, layout) = (scene.leader, scene.layout)
   homeward = toward(bird.position, layout.place_of(bird.home))
   elbowing = around.crowding * (elbowing_speed / max(1.0, around.crowding.length()))
-  dodging = elbowing + (scene.falcon?.scare(bird.position) else point(0.0, 0.0))
+  returning = (nearest_on_map(bird.position) - bird.position) * returning_rate
+  dodging = elbowing + returning + (scene.falcon?.scare(bird.position) else point(0.0, 0.0))
   match bird.status {
     :following => {
       flockward =
