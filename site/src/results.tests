@@ -101,6 +101,21 @@ test "a saved record that can't be true isn't shown" {
   expect tab.is_visible("Release the birds") and records_shown(tab).is_empty()
 }
 
+test "one damaged record doesn't cost the player the others" {
+  tab = open_game()
+  gold = `"moor":{"home":200,"steps":1500}`
+  tab.store(:local, "records", `{"best":{"village":{"home":201,"steps":30},` + gold + "}}")
+  tab.reload()
+  expect records_shown(tab) == ["Your best: 200 home in 50.0 s"]
+
+  wait(400ms)
+  tab.click("Release the birds")
+  wait(3s)
+  tab.click("End")
+  tab.reload()
+  expect records_shown(tab) == ["Your best: 0 home in 1.2 s", "Your best: 200 home in 50.0 s"]
+}
+
 test "a double click on End doesn't throw the map away" {
   tab = start_race()
   tab.resize(each(390, 1260), 800)
