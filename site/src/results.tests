@@ -116,6 +116,30 @@ test "one damaged record doesn't cost the player the others" {
   expect records_shown(tab) == ["Your best: 0 home in 1.2 s", "Your best: 200 home in 50.0 s"]
 }
 
+test "every sound record outlasts a race, whichever other one is damaged, and however" {
+  set_time_limit(120s)
+  (damaged, damage) = each(
+    (Course.valley, `{"home":-1,"steps":9}`),
+    (Course.village, `{"home":9,"steps":-1}`),
+    (Course.corners, `{"home":9}`),
+    (Course.moor, "null"),
+  )
+  saved = Course.all.map(
+    course => "\"{course.name}\":"
+      + (if course == damaged { damage } else { `{"home":190,"steps":60}` })
+  )
+
+  tab = start_race()
+  tab.store(:local, "records", `{"best":{` + saved.join(",") + "}}")
+  tab.click("End")
+  tab.reload()
+  expect records_shown(tab).count(record => record == "Your best: 190 home in 2.0 s") == 3
+  expect tab.texts(css(".courses button:has(.record) strong"))
+    == Course.all
+      .filter(course => course == :valley or course != damaged)
+      .map(course => copy course.title)
+}
+
 test "a double click on End doesn't throw the map away" {
   tab = start_race()
   tab.resize(each(390, 1260), 800)
