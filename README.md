@@ -41,7 +41,7 @@ These are **only tested**:
 - A pass over a loft lands its own birds, and a hard turn there sends strangers down.
 - The flock follows gentle turns. A hard turn or the falcon scatters it, and stragglers can be
   gathered again.
-- The leader turns back at the map's edge, and no bird jumps or strays far off the map.
+- The leader turns back at the map's edge, and no bird jumps, or stays out of view for over 2 seconds.
 - All 200 birds can be brought home on every course.
 - The river has a thread for each bird, from the truck, along the way that it flew, to the loft that
   it landed at.
@@ -52,7 +52,7 @@ These are **only tested**:
 - Which notes are asked for as birds land, and that none are while the sound is off.
 
 These are **checked at run time**: a saved score must have from 0 to 200 birds home, and a time
-that isn't negative. If one doesn't, the page starts with no records.
+that isn't negative. One that doesn't is dropped, and the other courses keep their records.
 
 No test hears what the browser makes of a note, and the scenery has only been looked at.
 

@@ -7,7 +7,7 @@ import ./rules/leader { step_seconds }
 import ./rules/loft { Loft }
 import ./rules/pilot { Pilot }
 import ./rules/race { Race }
-import ./rules/score { Records }
+import ./rules/score { Records, read_records }
 import ./rules/tally { Tally }
 import ./sound
 
@@ -32,7 +32,7 @@ pub var is_new_record = false
 var beats_left = 0.0
 var pilot = Pilot()
 
-live saved = storage.slot("records", Records {})
+live saved = storage.slot("records", Records {}, from_text: read_records)
 pub live records = @saved.value
 
 pub live count = @beats_left.ceil()

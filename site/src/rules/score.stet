@@ -34,6 +34,23 @@ pub fn Score.beats(self, other: Score) -> Bool {
 pub data Records { best: Map<Text, Score> = Map() }
 pub Records is Json
 
+pub fn read_records(text: Str) -> Records? {
+  records = json.try_decode<Records>(text) else return salvage(text)
+  records
+}
+
+// Reads each score by itself, so that one that's damaged doesn't take the others with it.
+fn salvage(text: Str) -> Records? {
+  saved = json.parse(text) catch _ { return none }
+  var records = Records {}
+  for member in (try saved.at("best").as_object()).list() {
+    score = json.try_decode<Score>(member.value.json()) else continue
+    records.best[member.name] = score
+  }
+
+  records
+}
+
 pub fn Records.best_on(self, course: Course) -> Score? { @best.get(course.name) }
 
 // Returns true if the score is better than one that was there before.

@@ -15,5 +15,18 @@ test "birds count before time does, and each course has its own record" {
   expect records.best.get("valley")?.time() == "41.5 s"
 }
 
+test "just the sound scores are read back, in any mix" (scores: Map<Text, (u8, i8)>) {
+  var sound = Records {}, members = List<Text>()
+  for name, (home, steps) in scores {
+    members.push(json.quote(name) + ":" + json.fill(`{"home":?,"steps":?}`, home, steps))
+    if home <= 200 and steps >= 0 { sound.best[name] = Score { home, steps } }
+  }
+
+  expect read_records(`{"best":{` + members.join(",") + "}}") == sound
+}
+
+// The slot sets a copy of such a text aside before it saves over it.
+expect read_records(each("", "[]", `{"best":7}`, `{"best":{"valley"`)) is none
+
 // A course that was renamed would lose the records that players have already saved.
 expect Course.all.map(course => course.name) == ["valley", "village", "corners", "moor"]
