@@ -64,6 +64,22 @@ test "a pointer that stays where it was still steers after a pause" {
   expect last_dot(tab, :toward(point(700.0, 400.0))) == calm_dot
 }
 
+test "a key that's held through a pause still steers" {
+  tab = counting_down()
+  tab.key_down("left")
+  tab.press("p")
+  tab.press("p")
+  expect last_dot(tab, :bank(-0.3)) == calm_dot
+}
+
+test "a player can change thumbs, by putting one down before lifting the other" {
+  tab = counting_down()
+  tab.finger_down(css(".canvases"), 460.0, 500.0, finger: 1)
+  tab.finger_down(css(".canvases"), 460.0, 210.0, finger: 2)
+  tab.finger_up(finger: 1)
+  expect last_dot(tab, :toward(point(700.0, 400.0))) == calm_dot
+}
+
 test "a finger that's interrupted stops steering" {
   tab = counting_down()
   tab.finger_down(css(".canvases"), 460.0, 210.0)
