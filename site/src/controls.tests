@@ -1,3 +1,4 @@
+import random
 import test_tabs { BrowserTab, css, wait }
 
 import ./helpers { aim_at, color_on, open_game, start_race, totals }
@@ -112,6 +113,67 @@ test "a key that was held when the player went away isn't stuck" {
   tab.show()
   tab.click("Resume")
   expect last_dot(tab, :straight) == calm_dot
+}
+
+test "a key that's let go while the help is open isn't stuck" {
+  tab = counting_down()
+  tab.key_down("left")
+  tab.click("How to play")
+  tab.key_up("left")
+  tab.click("Got it")
+  tab.press("p")
+  expect last_dot(tab, :straight) == calm_dot
+}
+
+const arrows: [Str; 3] = ["left", "right", "down"]
+const places_to_touch = [point(700.0, 400.0), point(700.0, 980.0), point(200.0, 100.0)]
+
+// What the player is holding. `aiming` has the fingers that came down after the last key did.
+data Hands { keys: [Bool; 3] = [false; 3], fingers: [Bool; 3] = [false; 3], aiming: List<Int> = [] }
+
+fn Hands.toggle_key(edit self, tab: BrowserTab, arrow: Int) {
+  @keys[arrow] = not @keys[arrow]
+  if not @keys[arrow] { return tab.key_up(arrows[arrow]) }
+  tab.key_down(arrows[arrow])
+  @aiming.clear()
+}
+
+fn Hands.toggle_finger(edit self, tab: BrowserTab, finger: Int) {
+  @fingers[finger] = not @fingers[finger]
+  @aiming.retain(other => other != finger)
+  if not @fingers[finger] { return tab.finger_up(finger: finger + 1) }
+  pixel = point(110.0, 10.0) + places_to_touch[finger] / 2.0
+  tab.finger_down(css(".canvases"), pixel.x, pixel.y, finger: finger + 1)
+  @aiming.push(finger)
+}
+
+fn Hands.steering(self) -> Steering {
+  if not @keys.has(true) and @aiming.last() is some(finger) {
+    return :toward(places_to_touch[finger])
+  }
+
+  side = (if @keys[0] { -1.0 } else { 0.0 }) + (if @keys[1] { 1.0 } else { 0.0 })
+  :bank(if @keys[2] { side } else { side * 0.3 })
+}
+
+test "after any run of keys, fingers and pauses, the leader goes by what's being held" {
+  set_time_limit(180s)
+  tab = counting_down()
+  var hands = Hands {}, rng = random.new(each(1, 2))
+  for _ in 0..30 {
+    for _ in 0..3 {
+      match rng.below(5) {
+        0 => tab.press("p")
+        1 => hands.toggle_key(tab, rng.below(3))
+        2 => if hands.keys.find(true) is some(held) { hands.toggle_key(tab, held) }
+        else => hands.toggle_finger(tab, rng.below(3))
+      }
+    }
+
+    // Either of these begins the countdown again.
+    tab.press(if tab.is_visible("Paused") { "p" } else { "r" })
+    expect [calm_dot, red_dot].has(last_dot(tab, hands.steering()))
+  }
 }
 
 test "passing straight over a loft sheds its own birds, and no others" {
