@@ -16,7 +16,8 @@ view Page() {
     class="game dark"
     on.keydown={
       commands.press(event)
-      if game.is_steering { controls.press(event) }
+      controls.press(event)
+      if game.is_steering and controls.steers(event) { event.prevent_default() }
     }
     on.keyup={controls.release(event)}
   >

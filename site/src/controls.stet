@@ -12,11 +12,16 @@ table control_of(code: Str) -> Control? {
   else                   => none
 }
 
-var held_codes = Set<Text>()
-var pointer: Point? = none
+// The mouse, or one finger.
+data Pointer { id: Int, place: Point }
 
-pub live steering = if @held_codes.is_empty() and @pointer is some(target) {
-  Steering.toward(target)
+var held_codes = Set<Text>()
+
+// Those that are on the map. The last is the one that moved last, and it steers.
+var pointers: List<Pointer> = []
+
+pub live steering = if @held_codes.is_empty() and @pointers.last() is some(pointer) {
+  Steering.toward(pointer.place)
 } else {
   key_steering()
 }
@@ -29,16 +34,25 @@ fn key_steering() -> Steering {
 
 fn is_held(control: Control) -> Bool { @held_codes.any(code => control_of(code) == control) }
 
+pub fn steers(event: KeyEvent) -> Bool {
+  control_of(event.code) is not none and not (event.ctrl or event.alt or event.meta)
+}
+
+// A key counts even if it goes down before a race starts or resumes.
 pub fn press(event: KeyEvent) {
-  if control_of(event.code) is none or event.ctrl or event.alt or event.meta { return }
-  event.prevent_default()
+  if not steers(event) { return }
   @held_codes.add(event.code)
-  @pointer = none
+  @pointers.clear()
 }
 
 pub fn release(event: KeyEvent) { @held_codes.swap_remove(event.code) }
 
-pub fn point_at(place: Point?) { @pointer = place }
+pub fn point_at(id: Int, place: Point) {
+  lift(id)
+  @pointers.push(Pointer { id, place })
+}
+
+pub fn lift(id: Int) { @pointers.retain(pointer => pointer.id != id) }
 
 // The pointer is kept, since one that stays still won't be reported again.
 pub fn let_go() { @held_codes = Set<Text>() }

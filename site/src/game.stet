@@ -51,7 +51,6 @@ pub fn start() {
 
 pub fn pause() {
   if @is_steering { @phase = :paused }
-  controls.let_go()
 }
 
 pub fn toggle_pause() {
@@ -82,6 +81,7 @@ task pause_when_away {
   loop {
     await Window.wait_for(["blur", "visibilitychange"])
     pause()
+    controls.let_go()
   }
 }
 

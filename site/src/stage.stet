@@ -44,7 +44,8 @@ view Canvases() {
   }
 
   fn aim(event: PointerEvent) {
-    controls.point_at(@viewport?.to_map(point(event.x, event.y)))
+    place = @viewport?.to_map(point(event.x, event.y)) else return
+    controls.point_at(event.id, place)
   }
 
   <div
@@ -53,7 +54,7 @@ view Canvases() {
     on.mount={await watch_size(element)}
     on.pointerdown={aim(event)}
     on.pointermove={aim(event)}
-    on.pointerleave={controls.point_at(none)}
+    on.pointerleave={controls.lift(event.id)}
   >
     if @viewport is some(viewport) {
       <Land viewport={viewport} course={game.race.course}/>
