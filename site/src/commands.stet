@@ -7,7 +7,7 @@ import ./sound
 
 pub type Action = pause | restart | sound | help
 
-pub live all = [
+pub const all: List<Command<Action>> = [
   Command { id: Action.pause, label: "Pause or resume", keys: "p" },
   Command { id: Action.restart, label: "Start the race afresh", keys: "r" },
   Command { id: Action.sound, label: "Sound on or off", keys: "m" },
@@ -16,9 +16,13 @@ pub live all = [
 
 var listener = shortcuts.Listener()
 
+fn action_of(edit keys: shortcuts.Listener, event: KeyEvent, _is_steering: Bool) -> Action? {
+  if event.repeat { return none }
+  keys.press(event, all)
+}
+
 pub fn press(event: KeyEvent) {
-  if event.repeat { return }
-  chosen = @listener.press(event, @all) else return
+  chosen = action_of(edit @listener, event, game.is_steering) else return
   match chosen {
     :pause => game.toggle_pause()
     :restart => game.start()

@@ -45,3 +45,11 @@ test "a race that has been ended can't be paused and resumed" {
   wait(3s)
   expect tab.texts(css(".verdict p")) == ["0 home in 0.2 s. 150 more for bronze."]
 }
+
+// A test's tab has only a QWERTY keyboard, so this makes the event itself.
+test "on a Colemak keyboard, the key for a hard turn doesn't restart the race" {
+  event = KeyEvent { key: "r", code: "KeyS" }
+  var keys = shortcuts.Listener()
+  expect action_of(edit keys, event, false) == :restart
+  expect action_of(edit keys, event, true) is none
+}
