@@ -1,6 +1,7 @@
 // The keyboard's shortcuts. The keys that steer are held down, and are in controls.stet.
 import widgets/shortcuts { Command }
 
+import ./controls
 import ./game
 import ./help
 import ./sound
@@ -16,7 +17,11 @@ pub const all: List<Command<Action>> = [
 
 var listener = shortcuts.Listener()
 
-fn action_of(edit keys: shortcuts.Listener, event: KeyEvent, _is_steering: Bool) -> Action? {
+fn action_of(edit keys: shortcuts.Listener, event: KeyEvent, is_steering: Bool) -> Action? {
+  // Steering goes by a key's place, and a shortcut by its letter. Whatever the layout, a key that's
+  // steering the leader does nothing else.
+  claim if is_steering and controls.steers(event) { result is none }
+
   if event.repeat { return none }
   keys.press(event, all)
 }
