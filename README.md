@@ -14,7 +14,8 @@ been tried only in Chromium.
 ## How to play
 
 - The leader flies toward your pointer or finger. The dots ahead of it go red in a hard turn.
-- Or turn gently with ← and →, and add ↓ to turn hard. A, D and S do the same.
+- Or turn gently with ← and →, and add ↓ to turn hard. A, D and S do the same, or the keys in
+  their places on another layout. While you fly, those keys do nothing else.
 - P pauses, R starts afresh, M turns the sound on or off, and ? opens the help.
 - There are four courses, one of them with a falcon. Bronze takes 150 birds home, silver 185 and
   gold all 200. The browser keeps your best race on each, by birds home and then by time.

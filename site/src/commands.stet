@@ -22,7 +22,7 @@ fn action_of(edit keys: shortcuts.Listener, event: KeyEvent, is_steering: Bool) 
   // steering the leader does nothing else.
   claim if is_steering and controls.steers(event) { result is none }
 
-  if event.repeat { return none }
+  if event.repeat or (is_steering and controls.steers(event)) { return none }
   keys.press(event, all)
 }
 
