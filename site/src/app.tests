@@ -53,3 +53,15 @@ test "with reduced motion, nothing flies until the player starts" {
   wait(10s)
   expect color_on(tab, "#sky", 423.0, 885.0) == "#e5433d"
 }
+
+test "with reduced motion, giving up during the countdown sets nothing flying" {
+  set_time_limit(120s)
+  tab = open_game()
+  tab.set_reduced_motion(true)
+  tab.reload()
+  tab.click("Release the birds")
+  wait(1s)
+  tab.click("End")
+  wait(10s)
+  expect color_on(tab, "#sky", 423.0, 885.0) == ""
+}
