@@ -1,6 +1,7 @@
 import test_tabs { css, wait }
 
-import ./helpers { color_on, open_game }
+import ./helpers { choose_course, color_on, open_game, whiteness_on }
+import ./rules/race { Race }
 
 with test_tabs
 
@@ -64,4 +65,27 @@ test "with reduced motion, giving up during the countdown sets nothing flying" {
   tab.click("End")
   wait(10s)
   expect color_on(tab, "#sky", 423.0, 885.0) == ""
+}
+
+test "with reduced motion, the first screen is still, whichever way the player comes to it" {
+  set_time_limit(120s)
+  route = each(
+    "wait",
+    "Release the birds,End",
+    "Release the birds,Pause,End",
+    "Release the birds,Restart,Pause,Resume,End",
+    "Release the birds,wait,wait,End,Courses",
+    "Release the birds,wait,wait,End,Fly it again,End",
+  )
+  tab = open_game()
+  tab.set_reduced_motion(true)
+  choose_course(tab, :valley)
+  for step in route.split(',') {
+    if step != "wait" { tab.click(step) }
+    wait(1s)
+  }
+
+  wait(1s)
+  start = Race(:valley).leader.position
+  expect tab.is_visible("Release the birds") and whiteness_on(tab, "#sky", start.x, start.y) >= 250
 }
