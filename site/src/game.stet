@@ -88,9 +88,6 @@ task pause_when_away {
 task keep_time {
   run while @phase is :demonstration | :countdown | :flying
 
-  // Someone who has asked for less motion gets none until they start a race.
-  if Window.matches_media("(prefers-reduced-motion: reduce)") { await until @is_steering }
-
   var last_frame = await Window.next_frame()
   loop {
     now = await Window.next_frame()
@@ -100,6 +97,9 @@ task keep_time {
 }
 
 fn pass_time(seconds: F64) {
+  // Someone who has asked for less motion gets none outside a race.
+  if not @is_steering and Window.matches_media("(prefers-reduced-motion: reduce)") { return }
+
   if @phase == :countdown {
     @beats_left -= seconds / beat_seconds
     if @beats_left <= 0.0 { @phase = :flying }
