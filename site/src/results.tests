@@ -148,6 +148,13 @@ test "a double click on End doesn't throw the map away" {
   expect tab.count(css("#river")) == 1
 }
 
+test "a double press of Enter on End doesn't throw the map away" {
+  tab = start_race()
+  tab.press_in("End", "enter")
+  tab.press("enter")
+  expect tab.count(css("#river")) == 1
+}
+
 test "at dusk the race ends by itself, and the birds that are out still count as flying" {
   set_time_limit(300s)
   tab = open_game()
