@@ -1,6 +1,6 @@
 import test_tabs { BrowserTab, css, wait }
 
-import ./helpers { aim_at, choose_course, open_game, start_race, totals }
+import ./helpers { aim_at, choose_course, fly_round_valley, open_game, start_race, totals }
 import ./rules/course { Course }
 import ./rules/race { Race }
 
@@ -153,6 +153,20 @@ test "a double press of Enter on End doesn't throw the map away" {
   tab.press_in("End", "enter")
   tab.press("enter")
   expect tab.count(css("#river")) == 1
+}
+
+test "however a race ends, no key that was meant for the race throws the map away" {
+  set_time_limit(180s)
+  tab = start_race()
+  tab.focus("Pause")
+  if each(true, false) { tab.press_in("End", "space") } else { fly_round_valley(tab) }
+  for key in ["space", "enter", "p", "left", "right", "down", "a", "d", "s", "m"] {
+    tab.press(key)
+    expect tab.count(css("#river")) == 1
+  }
+
+  tab.press("r")
+  expect tab.texts(css(".banner")) == ["3"]
 }
 
 test "at dusk the race ends by itself, and the birds that are out still count as flying" {
