@@ -73,6 +73,7 @@ h2 { font-family: var(--font-heading) }
 .courses small { grid-column: 1 / -1; color: var(--mist) }
 .courses .record { color: var(--cream) }
 
+.verdict { outline: none }
 .verdict p { margin: 8px 0 0; color: var(--mist) }
 .rosette { display: inline-flex; align-items: center; gap: 3px; padding: 0 8px 0 5px; border-radius: 1em; font-size: 0.8rem; font-weight: 600; color: var(--night); vertical-align: bottom }
 .rosette-gold { background: var(--gold) }

@@ -23,7 +23,8 @@ fn next_goal(score: Score) -> Text {
 pub view Results() {
   live score = game.race.score()
 
-  <div class="verdict" role="status">
+  // If a button took the focus, a key that was meant for the race could throw the map away.
+  <div class="verdict" role="status" tabindex="-1" autofocus>
     <h2>{verdict(@score.rosette())}</h2>
     <p>
       if @score.rosette() is some(rosette) { <RosetteBadge rosette={rosette}/>" " }
@@ -33,7 +34,7 @@ pub view Results() {
     </p>
   </div>
   <Totals/>
-  <button class="primary start" autofocus on.click={game.start()}>"Fly it again"</button>
+  <button class="primary start" on.click={game.start()}>"Fly it again"</button>
   <div class="buttons">
     <button on.click={game.show(game.race.course)}><Icon name={icons.map}/>"Courses"</button>
     <button disabled={not final_map.is_painted} on.click={final_map.save_picture()}>

@@ -153,6 +153,8 @@ test "a double press of Enter on End doesn't throw the map away" {
   tab.press_in("End", "enter")
   tab.press("enter")
   expect tab.count(css("#river")) == 1
+  tab.press("tab")
+  expect tab.is_focused("Fly it again")
 }
 
 test "however a race ends, no key that was meant for the race throws the map away" {
