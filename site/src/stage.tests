@@ -1,7 +1,7 @@
 import test_tabs { BrowserTab, css, wait }
 
 import ./helpers {
-  aim_at, choose_course, color_on, name_of, open_game, pixel_on, start_race, whiteness_on,
+  aim_at, choose_course, color_on, name_of, open_game, pixel_on, start_race, totals, whiteness_on,
 }
 import ./rules/bird { Bird }
 import ./rules/loft { Loft }
@@ -99,6 +99,20 @@ test "a stranger perches after a loft's own birds, and keeps its own color" {
   expect color_on(tab, "#sky", 423.0, 885.0) == Loft.poppy.color
   stranger = color_on(tab, "#sky", 423.0, 924.0)
   expect Loft.all.any(loft => loft != :poppy and loft.color == stranger)
+}
+
+test "the perches don't run off the screen when most of the flock goes down at one loft" {
+  set_time_limit(120s)
+  tab = start_race()
+  wait(2600ms)
+  tab.key_down("right")
+  tab.key_down("down")
+  wait(9s)
+  expect totals(tab)[2] > 120
+
+  // This is the foot of the screen, below Poppy's first seat.
+  expect color_on(tab, "#sky", 423.0, 885.0) == Loft.poppy.color
+  for y in 1006..1020 by 2 { expect color_on(tab, "#sky", 423.0, F64(y)) == "" }
 }
 
 test "the canvases are painted afresh when the window moves to a finer or a coarser screen" {
