@@ -9,6 +9,7 @@ import ../rules/loft { Loft }
 import ../rules/plane { Point, distance, point }
 import ../viewport { Viewport }
 import ./pen { Pen, fill_disc, ink, paper, set_frame, shadow, stand_at, stroke_ring, use_map }
+import ./perch { seats_for }
 
 // How a bird looks in one frame. `spread` is 1 when its wings are right out.
 data Pose { place: Point, velocity: Point, size: F64, spread: F64 }
@@ -17,7 +18,6 @@ data Pose { place: Point, velocity: Point, size: F64, spread: F64 }
 const shadow_offset = point(11.0, 17.0)
 
 const falcon_brown = "#4a3222"
-const birds_to_a_perch = 12
 
 // `seconds` is the time on the race's clock, which is `overrun` seconds past its latest step.
 pub fn paint_flock(
@@ -86,11 +86,11 @@ pub fn paint_perches(pen: Pen, viewport: Viewport, birds: [Bird], layout: Layout
     stand_at(pen, viewport, layout.place_of(loft))
     homes =
       birds.filter_map(bird => if bird.status == :landed(loft) { some(bird.home) } else { none })
-    for seat, home in homes.sorted_by(home => home != loft) {
-      (row, column) = (seat / birds_to_a_perch, seat % birds_to_a_perch)
-      at = point(F64(column) * 8.0 - 44.0, 27.0 + F64(row) * 10.0)
-      fill_disc(pen, at, 3.4, home.color)
-      fill_disc(pen, at + point(1.8, -3.2), 1.8, home.color)
+    seats = seats_for(homes.size)
+    for i, home in homes.sorted_by(home => home != loft) {
+      (place, radius) = (seats[i].place, seats[i].radius)
+      fill_disc(pen, place, radius, home.color)
+      fill_disc(pen, place + point(0.53, -0.94) * radius, 0.53 * radius, home.color)
     }
   }
 }
