@@ -95,7 +95,7 @@ test "a stranger perches after a loft's own birds, and keeps its own color" {
   aim_at(tab, 100.0, 990.0)
   wait(8s)
 
-  // These are Poppy's first seat and its thirty-seventh, and it has only 34 birds of its own.
+  // These are Poppy's first seat, and one that's further back than its own 34 birds sit.
   expect color_on(tab, "#sky", 423.0, 885.0) == Loft.poppy.color
   stranger = color_on(tab, "#sky", 423.0, 924.0)
   expect Loft.all.any(loft => loft != :poppy and loft.color == stranger)
