@@ -62,6 +62,11 @@ pub fn choose(status: Status, home: Loft, senses: Senses) -> Status {
     not (senses.home_pull > senses.neighbor_pull)
   }
 
+  // Out of sight of home, it's always gathered by a flock that pulls clearly harder.
+  claim if status == :straggling and not senses.sees_home {
+    (result == :following) == (senses.neighbor_pull > senses.home_pull + 0.2)
+  }
+
   match status {
     :following if senses.home_pull > senses.neighbor_pull => {
       if senses.sees_home { :descending(home) } else { :straggling }

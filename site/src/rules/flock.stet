@@ -88,6 +88,35 @@ pub fn Flock.step(edit self, scene: Scene) {
     }
   }
 
+  // A straggler leaves the air for a strange loft only by a lure that pulls harder than home.
+  claim every i, bird in old @birds {
+    senses = sense(bird, look_around(bird, old @birds, scene.leader), scene.layout)
+    if bird.status == :straggling {
+      match @birds[i].status {
+        :descending(loft) if loft != bird.home =>
+          senses.lure is some(lure) and lure.loft == loft and lure.pull > senses.home_pull
+        :landed(_) => false
+        else => true
+      }
+    }
+  }
+
+  // No bird goes down to a strange loft unless one was already on its way down there.
+  claim every i, bird in old @birds {
+    if @birds[i].status is :descending(loft) and loft != bird.home {
+      any other in old @birds { other.status == :descending(loft) }
+    }
+  }
+
+  // Outside its ring, a straggler is gathered exactly when the flock pulls clearly harder than
+  // home.
+  claim every i, bird in old @birds {
+    senses = sense(bird, look_around(bird, old @birds, scene.leader), scene.layout)
+    if bird.status == :straggling and not senses.sees_home {
+      (@birds[i].status == :following) == (senses.neighbor_pull > senses.home_pull + 0.2)
+    }
+  }
+
   // No bird changes its home.
   claim every i, bird in old @birds { @birds[i].home == bird.home }
 

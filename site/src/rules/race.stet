@@ -126,6 +126,35 @@ pub fn Race.step(edit self, steering: Steering) {
     }
   }
 
+  // A straggler leaves the air for a strange loft only by a lure that pulls harder than home.
+  claim every i, bird in old @flock.birds {
+    senses = sense(bird, look_around(bird, old @flock.birds, @leader), @course.layout())
+    if bird.status == :straggling {
+      match @flock.birds[i].status {
+        :descending(loft) if loft != bird.home =>
+          senses.lure is some(lure) and lure.loft == loft and lure.pull > senses.home_pull
+        :landed(_) => false
+        else => true
+      }
+    }
+  }
+
+  // No bird goes down to a strange loft unless one was already on its way down there.
+  claim every i, bird in old @flock.birds {
+    if @flock.birds[i].status is :descending(loft) and loft != bird.home {
+      any other in old @flock.birds { other.status == :descending(loft) }
+    }
+  }
+
+  // Outside its ring, a straggler is gathered exactly when the flock pulls clearly harder than
+  // home.
+  claim every i, bird in old @flock.birds {
+    senses = sense(bird, look_around(bird, old @flock.birds, @leader), @course.layout())
+    if bird.status == :straggling and not senses.sees_home and not old @is_over() {
+      (@flock.birds[i].status == :following) == (senses.neighbor_pull > senses.home_pull + 0.2)
+    }
+  }
+
   // No bird changes its home, and no race its course.
   claim every i, bird in old @flock.birds { @flock.birds[i].home == bird.home }
   claim @course == old @course

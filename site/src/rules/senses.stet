@@ -55,11 +55,19 @@ spec fn are_bounded(agreement: F64, company: F64, birds: Size) -> Bool {
 pub fn look_around(bird: Bird, birds: [Bird], leader: Leader) -> Neighborhood {
   claim if birds.size <= 200 { are_bounded(result.agreement, result.company, birds.size) }
 
+  // Only a bird that's going down to a loft draws others toward it.
+  claim every loft: Loft {
+    result.descending[Int(loft)] == 0.0 or any other in birds { other.status == :descending(loft) }
+  }
+
   ahead = direction(leader.heading)
   lead = leader_weight * nearness(distance(bird.position, leader.position), leader_range)
   var around = Neighborhood { company: lead, agreement: lead, flow: leader.velocity() * lead }
   for seen, other in birds {
     invariant if birds.size <= 200 { are_bounded(around.agreement, around.company, seen) }
+    invariant every loft: Loft {
+      around.descending[Int(loft)] == 0.0 or any one in birds { one.status == :descending(loft) }
+    }
 
     // This runs for every pair of birds, so it does the cheap test first.
     (dx, dy) = (bird.position.x - other.position.x, bird.position.y - other.position.y)
@@ -104,8 +112,7 @@ fn strongest_lure(bird: Bird, around: Neighborhood) -> Lure? {
   var strongest: Lure? = none
   for loft in Loft.all {
     pull = around.descending[Int(loft)] * lure_of_a_bird
-    if loft == bird.home or pull <= (strongest?.pull else 0.0) { continue }
-    strongest = Lure { loft, pull }
+    if loft != bird.home and pull > (strongest?.pull else 0.0) { strongest = Lure { loft, pull } }
   }
 
   strongest
@@ -124,8 +131,9 @@ pub fn sense(bird: Bird, around: Neighborhood, layout: Layout) -> Senses {
   // No flock pulls as hard as that.
   claim if are_bounded(around.agreement, around.company, 200) { not (result.neighbor_pull >= 1.0) }
 
-  // A lure is always to a strange loft.
+  // A lure is always to a strange loft, and one that birds nearby are going down to.
   claim if result.lure is some(lure) { lure.loft != bird.home }
+  claim if result.lure is some(lure) { around.descending[Int(lure.loft)] != 0.0 }
 
   gap = distance(bird.position, layout.place_of(bird.home))
   Senses {
