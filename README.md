@@ -11,6 +11,18 @@ as a branching river of colors, which you can save as a picture.
 Then open the address that it prints. It's written in Stet, whose pages are experimental, and has
 been tried only in Chromium.
 
+## Questions for the owner
+
+- **How far should a lure carry?** A bird that's lured down lures the stragglers beside it in turn,
+  so a chain of them can lose a bird from over 400 units away, where a ring's radius is 120. Lures
+  could be limited to the country round the loft.
+- **Should the sight of home turn a lured bird?** It doesn't, so once in a while a bird crosses its
+  own ring on its way to the wrong loft.
+- **Should bronze take some steering?** Four Corners gives it to a player who touches nothing, since
+  the leader wanders through most of the rings before dusk.
+- **Should R, Restart, "Fly it again" and Courses ask first?** They don't, so one press throws away
+  a race, or a map that hasn't been saved. So does a reload. Only the records are kept.
+
 ## How to play
 
 - The leader flies toward your pointer or finger. The dots ahead of it go red in a hard turn.
@@ -31,18 +43,21 @@ rules/race.stet, on the calls that the page makes.
 | A follower or a straggler peels away to its loft when it's inside that loft's ring, and nowhere else, as long as its neighbors' pull isn't NaN. | That the pull never is NaN, that a ring's radius is 120 units, and that it's drawn at that size. |
 | There are always 200 birds, and each loft has its 33 or 34. Each is counted exactly once, and under the right heading: flying, home or at the wrong loft. | That the panel shows those counts. |
 | A bird that has landed, at home or at the wrong loft, never takes off again in that race, or moves at all. | That it's drawn on its perch. |
-| No bird goes straight from the flock down to a strange loft. It has to come loose first, and then feel a lure that's stronger than home. | How strong a lure is, and which loft it's to. |
+| No bird goes straight from the flock down to a strange loft. It has to come loose first, and then feel a lure that's stronger than home, to a loft that another bird is already going down to. | How strong a lure is, and that the other bird is near. |
+| Outside its ring, a straggler rejoins the flock just when its neighbors pull harder than home by more than 0.2. | That flying close gives such a pull. |
 | A bird that has begun to go down can't be called back, or turned to another loft. It lands when it has reached that loft, and no sooner. No bird changes its home. | That it does fly there, and that reaching a loft means coming within 14 units. |
 | A race is over just when every bird has landed or it has run for 90 seconds, and then nothing in it changes. | The page's clock, pausing, and End. |
-| A score becomes its course's record just when it's the first or the best. No record gets worse, and no other course's changes. | That the page enters a race's score under that race's course, and saves it. |
+| A score becomes its course's record just when it's the first or the best. No record gets worse, and no other course's changes. | That the page enters a race's score under that race's course, saves it and reads it back. |
 | The final map's captions are worded with the number of birds that are home, for each loft and in all. | That those words are painted, and in the right places. |
+| On any keyboard layout, a key that's steering the leader isn't taken for a shortcut too. | Which keys steer, and when. |
 
 These are **only tested**:
 
 - A pass over a loft lands its own birds, and a hard turn there sends strangers down.
 - The flock follows gentle turns. A hard turn or the falcon scatters it, and stragglers can be
   gathered again.
-- The leader turns back at the map's edge, and no bird jumps, or stays out of view for over 2 seconds.
+- The leader turns back at the map's edge, and no bird jumps, or stays out of view for over 2
+  seconds.
 - All 200 birds can be brought home on every course.
 - The river has a thread for each bird, from the truck, along the way that it flew, to the loft that
   it landed at.
@@ -59,7 +74,8 @@ No test hears what the browser makes of a note, and the scenery has only been lo
 
 ## Where the brief was silent
 
-- The leader is not one of the two hundred. It turns back by itself at the map's edge.
+- The leader is not one of the two hundred. It turns back by itself at the map's edge, and so does
+  a bird that's carried past it.
 - A stranger goes down in two stages, so that the first rule has no exception. First its neighbors'
   pull falls below its home's, and it comes loose. Then the birds that are diving nearby lure it down.
 - A bird that has begun to go down can't be called back, and one at the wrong loft stays there.

@@ -2,7 +2,7 @@
 import ./rules/course { map_center, map_height, map_width }
 import ./rules/plane { Point, point }
 
-// A little country shows beyond the map's edge, so that a bird there is never cut off.
+// A little country shows beyond the map's edge, since birds swing out past it in a turn.
 const margin = 20.0
 
 // The size is in CSS pixels, each of which is `pixel_ratio` of the screen's own across.

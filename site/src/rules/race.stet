@@ -25,7 +25,7 @@ pub type Race {
 }
   claim 0 <= @steps <= daylight_steps
   // A bird that the logbook has ever seen at a loft is there still. This binds any method that's
-  // added later, too.
+  // added later too, unless it also rewrites the logbook.
   claim every entry in @logbook {
     entry.sightings.size == 200 and every i, sighting in entry.sightings {
       if sighting.status is :landed(_) { @flock.birds[i].status == sighting.status }
