@@ -125,6 +125,19 @@ test "a key that's let go while the help is open isn't stuck" {
   expect last_dot(tab, :straight) == calm_dot
 }
 
+test "a finger that's lifted after the race has ended, or behind the help, isn't stuck" {
+  set_time_limit(120s)
+  tab = counting_down()
+  wait(2s)
+  tab.finger_down(css(".canvases"), 460.0, 210.0)
+  tab.press_in(each("End", "How to play"), "enter")
+  wait(1s)
+  tab.finger_up()
+  tab.press("escape")
+  tab.press("r")
+  expect last_dot(tab, :straight) == calm_dot
+}
+
 const arrows: [Str; 3] = ["left", "right", "down"]
 const places_to_touch = [point(700.0, 400.0), point(700.0, 980.0), point(200.0, 100.0)]
 
