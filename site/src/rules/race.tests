@@ -2,7 +2,7 @@ import random
 
 import ./course { nearest_on_map }
 import ./pilot { fly_whole_race }
-import ./plane { distance }
+import ./plane { distance, point }
 
 test "every bird can be brought home before dusk" {
   set_time_limit(120s)
@@ -63,4 +63,23 @@ test "under wild steering, no bird jumps, hangs in the air or has a pull that's 
 
   expect race.tally().home > 0
   expect steps_descending.all(steps => steps < 6 * 30)
+}
+
+test "a hard turn short of Poppy loses the strangers near it, and leaves the rest circling" {
+  poppy = point(480.0, 850.0)
+  var race = Race(:valley), lured_from = List<F64>()
+  for step in 0..150 {
+    before = copy race.flock.birds
+    race.step(if step < 90 { :straight } else { :bank(-1.0) })
+    for i, bird in before {
+      is_loose_stranger = bird.home != :poppy and bird.status == :straggling
+      if is_loose_stranger and race.flock.birds[i].status == :descending(:poppy) {
+        lured_from.push(distance(bird.position, poppy))
+      }
+    }
+  }
+
+  expect not lured_from.is_empty()
+  expect lured_from.count(gap => gap > 180.0) == 0
+  expect race.tally().stragglers > 12
 }
