@@ -108,6 +108,14 @@ pub fn Flock.step(edit self, scene: Scene) {
     }
   }
 
+  // No bird starts down to a strange loft from more than 180 units away from it.
+  claim every i, bird in old @birds {
+    after = @birds[i].status
+    if after is :descending(loft) and loft != bird.home and after != bird.status {
+      distance(bird.position, scene.layout.place_of(loft)) <= 180.0
+    }
+  }
+
   // Outside its ring, a straggler is gathered exactly when the flock pulls clearly harder than
   // home.
   claim every i, bird in old @birds {
