@@ -3,8 +3,9 @@
 A game on a 2D canvas. Two hundred racing pigeons leave one truck, bound for six lofts, and you
 steer the white bird in front of them. Pass through a loft's ring, and its birds peel away. Turn too
 hard, and birds come loose: in open country they circle until you gather them, and near a loft they
-follow strangers down. When the last bird lands, or dusk falls after 90 seconds, the race is drawn
-as a branching river of colors, which you can save as a picture.
+follow strangers down. That lure reaches 180 units from the loft, half as far again as its ring.
+When the last bird lands, or dusk falls after 90 seconds, the race is drawn as a branching river of
+colors, which you can save as a picture.
 
     stet run --watch
 
@@ -13,9 +14,6 @@ been tried only in Chromium.
 
 ## Questions for the owner
 
-- **How far should a lure carry?** A bird that's lured down lures the stragglers beside it in turn,
-  so a chain of them can lose a bird from over 400 units away, where a ring's radius is 120. Lures
-  could be limited to the country round the loft.
 - **Should the sight of home turn a lured bird?** It doesn't, so once in a while a bird crosses its
   own ring on its way to the wrong loft.
 - **Should bronze take some steering?** Four Corners gives it to a player who touches nothing, since
@@ -44,6 +42,7 @@ rules/race.stet, on the calls that the page makes.
 | There are always 200 birds, and each loft has its 33 or 34. Each is counted exactly once, and under the right heading: flying, home or at the wrong loft. | That the panel shows those counts. |
 | A bird that has landed, at home or at the wrong loft, never takes off again in that race, or moves at all. | That it's drawn on its perch. |
 | No bird goes straight from the flock down to a strange loft. It has to come loose first, and then feel a lure that's stronger than home, to a loft that another bird is already going down to. | How strong a lure is, and that the other bird is near. |
+| No bird starts down to a strange loft from more than 180 units away from it. Of the strange lofts within that reach, a bird feels the one whose lure is strongest. | How a distance is measured, and that a straggler does follow a lure that's stronger than home. |
 | Outside its ring, a straggler rejoins the flock just when its neighbors pull harder than home by more than 0.2. | That flying close gives such a pull. |
 | A bird that has begun to go down can't be called back, or turned to another loft. It lands when it has reached that loft, and no sooner. No bird changes its home. | That it does fly there, and that reaching a loft means coming within 14 units. |
 | A race is over just when every bird has landed or it has run for 90 seconds, and then nothing in it changes. | The page's clock, pausing, and End. |
@@ -78,6 +77,9 @@ No test hears what the browser makes of a note, and the scenery has only been lo
   a bird that's carried past it.
 - A stranger goes down in two stages, so that the first rule has no exception. First its neighbors'
   pull falls below its home's, and it comes loose. Then the birds that are diving nearby lure it down.
+- A lure may pass from bird to bird, but only to one that's within 180 units of that loft as it
+  makes up its mind. So a straggler that wheels into reach can be lured there. Birds that are going
+  down loosen the flock wherever they are.
 - A bird that has begun to go down can't be called back, and one at the wrong loft stays there.
 - Birds that are in the air at dusk, or when you press End, stay counted as flying.
 - On the final map, a bird in the flock is drawn in a lane along the leader's path, so that the

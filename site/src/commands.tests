@@ -27,6 +27,12 @@ test "asking for help pauses the race, and it stays paused afterward" {
   expect tab.is_visible("Paused") and tab.is_visible("90 s to dusk")
 }
 
+test "the help says how far a lure reaches" {
+  tab = open_game()
+  tab.click("How to play")
+  expect tab.has_text(css(".help"), "lure reaches half as far again as the loft's ring")
+}
+
 test "? opens the help, and no shortcut sets the birds flying behind it" {
   tab = start_race()
   tab.press("?")

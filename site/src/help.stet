@@ -27,7 +27,8 @@ pub view Help() {
       </p>
       <p>
         <strong>"Turn between the rings. "</strong>
-        "A hard turn shakes birds loose, and near a loft they'll follow the others down for good."
+        "A hard turn shakes birds loose, and near a loft they'll follow the others down for good. "
+        "That lure reaches half as far again as the loft's ring, and no further."
       </p>
       <p>
         <strong>"Go back for stragglers. "</strong>

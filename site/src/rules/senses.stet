@@ -30,6 +30,10 @@ const familiar_pull = 0.2
 const lure_of_a_bird = 0.6
 const lure_range = 85.0
 
+// A lure passes from bird to bird, but no further than this from its loft. Otherwise a chain of
+// stragglers would carry it out into open country.
+const lure_reach = 1.5 * sight_range
+
 pub const landing_range = 14.0
 
 // The birds around one bird. Each counts for more the nearer it is.
@@ -107,12 +111,13 @@ fn Neighborhood.notice(edit self, other: Bird, gap: F64, ahead: Point) {
 // birds are dropping out of it.
 fn Neighborhood.pull(self) -> F64 { @agreement / (@company + half_a_flock) }
 
-// The strongest pull toward a strange loft.
-fn strongest_lure(bird: Bird, around: Neighborhood) -> Lure? {
+// The strongest pull toward a strange loft that's in reach.
+fn strongest_lure(bird: Bird, around: Neighborhood, layout: Layout) -> Lure? {
   var strongest: Lure? = none
   for loft in Loft.all {
     pull = around.descending[Int(loft)] * lure_of_a_bird
-    if loft != bird.home and pull > (strongest?.pull else 0.0) { strongest = Lure { loft, pull } }
+    can_lure = loft != bird.home and distance(bird.position, layout.place_of(loft)) <= lure_reach
+    if can_lure and pull > (strongest?.pull else 0.0) { strongest = Lure { loft, pull } }
   }
 
   strongest
@@ -135,12 +140,25 @@ pub fn sense(bird: Bird, around: Neighborhood, layout: Layout) -> Senses {
   claim if result.lure is some(lure) { lure.loft != bird.home }
   claim if result.lure is some(lure) { around.descending[Int(lure.loft)] != 0.0 }
 
+  // It reaches 180 units from its loft, and doesn't fade on the way.
+  claim if result.lure is some(lure) {
+    distance(bird.position, layout.place_of(lure.loft)) <= 180.0
+      and lure.pull == around.descending[Int(lure.loft)] * lure_of_a_bird
+  }
+
+  // No strange loft in reach pulls harder, so one that's out of reach hides nothing.
+  claim every loft: Loft {
+    if loft != bird.home and distance(bird.position, layout.place_of(loft)) <= 180.0 {
+      not (around.descending[Int(loft)] * lure_of_a_bird > (result.lure?.pull else 0.0))
+    }
+  }
+
   gap = distance(bird.position, layout.place_of(bird.home))
   Senses {
     home_pull: home_pull(bird, gap),
     neighbor_pull: around.pull(),
     sees_home: gap <= sight_range,
-    lure: strongest_lure(bird, around),
+    lure: strongest_lure(bird, around, layout),
     is_at_landing: bird.status is :descending(loft)
       and distance(bird.position, layout.place_of(loft)) <= landing_range,
   }

@@ -10,10 +10,13 @@ fn eastbound(x: F64, y: F64, status: Status = :following) -> Bird {
   Bird { home: :fern, status, position: point(x, y), velocity: point(80.0, 0.0) }
 }
 
-// What a bird at (100, 500) senses among these others.
+// What a bird at (100, 500) senses among these others. Its home is far off, and every other loft is
+// near enough to lure it.
 fn among(others: [Bird], leader: Leader = far_leader) -> Senses {
   bird = eastbound(100.0, 500.0)
-  sense(bird, look_around(bird, others, leader), layout)
+  var lofts = [point(100.0, 650.0); 6]
+  lofts[Int(bird.home)] = layout.place_of(bird.home)
+  sense(bird, look_around(bird, others, leader), Layout { ..layout, lofts })
 }
 
 test "a bird alone feels only its home" {
