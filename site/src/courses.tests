@@ -1,6 +1,6 @@
 import test_tabs { css, wait }
 
-import ./helpers { choose_course, color_on, open_game }
+import ./helpers { choose_course, color_on, open_game, totals }
 
 with test_tabs
 
@@ -39,4 +39,16 @@ test "restarting, flying again and going back to the list all keep the course" {
   }
 
   expect tab.texts(css(".courses [aria-pressed=true] strong")) == ["Four Corners"]
+}
+
+test "a player who releases the birds and touches nothing gets no rosette" {
+  set_time_limit(600s)
+  tab = open_game()
+  choose_course(tab, each(Course.all))
+  tab.click("Release the birds")
+  wait(93s)
+  expect totals(tab)[1] < 150
+  expect tab.is_visible("Empty perches tonight") and tab.count(css(".rosette")) == 0
+  tab.click("Courses")
+  expect tab.count(css(".record")) == 1 and tab.count(css(".rosette")) == 0
 }
