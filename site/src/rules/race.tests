@@ -10,6 +10,16 @@ test "every bird can be brought home before dusk" {
   expect race.tally().home == 200 and race.seconds_left() > 0
 }
 
+// Browsers round a sine differently, and by dusk that can change the count by several birds. A
+// first step at a bank that's far too slight to see has the same effect.
+test "no course gives a rosette without steering, however the rounding falls" {
+  set_time_limit(240s)
+  var race = Race(each(Course.all))
+  race.step(:bank(F64(each(0..8)) * 1.0e-10))
+  while not race.is_over() { race.step(:straight) }
+  expect race.score().home < 150 and race.score().rosette() is none
+}
+
 test "scattering the flock and waiting for dusk brings few home" {
   var race = Race(:valley)
   while not race.is_over() { race.step(:bank(-1.0)) }
