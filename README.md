@@ -16,8 +16,6 @@ been tried only in Chromium.
 
 - **Should the sight of home turn a lured bird?** It doesn't, so once in a while a bird crosses its
   own ring on its way to the wrong loft.
-- **Should bronze take some steering?** Four Corners gives it to a player who touches nothing, since
-  the leader wanders through most of the rings before dusk.
 - **Should R, Restart, "Fly it again" and Courses ask first?** They don't, so one press throws away
   a race, or a map that hasn't been saved. So does a reload. Only the records are kept.
 
@@ -57,7 +55,8 @@ These are **only tested**:
   gathered again.
 - The leader turns back at the map's edge, and no bird jumps, or stays out of view for over 2
   seconds.
-- All 200 birds can be brought home on every course.
+- All 200 birds can be brought home on every course, and no course gives a rosette to a player who
+  touches nothing.
 - The river has a thread for each bird, from the truck, along the way that it flew, to the loft that
   it landed at.
 - The leader, the birds, the lofts and the falcon are drawn where they are. On a phone, the leader,

@@ -45,6 +45,15 @@ test "beating a saved record says so" {
   expect tab.texts(css(".courses .rosette")) == ["Silver"]
 }
 
+test "a record from Four Corners' earlier layout is still shown, with its rosette" {
+  tab = open_game()
+  tab.store(:local, "records", `{"best":{"corners":{"home":156,"steps":2700}}}`)
+  tab.reload()
+  expect tab.texts(css(".courses button:has(.record) strong")) == ["Four Corners"]
+  expect records_shown(tab) == ["Your best: 156 home in 90.0 s"]
+  expect tab.texts(css(".courses .rosette")) == ["Bronze"]
+}
+
 test "a race is saved under the course that it was flown on, and no other" {
   set_time_limit(120s)
   course = each(Course.all)

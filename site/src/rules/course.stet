@@ -78,11 +78,13 @@ const village = Layout {
   ],
 }
 
+// A leader that's left alone flies round the map's edge. Marigold stands a little in from its corner,
+// or that would bring enough birds home for bronze.
 const corners = Layout {
   truck: point(330.0, 520.0),
   heading: 0.2,
   lofts: [
-    point(1220.0, 180.0), point(180.0, 820.0), point(700.0, 340.0), point(180.0, 180.0),
+    point(1220.0, 180.0), point(200.0, 820.0), point(700.0, 340.0), point(180.0, 180.0),
     point(1220.0, 820.0), point(740.0, 680.0),
   ],
 }
