@@ -45,6 +45,7 @@ rules/race.stet, on the calls that the page makes.
 | A bird that has begun to go down can't be called back, or turned to another loft. It lands when it has reached that loft, and no sooner. No bird changes its home. | That it does fly there, and that reaching a loft means coming within 14 units. |
 | A race is over just when every bird has landed or it has run for 90 seconds, and then nothing in it changes. | The page's clock, pausing, and End. |
 | A score becomes its course's record just when it's the first or the best. No record gets worse, and no other course's changes. | That the page enters a race's score under that race's course, saves it and reads it back. |
+| During a race, each loft's name is written once, and at that loft's place on the map. | That the page paints the course that's being flown, and that the names show on the screen, above their lofts. |
 | The final map's captions are worded with the number of birds that are home, for each loft and in all. | That those words are painted, and in the right places. |
 | On any keyboard layout, a key that's steering the leader isn't taken for a shortcut too. | Which keys steer, and when. |
 

@@ -88,6 +88,32 @@ test "each ring is drawn just where its loft's birds begin to peel away" {
   }
 }
 
+// How light each pixel is, along a line through a name that's this far above a loft.
+fn line_above(tab: BrowserTab, canvas: Str, place: Point, height: F64) -> List<Int> {
+  List.filled_by(60, i => whiteness_on(tab, canvas, place.x + F64(2 * i - 60), place.y - height))
+}
+
+// A test can't read a canvas's words. But the final map's are proved, and are in the same font, so
+// each name is matched against those. They're light on dark, where a race's are dark on light.
+test "during a race, each loft bears its own name" {
+  set_time_limit(120s)
+  tab = start_race()
+  places = Course.valley.layout().lofts
+  by_day = places.map(place => line_above(tab, "#land", place, 68.0))
+  tab.click("End")
+  wait(3s)
+  by_night = places.map(place => line_above(tab, "#river", place, 52.0))
+
+  names = by_day.filter_map(
+    line => Loft.all.min_by(loft => difference_from_negative(line, by_night[Int(loft)]))?.label
+  )
+  expect names == ["Poppy", "Marigold", "Fern", "Bluebell", "Thistle", "Foxglove"]
+}
+
+fn difference_from_negative(line: [Int], negative: [Int]) -> Int {
+  List.filled_by(line.size, i => (255 - negative[i] - line[i]).abs()).sum()
+}
+
 test "a stranger perches after a loft's own birds, and keeps its own color" {
   set_time_limit(120s)
   tab = start_race()

@@ -11,6 +11,15 @@ import ./pen {
 }
 
 pub fn paint_landmarks(pen: Pen, viewport: Viewport, layout: Layout) {
+  // Each loft's name is written once, and where that loft stands.
+  claim caption.calls.size == 6
+  claim before caption(_, words, _, _, _) {
+    named = Loft.all[caption.calls.size]
+    words == named.label
+      and last stand_at(_, _, spot) returned _
+      and identical(spot, layout.place_of(named))
+  }
+
   paint_truck(pen, viewport, layout)
   for loft in Loft.all {
     place = layout.place_of(loft)
