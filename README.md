@@ -12,13 +12,6 @@ colors, which you can save as a picture.
 Then open the address that it prints. It's written in Stet, whose pages are experimental, and has
 been tried only in Chromium.
 
-## Questions for the owner
-
-- **Should the sight of home turn a lured bird?** It doesn't, so once in a while a bird crosses its
-  own ring on its way to the wrong loft.
-- **Should R, Restart, "Fly it again" and Courses ask first?** They don't, so one press throws away
-  a race, or a map that hasn't been saved. So does a reload. Only the records are kept.
-
 ## How to play
 
 - The leader flies toward your pointer or finger. The dots ahead of it go red in a hard turn.
@@ -80,8 +73,11 @@ No test hears what the browser makes of a note, and the scenery has only been lo
 - A lure may pass from bird to bird, but only to one that's within 180 units of that loft as it
   makes up its mind. So a straggler that wheels into reach can be lured there. Birds that are going
   down loosen the flock wherever they are.
-- A bird that has begun to go down can't be called back, and one at the wrong loft stays there.
+- A bird that has begun to go down is never called back, so the sight of home doesn't turn one
+  that's been lured. One at the wrong loft stays there.
 - Birds that are in the air at dusk, or when you press End, stay counted as flying.
+- R, Restart, "Fly it again", Courses and a reload don't ask first, because a race is short, and
+  trying again should be instant.
 - On the final map, a bird in the flock is drawn in a lane along the leader's path, so that the
   colors run in bands. Outside the flock, its thread is its own path, smoothed.
 
