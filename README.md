@@ -24,7 +24,7 @@ been tried only in Chromium.
 ## The rules that it keeps
 
 These are **proved**, for every course and any steering. The rules about birds are claimed in
-rules/race.stet, on the calls that the page makes.
+rules/race.stet, on the calls that the page makes, and what a bird feels in rules/senses.stet.
 
 | What's proved | Where the proof stops, and only tests go on |
 |-|-|

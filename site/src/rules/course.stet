@@ -78,8 +78,8 @@ const village = Layout {
   ],
 }
 
-// A leader that's left alone flies round the map's edge. Marigold stands a little in from its corner,
-// or that would bring enough birds home for bronze.
+// A leader that's left alone flies round the map's edge. Marigold stands a little in from its
+// corner, or that would bring enough birds home for bronze.
 const corners = Layout {
   truck: point(330.0, 520.0),
   heading: 0.2,
