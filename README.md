@@ -3,9 +3,10 @@
 A game on a 2D canvas. Two hundred racing pigeons leave one truck, bound for six lofts, and you
 steer the white bird in front of them. Pass through a loft's ring, and its birds peel away. Turn too
 hard, and birds come loose: in open country they circle until you gather them, and near a loft they
-follow strangers down. That lure reaches 180 units from the loft, half as far again as its ring.
-When the last bird lands, or dusk falls after 90 seconds, the race is drawn as a branching river of
-colors, which you can save as a picture.
+follow strangers down. That lure reaches 180 units from the loft, half as far again as its ring,
+and is drawn faintly while birds are going down there. When the last bird lands, or dusk falls after
+90 seconds, the race is drawn as a branching river of colors, which you can save as a picture. You
+can lay out courses of your own, and send them to friends.
 
     stet run --watch
 
@@ -20,6 +21,27 @@ been tried only in Chromium.
 - P pauses, R starts afresh, M turns the sound on or off, and ? opens the help.
 - There are four courses, one of them with a falcon. Bronze takes 150 birds home, silver 185 and
   gold all 200. The browser keeps your best race on each, by birds home and then by time.
+
+## Your own courses
+
+- **Making.** "Make a course" opens the maker, with a copy of the chosen course. Drag the truck and
+  the lofts, or choose one with Tab and move it with the arrows, 10 units a press. The truck turns
+  in steps of 15°. The falcon can be switched on, and dragged by its circle. "Surprise me" deals a
+  layout at random, and leaves the falcon alone.
+- **What's allowed.** The map is 1400 units by 1000, and every place snaps to the nearest 10. A loft
+  is at least 140 from each edge, the truck 100, and the center of the falcon's circle 250. Any two
+  of the lofts and the truck are at least 240 apart. A piece that's moved anywhere else goes back,
+  and the maker says what it was too near.
+- **Keeping.** A course needs a name of 1 to 24 characters. It's listed after the four, oldest
+  first, and can be edited or removed. The list holds a layout once.
+- **Records.** A record belongs to a layout: where the truck and each loft stand, the truck's
+  direction, and the falcon's circle if it's on. Renaming or removing a course leaves the record
+  alone. A changed layout has its own, and changing it back shows the old one again.
+- **Sending.** "Copy link" gives an address with the course's name and layout, and no record.
+  Whoever opens it can fly the course at once, and it joins their list on "Keep this course". A link
+  that can't be read, or breaks a limit, says so and shows The Long Valley.
+- **Flying.** Your course is raced like any other, and the demonstration flies it too. That all 200
+  can get home, and that touching nothing wins no rosette, is promised only of the four.
 
 ## The rules that it keeps
 
