@@ -93,3 +93,19 @@ test "a hard turn short of Poppy loses the strangers near it, and leaves the res
   expect lured_from.count(gap => gap > 180.0) == 0
   expect race.tally().stragglers > 12
 }
+
+// Any change to a course, or to how birds fly, would make the records that players hold unfair.
+test "the four courses fly as they always have, with the pilot and with no steering" {
+  set_time_limit(120s)
+  (course, piloted_steps, home_untouched) = each(
+    (Course.valley, 1260, 137),
+    (Course.village, 925, 88),
+    (Course.corners, 2303, 142),
+    (Course.moor, 1084, 117),
+  )
+  expect fly_whole_race(course).score() == Score { home: 200, steps: piloted_steps }
+
+  var race = Race(course)
+  while not race.is_over() { race.step(:straight) }
+  expect race.score().home == home_untouched
+}
