@@ -28,7 +28,8 @@ pub view Help() {
       <p>
         <strong>"Turn between the rings. "</strong>
         "A hard turn shakes birds loose, and near a loft they'll follow the others down for good. "
-        "That lure reaches half as far again as the loft's ring, and no further."
+        "That lure reaches half as far again as the loft's ring, and no further. A faint ring "
+        "shows it while birds are going down."
       </p>
       <p>
         <strong>"Go back for stragglers. "</strong>

@@ -114,6 +114,30 @@ fn difference_from_negative(line: [Int], negative: [Int]) -> Int {
   List.filled_by(line.size, i => (255 - negative[i] - line[i]).abs()).sum()
 }
 
+// How opaque the sky is at its most, on a short arc this far south of a loft.
+fn opacity_south_of(tab: BrowserTab, loft: Point, radius: F64) -> Int {
+  arc = List.filled_by(8, i => loft + direction(1.0 + F64(i) * 0.02) * radius)
+  arc.map(place => pixel_on(tab, "#sky", place.x, place.y).a).max() else panic("no arc")
+}
+
+test "a lure's reach shows faintly round a loft while birds go down there, and at no other time" {
+  set_time_limit(120s)
+  (foxglove, poppy) = (point(740.0, 680.0), point(1220.0, 180.0))
+  tab = open_game()
+  choose_course(tab, :corners)
+  tab.click("Release the birds")
+
+  // Foxglove's birds go down from 3.7 to 8.7 seconds after the countdown.
+  wait(5s)
+  expect opacity_south_of(tab, foxglove, 180.0) == 0
+  wait(3s)
+  expect 60 < opacity_south_of(tab, foxglove, 180.0) < 128
+  expect opacity_south_of(tab, foxglove, 174.0) == 0 and opacity_south_of(tab, foxglove, 186.0) == 0
+  expect opacity_south_of(tab, poppy, 180.0) == 0
+  wait(3s)
+  expect totals(tab) == [167, 33, 0] and opacity_south_of(tab, foxglove, 180.0) == 0
+}
+
 test "a stranger perches after a loft's own birds, and keeps its own color" {
   set_time_limit(120s)
   tab = start_race()
@@ -136,9 +160,12 @@ test "the perches don't run off the screen when most of the flock goes down at o
   wait(9s)
   expect totals(tab)[2] > 120
 
-  // This is the foot of the screen, below Poppy's first seat.
+  // This is the foot of the screen, below the middle of Poppy's perches. Further to either side,
+  // the lure's ring crosses it.
   expect color_on(tab, "#sky", 423.0, 885.0) == Loft.poppy.color
-  for y in 1006..1020 by 2 { expect color_on(tab, "#sky", 423.0, F64(y)) == "" }
+  for y in 1006..1020 by 2 {
+    for x in 470..490 by 2 { expect color_on(tab, "#sky", F64(x), F64(y)) == "" }
+  }
 }
 
 test "the canvases are painted afresh when the window moves to a finer or a coarser screen" {

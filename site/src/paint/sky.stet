@@ -1,11 +1,15 @@
 // Everything that moves. It's painted afresh for each frame, over the land.
 import browser
 
+import ../rules/bird { Bird }
+import ../rules/course { Layout }
 import ../rules/leader { Leader, Steering, gentle_bank, step_seconds }
+import ../rules/loft { Loft }
 import ../rules/race { Race, daylight_seconds }
+import ../rules/senses { lure_reach }
 import ../viewport { Viewport }
 import ./birds { paint_falcon, paint_flock, paint_leader, paint_perches }
-import ./pen { Pen, fill_disc, ink, paper, use_map }
+import ./pen { Pen, fill_disc, ink, paper, stroke_ring, use_map }
 
 // `overrun` is the time since the race's latest step. The birds coast on by that much, so that they
 // move smoothly at any frame rate.
@@ -13,6 +17,7 @@ pub fn paint_sky(pen: Pen, viewport: Viewport, race: Race, steering: Steering?, 
   layout = race.course.layout()
   seconds = race.seconds() + overrun
   paint_evening(pen, seconds / F64(daylight_seconds))
+  paint_lures(pen, viewport, race.flock.birds, layout)
   paint_perches(pen, viewport, race.flock.birds, layout)
   if steering is some(asked) { paint_path_ahead(pen, viewport, race.leader, asked) }
   paint_flock(pen, viewport, race.flock.birds, layout, seconds, overrun)
@@ -30,6 +35,16 @@ fn paint_evening(pen: Pen, share_of_day: F64) {
   pen.fill_style =
     "rgb({255.0 - 180.0 * gloom} {160.0 - 110.0 * gloom} {50.0 + 70.0 * gloom} / {0.42 * lateness})"
   pen.fill_rect(0, 0, pen.canvas.width, pen.canvas.height)
+}
+
+// A faint ring shows how far a loft's lure reaches, for as long as any bird is going down there.
+fn paint_lures(pen: Pen, viewport: Viewport, birds: [Bird], layout: Layout) {
+  use_map(pen, viewport)
+  for loft in Loft.all {
+    if birds.any(bird => bird.status == :descending(loft)) {
+      stroke_ring(pen, layout.place_of(loft), lure_reach, "{loft.color}70", 1.5 / viewport.scale())
+    }
+  }
 }
 
 // Dots show where the leader is about to fly. They're large and red where the turn is a hard one.

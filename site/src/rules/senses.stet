@@ -32,7 +32,7 @@ const lure_range = 85.0
 
 // A lure passes from bird to bird, but no further than this from its loft. Otherwise a chain of
 // stragglers would carry it out into open country.
-const lure_reach = 1.5 * sight_range
+pub const lure_reach = 1.5 * sight_range
 
 pub const landing_range = 14.0
 
