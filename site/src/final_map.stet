@@ -26,16 +26,21 @@ pub view FinalMap(viewport: Viewport) {
   var threads = game.race.river().sorted_by(thread => -thread.points.size)
   var began: F64? = none
 
+  // Where the leader ran along an edge, the river is partly off the map, and so may a bird be.
+  var places = @threads.flat_map(thread => copy thread.points)
+    + game.race.flock.birds.map(bird => bird.position)
+  live whole = viewport.showing(@places)
+
   task paint {
     restart on viewport
 
     @is_painted = false
     await next_draw()
     pen = document.element("canvas#river").get_context("2d") else return
-    fit(pen, viewport)
-    paint_night(pen, viewport, game.race)
+    fit(pen, @whole)
+    paint_night(pen, @whole, game.race)
     await flow(pen)
-    paint_legend(pen, viewport, game.race)
+    paint_legend(pen, @whole, game.race)
     @is_painted = true
   }
 
@@ -50,7 +55,7 @@ pub view FinalMap(viewport: Viewport) {
       @began = start
       share = if is_instant { 1.0 } else { (now - start) / flowing_milliseconds }
       reached = (share * F64(length)).to_int_clamped(painted, length)
-      paint_stretch(pen, viewport, @threads, painted, reached)
+      paint_stretch(pen, @whole, @threads, painted, reached)
       painted = reached
     }
   }

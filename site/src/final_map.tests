@@ -130,3 +130,23 @@ test "another course's map has its own lofts and file name, and a dot for each b
   expect becomes_true(10s, () => tab.downloads().size == 1)
   expect tab.downloads()[0].name == "pigeons-village.png"
 }
+
+// Whether any of the river crosses this column of pixels. The night is far darker than any thread.
+fn is_river_at(tab: BrowserTab, x: F64) -> Bool {
+  List
+    .filled_by(60, i => tab.color_at(css("#river"), x, 300.0 + F64(i) * 6.0))
+    .any(color => max(color.r, color.g) > 100)
+}
+
+// The saved picture is this canvas, pixel for pixel.
+test "the river is whole where the leader ran along an edge" {
+  set_time_limit(240s)
+  tab = open_game()
+  tab.resize(1400, 860)
+  choose_course(tab, :corners)
+  tab.click("Release the birds")
+  wait(96s)
+  expect totals(tab)[1] == 142
+  expect is_river_at(tab, 1045.0) and not is_river_at(tab, 1059.0)
+  expect is_river_at(tab, 35.0) and not is_river_at(tab, 0.0)
+}

@@ -5,15 +5,36 @@ import ./rules/plane { Point, point }
 // A little country shows beyond the map's edge, since birds swing out past it in a turn.
 const margin = 20.0
 
+// This much country is left beyond a place that has to show, for whatever is drawn there.
+const clearance = 12.0
+
 // The size is in CSS pixels, each of which is `pixel_ratio` of the screen's own across.
-pub data Viewport { width: F64, height: F64, pixel_ratio: F64 = 1.0 }
+pub data Viewport {
+  width: F64,
+  height: F64,
+  pixel_ratio: F64 = 1.0,
+  // The size of the country that has to show, around the map's center.
+  span: Point = point(map_width + 2.0 * margin, map_height + 2.0 * margin),
+}
+
+// The same screen, drawn back from the map just as far as it takes to show all these places.
+pub fn Viewport.showing(self, places: [Point]) -> Viewport {
+  var span = @span
+  for place in places {
+    offset = place - map_center
+    span.x = max(span.x, 2.0 * (offset.x.abs() + clearance))
+    span.y = max(span.y, 2.0 * (offset.y.abs() + clearance))
+  }
+
+  Viewport { ..self, span }
+}
 
 pub fn Viewport.is_turned(self) -> Bool { @height > @width }
 
 // The number of CSS pixels to one unit of the map.
 pub fn Viewport.scale(self) -> F64 {
   (long_side, short_side) = (max(@width, @height), min(@width, @height))
-  min(long_side / (map_width + 2.0 * margin), short_side / (map_height + 2.0 * margin))
+  min(long_side / @span.x, short_side / @span.y)
 }
 
 // Birds, lofts and names shrink less than the map does, so that they can be made out on a phone.
