@@ -8,6 +8,9 @@ const margin = 20.0
 // This much country is left beyond a place that has to show, for whatever is drawn there.
 const clearance = 12.0
 
+// A loft's name and its perches reach no further than this from it, at a figure's scale.
+const loft_reach = 86.0
+
 // The size is in CSS pixels, each of which is `pixel_ratio` of the screen's own across.
 pub data Viewport {
   width: F64,
@@ -39,6 +42,13 @@ pub fn Viewport.scale(self) -> F64 {
 
 // Birds, lofts and names shrink less than the map does, so that they can be made out on a phone.
 pub fn Viewport.figure_scale(self) -> F64 { max(@scale(), 0.4 + @scale() / 2.0) }
+
+// On a small screen, a loft near the edge is drawn smaller, so that its name and its perches fit.
+pub fn Viewport.loft_scale(self, place: Point) -> F64 {
+  pixel = @to_screen(place)
+  room = min(min(pixel.x, @width - pixel.x), min(pixel.y, @height - pixel.y))
+  min(@figure_scale(), room / loft_reach)
+}
 
 // The way that a direction on the map points on the screen.
 pub fn Viewport.turn(self, vector: Point) -> Point {

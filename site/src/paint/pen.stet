@@ -26,9 +26,9 @@ pub fn use_map(pen: Pen, viewport: Viewport) {
   set_frame(pen, viewport, viewport.to_screen(point(0.0, 0.0)), east)
 }
 
-// After this, the pen draws an upright figure whose origin is at that place on the map.
+// After this, the pen draws upright, with its origin at the loft that stands at that place.
 pub fn stand_at(pen: Pen, viewport: Viewport, place: Point) {
-  set_frame(pen, viewport, viewport.to_screen(place), point(viewport.figure_scale(), 0.0))
+  set_frame(pen, viewport, viewport.to_screen(place), point(viewport.loft_scale(place), 0.0))
 }
 
 // Sets where the pen's origin is, and what one step along its x axis is, both in CSS pixels.

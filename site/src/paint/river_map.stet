@@ -52,7 +52,7 @@ pub fn paint_legend(pen: Pen, viewport: Viewport, race: Race) {
   (birds, layout) = (race.flock.birds, race.course.layout())
   for bird in birds {
     if bird.has_landed() { continue }
-    stand_at(pen, viewport, bird.position)
+    set_frame(pen, viewport, viewport.to_screen(bird.position), point(viewport.figure_scale(), 0.0))
     fill_disc(pen, point(0.0, 0.0), 3.5, bird.home.color)
     stroke_ring(pen, point(0.0, 0.0), 3.5, paper, 1.0)
   }
