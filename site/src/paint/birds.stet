@@ -3,7 +3,7 @@ import browser
 
 import ../rules/bird { Bird }
 import ../rules/course { Layout, sight_range }
-import ../rules/falcon { Falcon, beat_center, beat_radius, fear_range }
+import ../rules/falcon { Falcon, beat_radius, fear_range }
 import ../rules/leader { Leader }
 import ../rules/loft { Loft }
 import ../rules/plane { Point, distance, point }
@@ -67,7 +67,13 @@ pub fn paint_leader(pen: Pen, viewport: Viewport, leader: Leader, seconds: F64, 
 }
 
 // The falcon's circle is drawn too, and so is how far it scares birds.
-pub fn paint_falcon(pen: Pen, viewport: Viewport, falcon: Falcon, overrun: F64) {
+pub fn paint_falcon(
+  pen: Pen,
+  viewport: Viewport,
+  falcon: Falcon,
+  beat_center: Point,
+  overrun: F64,
+) {
   place = falcon.position + falcon.velocity * overrun
   use_map(pen, viewport)
   stroke_ring(pen, beat_center, beat_radius, "{falcon_brown}38", 1.5)

@@ -22,7 +22,9 @@ pub fn paint_sky(pen: Pen, viewport: Viewport, race: Race, steering: Steering?, 
   if steering is some(asked) { paint_path_ahead(pen, viewport, race.leader, asked) }
   paint_flock(pen, viewport, race.flock.birds, layout, seconds, overrun)
   paint_leader(pen, viewport, race.leader, seconds, overrun)
-  if race.falcon() is some(falcon) { paint_falcon(pen, viewport, falcon, overrun) }
+  if race.falcon() is some(falcon) and layout.falcon is some(center) {
+    paint_falcon(pen, viewport, falcon, center, overrun)
+  }
 }
 
 // Over the second half of the day, the light turns gold and then violet.

@@ -17,7 +17,8 @@ pub table Course | title: Str        | blurb: Str {
 }
 
 // `heading` is the way that the birds leave the truck, and `lofts` is in the order of `Loft.all`.
-pub data Layout { truck: Point, heading: F64, lofts: [Point; 6] }
+// `falcon` is the center of the falcon's circle, on a course that has one.
+pub data Layout { truck: Point, heading: F64, lofts: [Point; 6], falcon: Point? = none }
 
 pub fn Layout.place_of(self, loft: Loft) -> Point { @lofts[Int(loft)] }
 
@@ -96,4 +97,5 @@ const moor = Layout {
     point(720.0, 500.0), point(1060.0, 170.0), point(1090.0, 820.0), point(370.0, 810.0),
     point(340.0, 190.0), point(1230.0, 490.0),
   ],
+  falcon: point(720.0, 500.0),
 }

@@ -1,14 +1,13 @@
-// A falcon that circles over one course. It takes no birds, but those that it passes swerve away.
+// A falcon that circles over a course. It takes no birds, but those that it passes swerve away.
 // That weakens their neighbors' pull, so they come loose by the same rule as in a hard turn.
 import math { pi }
 
-import ./plane { Point, direction, distance, nearness, point, toward }
+import ./plane { Point, direction, distance, nearness, toward }
 
-pub const beat_center = point(720.0, 500.0)
 pub const beat_radius = 250.0
 pub const fear_range = 95.0
 
-// From here, it meets a flock that flies straight out from the truck.
+// From here, on the moor, it meets a flock that flies straight out from the truck.
 const starting_angle = pi / 4.0
 
 const falcon_speed = 105.0
@@ -17,7 +16,7 @@ const fleeing_speed = 260.0
 pub data Falcon { position: Point, velocity: Point }
 
 // It keeps to its circle at a steady speed, so that a player can time a crossing.
-pub fn Falcon.at(seconds: F64) -> Falcon {
+pub fn Falcon.at(beat_center: Point, seconds: F64) -> Falcon {
   outward = direction(starting_angle + seconds * falcon_speed / beat_radius)
   Falcon {
     position: beat_center + outward * beat_radius,

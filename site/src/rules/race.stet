@@ -71,9 +71,7 @@ pub fn Race.is_over(self) -> Bool {
 
 pub fn Race.seconds(self) -> F64 { F64(@steps) * step_seconds }
 
-pub fn Race.falcon(self) -> Falcon? {
-  if @course == :moor { Falcon.at(@seconds()) } else { none }
-}
+pub fn Race.falcon(self) -> Falcon? { Falcon.at(try @course.layout().falcon, @seconds()) }
 
 pub fn Race.seconds_left(self) -> Int { (daylight_steps - @steps).ceil_div(steps_a_second) }
 
