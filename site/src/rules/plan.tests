@@ -1,0 +1,70 @@
+import ./course { Course }
+import ./plane { distance }
+
+pub fn copy_of(course: Course) -> Plan {
+  Plan.of(Sketch.of_layout(course.layout())) else panic("a course breaks the limits")
+}
+
+test "a copy of one of the four keeps every place, and its truck takes the nearest direction" {
+  (course, bearing) =
+    each((Course.valley, 345), (Course.village, 345), (Course.corners, 15), (Course.moor, 15))
+  sketch = copy_of(course).sketch
+  expect sketch.bearing == bearing
+  expect Layout { ..sketch.layout(), heading: course.layout().heading } == course.layout()
+  expect Sketch.of_layout(sketch.layout()) == sketch
+}
+
+test "a place snaps to the nearest 10 units" {
+  expect Spot.nearest(point(722.0, 848.0)) == Spot { x: 720, y: 850 }
+  expect Spot.nearest(point(714.9, 855.1)) == Spot { x: 710, y: 860 }
+  expect Spot.nearest(point(-300.0, 4000.0)) == Spot { x: 0, y: 1000 }
+}
+
+test "a loft may stand exactly 240 from another, and goes back from any nearer" {
+  var plan = copy_of(:valley)
+  expect plan.move(:loft(:marigold), Spot { x: 720, y: 850 }) is none
+  expect plan.move(:loft(:marigold), Spot { x: 710, y: 850 }) == :other(:loft(:poppy))
+  expect plan.sketch.spot_of(:loft(:marigold)) == Spot { x: 720, y: 850 }
+}
+
+test "a piece that's too near two others is told of the nearer" {
+  var plan = copy_of(:valley)
+  expect plan.move(:loft(:fern), Spot { x: 280, y: 820 }) == :other(:truck)
+  expect plan.move(:loft(:fern), Spot { x: 310, y: 820 }) == :other(:loft(:poppy))
+}
+
+test "each kind of piece keeps its own distance from the edge" {
+  (piece, inside, outside) = each(
+    (Piece.loft(:fern), Spot { x: 1260, y: 590 }, Spot { x: 1270, y: 590 }),
+    (Piece.truck, Spot { x: 100, y: 900 }, Spot { x: 100, y: 910 }),
+    (Piece.falcon, Spot { x: 250, y: 250 }, Spot { x: 240, y: 250 }),
+  )
+  var plan = copy_of(:valley)
+  expect plan.move(piece, inside) is none
+  expect plan.move(piece, outside) == :edge
+}
+
+// This measures the layout that would be flown, as a ruler would.
+pub fn is_fit_to_fly(layout: Layout) -> Bool {
+  places = layout.lofts[..] + [layout.truck]
+  room_around(layout.truck) >= 100.0
+    and layout.lofts.all(loft => room_around(loft) >= 140.0)
+    and (layout.falcon is none or room_around(layout.falcon else layout.truck) >= 250.0)
+    and places.all(place => places.count(other => distance(place, other) < 240.0) == 1)
+}
+
+fn room_around(place: Point) -> F64 {
+  min(min(place.x, 1400.0 - place.x), min(place.y, 1000.0 - place.y))
+}
+
+test "any run of moves is refused just where a ruler would refuse it" (
+  moves: List<(Piece, u8, u8)>,
+) {
+  var plan = copy_of(:village)
+  for (piece, x, y) in moves {
+    spot = Spot { x: Int(x) * 37 % 141 * 10, y: Int(y) * 37 % 101 * 10 }
+    is_fit = is_fit_to_fly(plan.sketch.putting(piece, spot).layout())
+    expect (plan.move(piece, spot) is none) == is_fit
+    expect is_fit_to_fly(plan.sketch.layout())
+  }
+}
