@@ -1,16 +1,16 @@
 // The list of courses to choose from.
 import ./game
 import ./results { RosetteBadge }
-import ./rules/course { Course }
+import ./rules/course { the_four }
 
 pub view Courses() {
   <div class="courses" role="group" aria-label="Courses">
-    for course in Course.all {
+    for course in the_four key course.key() {
       best = game.records.best_on(course)
       <button class="plain" aria-pressed={course == game.race.course} on.click={game.show(course)}>
-        <strong>{course.title}</strong>
+        <strong>{course.title()}</strong>
         if best?.rosette() is some(rosette) { <RosetteBadge rosette={rosette}/> }
-        <small>{course.blurb}</small>
+        if course.blurb() is some(blurb) { <small>{blurb}</small> }
         if best is some(score) {
           <small class="record">"Your best: {score.home} home in {score.time()}"</small>
         }

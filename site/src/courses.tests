@@ -1,5 +1,6 @@
 import test_tabs { css, wait }
 
+import ./rules/course { the_four }
 import ./helpers { choose_course, color_on, open_game, totals }
 
 with test_tabs
@@ -44,7 +45,7 @@ test "restarting, flying again and going back to the list all keep the course" {
 test "a player who releases the birds and touches nothing gets no rosette" {
   set_time_limit(600s)
   tab = open_game()
-  choose_course(tab, each(Course.all))
+  choose_course(tab, each(the_four))
   tab.click("Release the birds")
   wait(93s)
   expect totals(tab)[1] < 150

@@ -1,9 +1,11 @@
 // The map that takes the place of the race once it's over.
 import browser
+import unicode
 
 import ./game
 import ./paint/pen { Pen, fit }
 import ./paint/river_map { paint_legend, paint_night, paint_stretch }
+import ./rules/course { Course }
 import ./viewport { Viewport }
 
 // How long the river takes to flow from the truck to its end.
@@ -12,10 +14,17 @@ const flowing_milliseconds = 2400.0
 // Until the river has reached its end, there's no finished picture to save.
 pub var is_painted = false
 
+fn picture_name(course: Course) -> Text {
+  :made(design) = course else return "pigeons-{course.key()}.png"
+  name = unicode.lower(design.name.text)
+  words = unicode.split_where(name, c => not unicode.is_word_char(c))
+  "pigeons-{words.filter(word => not word.is_empty()).join("-")}.png"
+}
+
 pub action save_picture() {
   skip if running
 
-  name = "pigeons-{game.race.course.name}.png"
+  name = picture_name(game.race.course)
   picture = await document.element("canvas#river").blob("image/png")
     else panic("the map couldn't be made into a picture")
   Files.download(File([picture], name, type: "image/png"))

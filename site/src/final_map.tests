@@ -4,6 +4,7 @@ import ./helpers {
   aim_at, choose_course, color_on, fly_round_valley, open_game, start_race, totals, whiteness_on,
 }
 import ./rules/course { Course }
+import ./rules/design { design_of, pims_code }
 import ./rules/loft { Loft }
 import ./rules/race { Race }
 
@@ -149,4 +150,9 @@ test "the river is whole where the leader ran along an edge" {
   expect totals(tab)[1] == 142
   expect is_river_at(tab, 1045.0) and not is_river_at(tab, 1059.0)
   expect is_river_at(tab, 35.0) and not is_river_at(tab, 0.0)
+}
+
+test "the picture of a player's course is named after it, with nothing that a file can't have" {
+  course = Course.made(design_of("../Zoë's drop?", pims_code))
+  expect picture_name(course) == "pigeons-zoë-s-drop.png"
 }

@@ -41,7 +41,7 @@ pub fn start_race() -> BrowserTab {
 }
 
 pub fn choose_course(tab: BrowserTab, course: Course) {
-  tab.click(css(".courses strong", text: course.title))
+  tab.click(css(".courses strong", text: course.title()))
 }
 
 pub fn aim_at(tab: BrowserTab, x: F64, y: F64) {

@@ -58,7 +58,7 @@ view Welcome() {
 view InFlight() {
   live advice = advise(game.race.flock.birds)
 
-  <h2 class="course-title">{game.race.course.title}</h2>
+  <h2 class="course-title">{game.race.course.title()}</h2>
   <Totals/>
   <div class="daylight">
     <Icon name={icons.sun}/>

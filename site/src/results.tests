@@ -1,7 +1,7 @@
 import test_tabs { BrowserTab, css, wait }
 
 import ./helpers { aim_at, choose_course, fly_round_valley, open_game, start_race, totals }
-import ./rules/course { Course }
+import ./rules/course { Course, the_four }
 import ./rules/race { Race }
 
 with test_tabs
@@ -56,16 +56,16 @@ test "a record from Four Corners' earlier layout is still shown, with its rosett
 
 test "a race is saved under the course that it was flown on, and no other" {
   set_time_limit(120s)
-  course = each(Course.all)
+  course = each(the_four)
   tab = open_game()
   choose_course(tab, course)
   tab.click("Release the birds")
   wait(3s)
   tab.click("End")
-  expect tab.stored(:local, "records") == `{"best":{"` + course.name + `":{"home":0,"steps":36}}}`
+  expect tab.stored(:local, "records") == `{"best":{"` + course.key() + `":{"home":0,"steps":36}}}`
 
   tab.reload()
-  expect tab.texts(css(".courses button:has(.record) strong")) == [course.title]
+  expect tab.texts(css(".courses button:has(.record) strong")) == [course.title()]
   expect records_shown(tab) == ["Your best: 0 home in 1.2 s"]
 }
 
@@ -133,8 +133,8 @@ test "every sound record outlasts a race, whichever other one is damaged, and ho
     (Course.corners, `{"home":9}`),
     (Course.moor, "null"),
   )
-  saved = Course.all.map(
-    course => "\"{course.name}\":"
+  saved = the_four.map(
+    course => "\"{course.key()}\":"
       + (if course == damaged { damage } else { `{"home":190,"steps":60}` })
   )
 
@@ -144,9 +144,9 @@ test "every sound record outlasts a race, whichever other one is damaged, and ho
   tab.reload()
   expect records_shown(tab).count(record => record == "Your best: 190 home in 2.0 s") == 3
   expect tab.texts(css(".courses button:has(.record) strong"))
-    == Course.all
+    == the_four
       .filter(course => course == :valley or course != damaged)
-      .map(course => copy course.title)
+      .map(course => course.title())
 }
 
 test "a double click on End doesn't throw the map away" {

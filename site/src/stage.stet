@@ -78,7 +78,7 @@ view Land(viewport: Viewport, course: Course) {
     paint_landmarks(pen, viewport, course.layout())
   }
 
-  <canvas id="land" role="img" aria-label="The fields and lofts of {course.title}"></canvas>
+  <canvas id="land" role="img" aria-label="The fields and lofts of {course.title()}"></canvas>
 }
 
 view Sky(viewport: Viewport) {

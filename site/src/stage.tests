@@ -1,5 +1,6 @@
 import test_tabs { BrowserTab, css, wait }
 
+import ./rules/course { the_four }
 import ./helpers {
   aim_at, choose_course, color_on, name_of, open_game, pixel_on, start_race, totals, whiteness_on,
 }
@@ -71,7 +72,7 @@ fn is_vivid(tab: BrowserTab, place: Point) -> Bool {
 
 test "each ring is drawn just where its loft's birds begin to peel away" {
   set_time_limit(120s)
-  course = each(Course.all)
+  course = each(the_four)
   tab = open_game()
   choose_course(tab, course)
   wait(400ms)

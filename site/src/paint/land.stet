@@ -2,7 +2,7 @@
 import browser
 import random { Rng }
 
-import ../rules/course { Course, map_height, map_width, sight_range }
+import ../rules/course { Course, map_height, map_width, scenery_of, sight_range }
 import ../rules/plane { Point, distance, point }
 import ../viewport { Viewport }
 import ./pen { Pen, fill_disc, fill_shape, shadow, stroke_line, use_map }
@@ -25,8 +25,8 @@ fn Field.at(self, across: F64, down: F64) -> Point {
 
 pub fn paint_land(pen: Pen, viewport: Viewport, course: Course) {
   use_map(pen, viewport)
-  var rng = random.new(Int(course))
-  fields = lay_out_fields(Int(course))
+  var rng = random.new(scenery_of(course))
+  fields = lay_out_fields(scenery_of(course))
   for field in fields { paint_field(pen, field, edit rng) }
 
   layout = course.layout()

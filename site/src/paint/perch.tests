@@ -1,4 +1,4 @@
-import ../rules/course { Course }
+import ../rules/course { Course, the_four }
 import ../rules/plane { distance }
 import ../viewport { Viewport }
 
@@ -21,7 +21,7 @@ test "every seat at every loft is on the screen, from a small phone's to a desk'
   (width, height) =
     each((228.0, 320.0), (270.0, 375.0), (443.0, 320.0), (720.0, 520.0), (1440.0, 1040.0))
   viewport = Viewport { width, height }
-  for loft in Course.all.flat_map(course => course.layout().lofts) + outermost {
+  for loft in the_four.flat_map(course => course.layout().lofts) + outermost {
     for birds in 0..=200 {
       for seat in seats_for(birds) {
         pixel = viewport.to_screen(loft) + seat.place * viewport.loft_scale(loft)

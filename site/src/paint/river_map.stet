@@ -79,11 +79,11 @@ fn paint_counted_loft(pen: Pen, viewport: Viewport, race: Race, loft: Loft) {
 fn paint_title(pen: Pen, viewport: Viewport, race: Race) {
   // The map's foot names the course, and counts the birds that are at their own lofts.
   spec home = race.flock.birds.count(bird => bird.status == :landed(bird.home))
-  claim caption(words: "{race.course.title} · {home} of 200 home") called
+  claim caption(words: "{race.course.title()} · {home} of 200 home") called
   claim caption.calls.size == 1
 
   foot = point(viewport.width / 2.0, viewport.height - 14.0)
   set_frame(pen, viewport, foot, point(viewport.figure_scale(), 0.0))
-  words = "{race.course.title} · {race.tally().home} of {race.flock.birds.size} home"
+  words = "{race.course.title()} · {race.tally().home} of {race.flock.birds.size} home"
   caption(pen, words, 0.0, "#b4b9d9", night)
 }

@@ -1,5 +1,7 @@
 // The country that a race is flown over.
+import ./design { Design }
 import ./loft { Loft }
+import ./plan_code { code_of, codes_differ }
 import ./plane { Point, point }
 
 pub const map_width = 1400.0
@@ -9,11 +11,59 @@ pub const map_center = point(map_width / 2.0, map_height / 2.0)
 // A bird sees its loft from this far away. The page draws it as a ring.
 pub const sight_range = 120.0
 
-pub table Course | title: Str        | blurb: Str {
-  valley         | "The Long Valley" | "Wide, easy bends."
-  village        | "The Village"     | "Close lofts, and no room to turn."
-  corners        | "Four Corners"    | "Every ring is on a bend."
-  moor           | "Falcon Moor"     | "Cross its circle at the right time."
+pub type Course = valley | village | corners | moor | made(Design)
+
+pub const the_four: List<Course> = [:valley, :village, :corners, :moor]
+
+pub fn Course.title(self) -> Text {
+  match self {
+    :valley => "The Long Valley"
+    :village => "The Village"
+    :corners => "Four Corners"
+    :moor => "Falcon Moor"
+    :made(design) => design.name.text
+  }
+}
+
+pub fn Course.blurb(self) -> Str? {
+  match self {
+    :valley => "Wide, easy bends."
+    :village => "Close lofts, and no room to turn."
+    :corners => "Every ring is on a bend."
+    :moor => "Cross its circle at the right time."
+    :made(_) => none
+  }
+}
+
+// What the course's record is saved under. A player's course goes by its layout, and not its name.
+pub fn Course.key(self) -> Text {
+  match self {
+    :valley => "valley"
+    :village => "village"
+    :corners => "corners"
+    :moor => "moor"
+    :made(design) => code_of(design.plan)
+  }
+}
+
+// No player's layout is one of the four's, whose trucks face between the maker's steps.
+pub spec fn are_laid_out_alike(a: Course, b: Course) -> Bool {
+  if a is :made(one) and b is :made(other) { one.plan == other.plan } else { a == b }
+}
+
+pub proof fn keys_go_by_layout(a: Course, b: Course) {
+  claim (a.key() == b.key()) == are_laid_out_alike(a, b)
+
+  if a is :made(one) and b is :made(other) { codes_differ(one.plan, other.plan) }
+}
+
+// This picks the fields and woods that the course is drawn over.
+pub table scenery_of(course: Course) -> Int {
+  :valley  => 0
+  :village => 1
+  :corners => 2
+  :moor    => 3
+  :made(_) => 4
 }
 
 // `heading` is the way that the birds leave the truck, and `lofts` is in the order of `Loft.all`.
@@ -28,6 +78,7 @@ pub fn Course.layout(self) -> Layout {
     :village => village
     :corners => corners
     :moor => moor
+    :made(design) => design.plan.sketch.layout()
   }
 }
 
@@ -50,6 +101,7 @@ pub fn Course.marks(self) -> List<Point> {
       point(270.0, 800.0), point(750.0, 950.0), point(1100.0, 830.0), point(1320.0, 370.0),
       point(1100.0, 170.0), point(760.0, 400.0), point(460.0, 410.0), point(370.0, 140.0),
     ]
+    :made(_) => []
   }
 }
 

@@ -1,7 +1,7 @@
 import math { tau }
 
 import ../viewport { Viewport }
-import ./course { Course, map_center, nearest_on_map }
+import ./course { Course, map_center, nearest_on_map, the_four }
 import ./plane { direction }
 import ./race { Race }
 
@@ -26,7 +26,7 @@ test "birds that come loose in a corner circle where the player can see them" {
 
 test "whichever edge the flock is led to, and however it turns there, no bird stays out of view" {
   set_time_limit(120s)
-  var race = Race(each(Course.all))
+  var race = Race(each(the_four))
   edge = nearest_on_map(map_center + direction(F64(each(0..8)) * tau / 8.0) * 900.0)
   (bank, turning_steps) = each((1.0, 70), (-1.0, 70), (0.3, 360))
   while distance(race.leader.position, edge) >= 110.0 {

@@ -9,7 +9,7 @@ test "a copy of one of the four keeps every place, and its truck takes the neare
   (course, bearing) =
     each((Course.valley, 345), (Course.village, 345), (Course.corners, 15), (Course.moor, 15))
   sketch = copy_of(course).sketch
-  expect sketch.bearing == bearing
+  expect sketch.bearing == bearing and sketch.layout().heading != course.layout().heading
   expect Layout { ..sketch.layout(), heading: course.layout().heading } == course.layout()
   expect Sketch.of_layout(sketch.layout()) == sketch
 }

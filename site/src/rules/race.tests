@@ -1,12 +1,12 @@
 import random
 
-import ./course { nearest_on_map }
+import ./course { nearest_on_map, the_four, scenery_of }
 import ./pilot { fly_whole_race }
 import ./plane { distance, point }
 
 test "every bird can be brought home before dusk" {
   set_time_limit(120s)
-  race = fly_whole_race(each(Course.all))
+  race = fly_whole_race(each(the_four))
   expect race.tally().home == 200 and race.seconds_left() > 0
 }
 
@@ -14,7 +14,7 @@ test "every bird can be brought home before dusk" {
 // first step at a bank that's far too slight to see has the same effect.
 test "no course gives a rosette without steering, however the rounding falls" {
   set_time_limit(240s)
-  var race = Race(each(Course.all))
+  var race = Race(each(the_four))
   race.step(:bank(F64(each(0..8)) * 1.0e-10))
   while not race.is_over() { race.step(:straight) }
   expect race.score().home < 150 and race.score().rosette() is none
@@ -30,7 +30,7 @@ test "scattering the flock and waiting for dusk brings few home" {
 // A bird that was lost to a NaN or far off the map would keep every claim, and never come home.
 test "a flock that's left to wander all day stays near the map" {
   set_time_limit(120s)
-  var race = Race(each(Course.all))
+  var race = Race(each(the_four))
   bank = each(0.0, 0.3)
   while not race.is_over() {
     race.step(:bank(bank))
@@ -43,9 +43,9 @@ test "a flock that's left to wander all day stays near the map" {
 // The claims say what a bird decides, and not how it moves. So these are the harms that they miss.
 test "under wild steering, no bird jumps, hangs in the air or has a pull that's NaN" {
   set_time_limit(120s)
-  course = each(Course.all)
+  course = each(the_four)
   layout = course.layout()
-  var race = Race(course), rng = random.new(Int(course)), steering = Steering.straight
+  var race = Race(course), rng = random.new(scenery_of(course)), steering = Steering.straight
   var steps_descending = List.filled(200, 0)
   while not race.is_over() {
     if rng.chance(0.02) {

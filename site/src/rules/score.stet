@@ -1,7 +1,7 @@
 // How races are ranked.
 import json { Json }
 
-import ./course { Course }
+import ./course { Course, are_laid_out_alike, keys_go_by_layout }
 import ./leader { steps_a_second }
 
 pub table Rosette | label: Str | birds_home: Int {
@@ -30,7 +30,7 @@ pub fn Score.beats(self, other: Score) -> Bool {
   @home > other.home or (@home == other.home and @steps < other.steps)
 }
 
-// The best score on each course, by the course's name.
+// The best score on each layout, by its course's key.
 pub data Records { best: Map<Text, Score> = Map() }
 pub Records is Json
 
@@ -51,7 +51,7 @@ fn salvage(text: Str) -> Records? {
   records
 }
 
-pub fn Records.best_on(self, course: Course) -> Score? { @best.get(course.name) }
+pub fn Records.best_on(self, course: Course) -> Score? { @best.get(course.key()) }
 
 // Returns true if the score is better than one that was there before.
 pub fn Records.enter(edit self, course: Course, score: Score) -> Bool {
@@ -70,12 +70,23 @@ pub fn Records.enter(edit self, course: Course, score: Score) -> Bool {
     identical(self, old self)
   }
 
+  // Every course with that layout shows the same record, whatever it's called. No other's changes.
   claim every other: Course {
-    if other != course { @best_on(other) == (old self).best_on(other) }
+    if are_laid_out_alike(other, course) {
+      @best_on(other) == @best_on(course)
+    } else {
+      @best_on(other) == (old self).best_on(other)
+    }
   }
 
-  had_record = @best.has(course.name)
+  prove every other: Course {
+    (other.key() == course.key()) == are_laid_out_alike(other, course)
+  } by {
+    keys_go_by_layout(other, course)
+  }
+
+  had_record = @best.has(course.key())
   if @best_on(course) is some(record) and not score.beats(record) { return false }
-  @best[course.name] = score
+  @best[course.key()] = score
   had_record
 }

@@ -1,3 +1,6 @@
+import ./course { the_four }
+import ./design { design_of, pims_code }
+
 test "gold takes every bird, silver 185 and bronze 150" {
   names =
     [200, 199, 185, 184, 150, 149].map(home => Score { home, steps: 1 }.rosette()?.name else "")
@@ -29,4 +32,27 @@ test "just the sound scores are read back, in any mix" (scores: Map<Text, (u8, i
 expect read_records(each("", "[]", `{"best":7}`, `{"best":{"valley"`)) is none
 
 // A course that was renamed would lose the records that players have already saved.
-expect Course.all.map(course => course.name) == ["valley", "village", "corners", "moor"]
+expect the_four.map(course => course.key()) == ["valley", "village", "corners", "moor"]
+
+test "a record follows a layout through a new name, and no change to the layout shares it" {
+  var records = Records {}
+  score = Score { home: 190, steps: 900 }
+  _ = records.enter(:made(design_of("Mr Pim's drop?", pims_code)), score)
+  expect records.best_on(:made(design_of("Home Run", pims_code))) == score
+  expect the_four.all(course => records.best_on(course) is none)
+
+  (was, now) = each(
+    ("110.800", "110.790"),
+    ("_345_", "_0_"),
+    ("620.360", "630.360"),
+    ("480.850_720.850", "720.850_480.850"),
+    ("none", "720.500"),
+  )
+  expect records.best_on(:made(design_of("Mr Pim's drop?", pims_code.replace(was, now)))) is none
+}
+
+test "a course that's named after one of the four doesn't get its record" {
+  var records = Records {}
+  _ = records.enter(:valley, Score { home: 190, steps: 900 })
+  expect records.best_on(:made(design_of(each("valley", "The Long Valley"), pims_code))) is none
+}
