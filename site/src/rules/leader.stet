@@ -53,7 +53,7 @@ fn Leader.wanted_bank(self, steering: Steering) -> F64 {
   }
 }
 
-fn Leader.bank_toward(self, target: Point) -> F64 {
+pub fn Leader.bank_toward(self, target: Point) -> F64 {
   turn = turn_between(@heading, angle_of(target - @position))
   (turn / full_bank_angle).clamp(-1.0, 1.0) * min(1.0, distance(@position, target) / near_target)
 }

@@ -3,15 +3,22 @@ import ./course { Course }
 import ./leader { Steering }
 import ./plane { distance }
 import ./race { Race }
+import ./route { find_route }
 
 // The pilot looks to the next mark from this far off, which rounds the corners.
 const mark_range = 130.0
 
-pub type Pilot { marks_passed: Size = 0 }
+// A player's course has no marks, so the pilot finds a route there before it sets off.
+pub type Pilot { marks_passed: Size = 0, route: List<Steering> = [] }
 
 pub fn Pilot.new() -> Pilot { Pilot {} }
 
 pub fn Pilot.steer(edit self, race: Race) -> Steering {
+  if race.steps == 0 and race.course is :made(_) {
+    @route = find_route(race.leader, race.course.layout().lofts)
+  }
+
+  if @route.get(race.steps) is some(steering) { return steering }
   mark = race.course.marks().get(@marks_passed) else return round_up(race)
   if distance(race.leader.position, mark) < mark_range { @marks_passed += 1 }
   :toward(mark)

@@ -1,8 +1,13 @@
 import random
 
 import ./course { nearest_on_map, the_four, scenery_of }
+import ./design { awkward_codes, design_of }
 import ./pilot { fly_whole_race }
 import ./plane { distance, point }
+
+fn courses_to_try() -> List<Course> {
+  the_four + awkward_codes.map(code => Course.made(design_of("Awkward", code)))
+}
 
 test "every bird can be brought home before dusk" {
   set_time_limit(120s)
@@ -30,7 +35,7 @@ test "scattering the flock and waiting for dusk brings few home" {
 // A bird that was lost to a NaN or far off the map would keep every claim, and never come home.
 test "a flock that's left to wander all day stays near the map" {
   set_time_limit(120s)
-  var race = Race(each(the_four))
+  var race = Race(each(courses_to_try()))
   bank = each(0.0, 0.3)
   while not race.is_over() {
     race.step(:bank(bank))
@@ -43,7 +48,7 @@ test "a flock that's left to wander all day stays near the map" {
 // The claims say what a bird decides, and not how it moves. So these are the harms that they miss.
 test "under wild steering, no bird jumps, hangs in the air or has a pull that's NaN" {
   set_time_limit(120s)
-  course = each(the_four)
+  course = each(courses_to_try())
   layout = course.layout()
   var race = Race(course), rng = random.new(scenery_of(course)), steering = Steering.straight
   var steps_descending = List.filled(200, 0)

@@ -1,0 +1,24 @@
+import random
+
+import ./design { Design, Name, awkward_codes, design_of }
+import ./pilot { fly_whole_race }
+import ./plan { copy_of }
+import ./surprise { surprise }
+
+test "the demonstration brings 185 or more home on average, over 20 surprises" {
+  set_time_limit(300s)
+  name = Name.of("Surprise") else panic("bad name")
+  var rng = random.new(5), home = 0
+  for _ in 0..20 {
+    plan = surprise(copy_of(:valley), edit rng)
+    home += fly_whole_race(:made(Design { name, plan })).tally().home
+  }
+
+  expect home >= 20 * 185
+}
+
+test "the demonstration brings most birds home on an awkward course too" {
+  set_time_limit(120s)
+  race = fly_whole_race(:made(design_of("Awkward", each(awkward_codes))))
+  expect race.tally().home >= 150
+}
