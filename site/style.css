@@ -37,7 +37,7 @@ h2 { font-family: var(--font-heading) }
 .panel header button { flex: none; color: var(--mist); background: none }
 .panel h1 { flex: 1; margin: 0; font-size: 1.9rem; line-height: 1.08; font-weight: 600 }
 .panel h1.compact { font-size: 1.1rem; color: var(--mist) }
-.panel h2 { font-size: 1.6rem; line-height: 1.15 }
+.panel h2 { font-size: 1.6rem; line-height: 1.15; overflow-wrap: anywhere }
 .lede { font-size: 0.95rem; line-height: 1.5 }
 .hint { font-size: 0.85rem; color: var(--mist) }
 .start { min-height: 48px; font-size: 1.05rem; font-weight: 600; background: var(--gold); color: var(--night) }
@@ -69,7 +69,7 @@ h2 { font-family: var(--font-heading) }
 .courses button { display: grid; grid-template-columns: 1fr auto; gap: 1px 8px; padding: 9px 12px; text-align: start; border: 1px solid var(--line); border-radius: var(--radius) }
 .courses button:hover { background: var(--dusk) }
 .courses button[aria-pressed="true"] { border-color: var(--gold); background: var(--dusk) }
-.courses strong { font: 600 1.1rem / 1.3 var(--font-heading) }
+.courses strong { font: 600 1.1rem / 1.3 var(--font-heading); overflow-wrap: anywhere }
 .courses small { grid-column: 1 / -1; color: var(--mist) }
 .courses .record { color: var(--cream) }
 

@@ -1,3 +1,4 @@
+import json
 import test_tabs { BrowserTab, TestColor, css, open_blank_tab, wait }
 
 import ./rules/course { Course }
@@ -43,6 +44,21 @@ pub fn start_race() -> BrowserTab {
 pub fn choose_course(tab: BrowserTab, course: Course) {
   tab.click(css(".courses strong", text: course.title()))
 }
+
+// Puts a course in the browser's storage, as another tab's Save would.
+pub fn store_course(tab: BrowserTab, number: Int, name: Str, code: Str) {
+  saved = json.fill(`{"number":?,"name":?,"layout":?}`, number, name, code)
+  tab.store(:local, "course/{number}", saved)
+}
+
+// The courses that are listed after the four.
+pub fn own_courses(tab: BrowserTab) -> List<Text> {
+  titles = tab.texts(css(".courses strong"))
+  expect titles[..4] == ["The Long Valley", "The Village", "Four Corners", "Falcon Moor"]
+  titles[4..]
+}
+
+pub fn chosen_course(tab: BrowserTab) -> List<Text> { tab.texts(css("[aria-pressed=true] strong")) }
 
 pub fn aim_at(tab: BrowserTab, x: F64, y: F64) {
   tab.point_at(css(".canvases"), 110.0 + x / 2.0, 10.0 + y / 2.0)
