@@ -65,13 +65,14 @@ h2 { font-family: var(--font-heading) }
 .lofts .zero { color: #858bb0 }
 .swatch { display: inline-block; width: 10px; height: 10px; margin-right: 8px; border-radius: 50% }
 
-.courses { display: grid; gap: 6px }
-.courses button { display: grid; grid-template-columns: 1fr auto; gap: 1px 8px; padding: 9px 12px; text-align: start; border: 1px solid var(--line); border-radius: var(--radius) }
-.courses button:hover { background: var(--dusk) }
-.courses button[aria-pressed="true"] { border-color: var(--gold); background: var(--dusk) }
-.courses strong { font: 600 1.1rem / 1.3 var(--font-heading); overflow-wrap: anywhere }
-.courses small { grid-column: 1 / -1; color: var(--mist) }
-.courses .record { color: var(--cream) }
+.courses, .guest { display: grid; gap: 6px }
+.guest p { margin: 0 }
+button.choice { display: grid; grid-template-columns: 1fr auto; gap: 1px 8px; padding: 9px 12px; text-align: start; border: 1px solid var(--line); border-radius: var(--radius) }
+button.choice:hover { background: var(--dusk) }
+button.choice[aria-pressed="true"] { border-color: var(--gold); background: var(--dusk) }
+.choice strong { font: 600 1.1rem / 1.3 var(--font-heading); overflow-wrap: anywhere }
+.choice small { grid-column: 1 / -1; color: var(--mist) }
+.choice .record { color: var(--cream) }
 
 .verdict { outline: none }
 .verdict p { margin: 8px 0 0; color: var(--mist) }

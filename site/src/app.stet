@@ -1,4 +1,5 @@
 // Leading the Pigeons Home: a game in which the player flies at the head of a mixed flock.
+import widgets/toasts
 import widgets/tooltips
 
 import ./commands
@@ -24,6 +25,7 @@ view Page() {
     <Stage/>
     <Panel/>
     <Help/>
+    <toasts.ToastList/>
     <tooltips.Tooltips/>
   </main>
 }

@@ -3,18 +3,24 @@ import ./game
 import ./library
 import ./results { RosetteBadge }
 import ./rules/course { Course, the_four }
+import ./sending { CopyLink }
 
 pub view Courses() {
   <div class="courses" role="group" aria-label="Courses">
     for course in the_four key course.key() { <Choice course={course}/> }
-    for entry in library.shelf.entries key entry.key { <Choice course={:made(entry.design)}/> }
+    for entry in library.shelf.entries key entry.key {
+      <Choice course={:made(entry.design)}/>
+      if entry == library.chosen {
+        <div class="buttons"><CopyLink design={entry.design}/></div>
+      }
+    }
   </div>
 }
 
-view Choice(course: Course) {
+pub view Choice(course: Course) {
   live best = game.records.best_on(course)
 
-  <button class="plain" aria-pressed={course == game.race.course} on.click={library.choose(course)}>
+  <button class="plain choice" aria-pressed={course == game.race.course} on.click={library.choose(course)}>
     <strong>{course.title()}</strong>
     if @best?.rosette() is some(rosette) { <RosetteBadge rosette={rosette}/> }
     if course.blurb() is some(blurb) { <small>{blurb}</small> }

@@ -1,14 +1,15 @@
 import json
 import test_tabs { BrowserTab, TestColor, css, open_blank_tab, wait }
+import url
 
 import ./rules/course { Course }
 
 // In this window the map is drawn at half size, with its corner 110 pixels across and 10 down.
-pub fn open_game() -> BrowserTab {
-  tab = open_blank_tab()
+pub fn open_game(address: Str = "/", browser: Str = "tab") -> BrowserTab {
+  tab = open_blank_tab(browser: browser)
   tab.resize(1260, 520)
   tab.set_frame_rate(5)
-  tab.visit("/")
+  tab.visit(address)
   wait(400ms)
   tab
 }
@@ -59,6 +60,14 @@ pub fn own_courses(tab: BrowserTab) -> List<Text> {
 }
 
 pub fn chosen_course(tab: BrowserTab) -> List<Text> { tab.texts(css("[aria-pressed=true] strong")) }
+
+// Copies the chosen course's link, and gives all of it that follows the site's name.
+pub fn copy_link(tab: BrowserTab) -> Text {
+  tab.click("Copy link")
+  link = url.parse(tab.copied() else panic("nothing was copied")) else panic("that's no address")
+  expect link.normalized_host() is not none and tab.is_visible("Link copied.")
+  "{link.path}?{link.query else ""}"
+}
 
 pub fn aim_at(tab: BrowserTab, x: F64, y: F64) {
   tab.point_at(css(".canvases"), 110.0 + x / 2.0, 10.0 + y / 2.0)

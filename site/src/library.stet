@@ -1,10 +1,14 @@
 // The player's courses in the browser's storage, and which course is chosen. Each has a key of its
 // own there, so that damage to one, or another tab's save, can't touch the rest.
+import page
+import router
 import storage
 
 import ./game
 import ./rules/course { Course }
-import ./rules/shelf { Entry, Shelf }
+import ./rules/design { Design }
+import ./rules/link { read_link }
+import ./rules/shelf { AlreadyListed, Entry, Shelf }
 
 const prefix = "course/"
 
@@ -14,6 +18,15 @@ pub var shelf = read_shelf()
 var chosen_key: Text? = none
 
 pub live chosen = if @chosen_key is some(key) { @shelf.at(key) } else { none }
+
+// The course that's shown, if it came by a link and hasn't been kept.
+pub live guest = if game.race.course is :made(design) and @chosen_key is none {
+  some(design)
+} else {
+  none
+}
+
+pub live link = read_link(router.url)
 
 live other_tabs = storage.watch(prefix, on.outside_change: read_again())
 
@@ -29,9 +42,35 @@ pub fn choose(course: Course) {
   listed = if course is :made(design) { @shelf.holding(design.plan) } else { none }
   @chosen_key = listed?.key
   game.show(if listed is some(entry) { :made(entry.design) } else { course })
+
+  // A link stays in the address only while its course is a guest, which a reload would lose.
+  if @link != :plain and @guest is none { router.replace("/") }
 }
 
-// Another tab can edit or remove the chosen course. A race goes on over the layout that it began
+task open_link {
+  if @link is :course(design) { choose(:made(design)) }
+}
+
+// Why a course wasn't saved, in words for the player.
+pub data NotSaved { reason: Text }
+
+// Saves a new course, and chooses it.
+pub fn save(design: Design) {
+  // Another tab may have saved this layout too lately for this one to have heard.
+  read_again()
+  entry = @shelf.entry_for(prefix + page.uuid(), design) catch AlreadyListed(other) {
+    fail NotSaved { reason: "Not saved: this layout is already listed, as “{other.name}”." }
+  }
+
+  if not Storage.set(:local, entry.key, entry.saved_text()) {
+    fail NotSaved { reason: "Saving failed: the browser's storage is full, or switched off." }
+  }
+
+  read_again()
+  choose(:made(design))
+}
+
+// Another tab can edit or remove the chosen course, or keep the guest. A race goes on over the layout that it began
 // on.
 task follow_chosen {
   run while game.phase == :demonstration
@@ -41,5 +80,7 @@ task follow_chosen {
     if game.race.course != :made(entry.design) { choose(:made(entry.design)) }
   } else if @chosen_key is not none {
     choose(:valley)
+  } else if @guest is some(design) and @shelf.holding(design.plan) is not none {
+    choose(:made(design))
   }
 }

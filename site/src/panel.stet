@@ -8,6 +8,7 @@ import ./help
 import ./results { Results }
 import ./rules/advice { advise }
 import ./rules/race { daylight_seconds }
+import ./sending { Arrival }
 import ./sound
 
 pub view Panel() {
@@ -41,6 +42,7 @@ pub view Panel() {
 }
 
 view Welcome() {
+  <Arrival/>
   <p class="lede">
     "Two hundred birds, six lofts, and you in front. Lead the flock through each ring, and "
     "that loft's birds peel away. Turn too hard, and strangers go down with them."
