@@ -74,6 +74,22 @@ button.choice[aria-pressed="true"] { border-color: var(--gold); background: var(
 .choice small { grid-column: 1 / -1; color: var(--mist) }
 .choice .record { color: var(--cream) }
 
+.maker-title { outline: none }
+.pieces { display: grid; grid-template-columns: repeat(2, minmax(0, 1fr)); gap: 6px }
+.pieces button { display: flex; gap: 0; align-items: center; min-height: 40px; padding: 0 8px; border: 1px solid var(--line); border-radius: var(--radius); white-space: nowrap }
+.pieces button:hover { background: var(--dusk) }
+.pieces button[aria-pressed="true"] { border-color: var(--gold); background: var(--dusk) }
+.pieces .swatch { flex: none; margin-right: 5px }
+.pieces small { margin-left: auto; font-size: 0.7rem; color: var(--mist); font-variant-numeric: tabular-nums }
+.bearing { display: flex; align-items: center; gap: 6px }
+.bearing span { flex: 1; font-size: 0.9rem }
+.bearing button { flex: none; width: 40px; height: 40px; background: var(--dusk); border-color: var(--line) }
+.buttons label { flex: 1; align-self: center }
+.keeping { display: grid; gap: 12px }
+.keeping input { background: var(--dusk) }
+.keeping .advice { margin: 0; min-height: 0; overflow-wrap: anywhere }
+.keeping .start { background: var(--gold) }
+
 .verdict { outline: none }
 .verdict p { margin: 8px 0 0; color: var(--mist) }
 .rosette { display: inline-flex; align-items: center; gap: 3px; padding: 0 8px 0 5px; border-radius: 1em; font-size: 0.8rem; font-weight: 600; color: var(--night); vertical-align: bottom }

@@ -6,6 +6,7 @@ import ./commands
 import ./controls
 import ./game
 import ./help { Help }
+import ./maker
 import ./panel { Panel }
 import ./sound { BrowserSpeaker, Speaker }
 import ./stage { Stage }
@@ -18,6 +19,7 @@ view Page() {
     on.keydown={
       commands.press(event)
       controls.press(event)
+      if game.phase == :making { maker.press(event) }
       if game.is_steering and controls.steers(event) { event.prevent_default() }
     }
     on.keyup={controls.release(event)}

@@ -17,17 +17,22 @@ pub const all: List<Command<Action>> = [
 
 var listener = shortcuts.Listener()
 
-fn action_of(edit keys: shortcuts.Listener, event: KeyEvent, is_steering: Bool) -> Action? {
+fn action_of(edit keys: shortcuts.Listener, event: KeyEvent, is_steering: Bool, is_making: Bool = false) -> Action? {
   // Steering goes by a key's place, and a shortcut by its letter. Whatever the layout, a key that's
   // steering the leader does nothing else.
   claim if is_steering and controls.steers(event) { result is none }
 
-  if event.repeat or (is_steering and controls.steers(event)) { return none }
-  keys.press(event, all)
+  // In the maker, no shortcut starts a race, and typing a name sets off none.
+  claim if is_making { result != :restart }
+  claim if event.in_text_field { result is none }
+
+  if event.repeat or event.in_text_field or (is_steering and controls.steers(event)) { return none }
+  chosen = keys.press(event, all)
+  if is_making and chosen == :restart { none } else { chosen }
 }
 
 pub fn press(event: KeyEvent) {
-  chosen = action_of(edit @listener, event, game.is_steering) else return
+  chosen = action_of(edit @listener, event, game.is_steering, is_making: game.phase == :making) else return
   match chosen {
     :pause => game.toggle_pause()
     :restart => game.start()

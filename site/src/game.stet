@@ -19,7 +19,7 @@ const countdown_beats = 3.0
 const beat_seconds = 0.6
 
 // Until the player starts, a pilot flies the course to show how it's done.
-pub type Phase = demonstration | countdown | flying | paused | finished
+pub type Phase = demonstration | countdown | flying | paused | finished | making
 
 pub var phase = Phase.demonstration
 pub var race = Race(:valley)
@@ -41,6 +41,11 @@ pub live is_steering = @phase is :countdown | :flying
 
 pub fn show(course: Course) {
   (@phase, @race, @pilot) = (:demonstration, Race(course), Pilot())
+}
+
+pub fn open_maker() {
+  @phase = :making
+  bring_map_into_view()
 }
 
 pub fn start() {
@@ -71,10 +76,11 @@ pub fn end() {
 
 fn count_down() {
   (@phase, @beats_left) = (:countdown, countdown_beats)
-
-  // On a phone, the player may have scrolled the map away to reach a button.
-  Window.scroll("html", 0, 0)
+  bring_map_into_view()
 }
+
+// On a phone, the player may have scrolled the map away to reach a button.
+fn bring_map_into_view() { Window.scroll("html", 0, 0) }
 
 // A key that's let go in another window is never reported, and nobody is watching the birds.
 task pause_when_away {

@@ -69,6 +69,29 @@ pub fn copy_link(tab: BrowserTab) -> Text {
   "{link.path}?{link.query else ""}"
 }
 
+pub fn open_maker(course: Course = :valley) -> BrowserTab {
+  tab = open_game()
+  choose_course(tab, course)
+  tab.click("Make a course")
+  wait(400ms)
+  tab
+}
+
+pub fn piece(label: Str) -> Text { css(".pieces button", showing: label) }
+
+// Where the maker says that a piece stands, as in "480, 850".
+pub fn spot_of(tab: BrowserTab, label: Str) -> Text {
+  tab.texts(piece(label)).join("").replace("{label} ", "")
+}
+
+pub fn advice(tab: BrowserTab) -> Text { tab.texts(css(".advice[role=status]")).join("") }
+
+pub fn save_as(tab: BrowserTab, name: Str) {
+  tab.type("Name", name)
+  tab.click("Save")
+  wait(1s)
+}
+
 pub fn aim_at(tab: BrowserTab, x: F64, y: F64) {
   tab.point_at(css(".canvases"), 110.0 + x / 2.0, 10.0 + y / 2.0)
 }

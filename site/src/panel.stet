@@ -5,6 +5,8 @@ import ./counts { LoftTable, Totals }
 import ./courses { Courses }
 import ./game
 import ./help
+import ./maker
+import ./maker_panel { MakerPanel }
 import ./results { Results }
 import ./rules/advice { advise }
 import ./rules/race { daylight_seconds }
@@ -37,6 +39,7 @@ pub view Panel() {
       :demonstration => <Welcome/>
       :countdown | :flying | :paused => <InFlight/>
       :finished => <Results/>
+      :making => <MakerPanel/>
     }
   </aside>
 }
@@ -55,6 +58,9 @@ view Welcome() {
     "The arrow keys steer it too."
   </p>
   <Courses/>
+  <div class="buttons">
+    <button on.click={maker.open()}><Icon name={icons.map_plus}/>"Make a course"</button>
+  </div>
 }
 
 view InFlight() {

@@ -1,6 +1,7 @@
 // The canvases that a race is drawn on.
 import browser
 
+import ./board { Board }
 import ./controls
 import ./final_map { FinalMap }
 import ./game
@@ -57,11 +58,11 @@ view Canvases() {
     on.pointerleave={controls.lift(event.id)}
   >
     if @viewport is some(viewport) {
-      <Land viewport={viewport} course={game.race.course}/>
-      if game.phase == :finished {
-        <FinalMap viewport={viewport}/>
-      } else {
-        <Sky viewport={viewport}/>
+      if game.phase != :making { <Land viewport={viewport} course={game.race.course}/> }
+      match game.phase {
+        :making => <Board viewport={viewport}/>
+        :finished => <FinalMap viewport={viewport}/>
+        else => <Sky viewport={viewport}/>
       }
     }
   </div>

@@ -55,11 +55,15 @@ pub fn Viewport.turn(self, vector: Point) -> Point {
   if @is_turned() { point(vector.y, -vector.x) } else { vector }
 }
 
+// The way that a direction on the screen points on the map.
+pub fn Viewport.turn_back(self, vector: Point) -> Point {
+  if @is_turned() { point(-vector.y, vector.x) } else { vector }
+}
+
 pub fn Viewport.to_screen(self, place: Point) -> Point {
   point(@width, @height) / 2.0 + @turn(place - map_center) * @scale()
 }
 
 pub fn Viewport.to_map(self, pixel: Point) -> Point {
-  offset = (pixel - point(@width, @height) / 2.0) / @scale()
-  map_center + (if @is_turned() { point(-offset.y, offset.x) } else { offset })
+  map_center + @turn_back((pixel - point(@width, @height) / 2.0) / @scale())
 }

@@ -17,7 +17,7 @@ data Pose { place: Point, velocity: Point, size: F64, spread: F64 }
 // Where the shadow of a bird at full height falls.
 const shadow_offset = point(11.0, 17.0)
 
-const falcon_brown = "#4a3222"
+pub const falcon_brown = "#4a3222"
 
 // `seconds` is the time on the race's clock, which is `overrun` seconds past its latest step.
 pub fn paint_flock(

@@ -2,7 +2,7 @@
 import browser
 import random { Rng }
 
-import ../rules/course { Course, map_height, map_width, scenery_of, sight_range }
+import ../rules/course { Course, map_height, map_width, players_scenery, scenery_of, sight_range }
 import ../rules/plane { Point, distance, point }
 import ../viewport { Viewport }
 import ./pen { Pen, fill_disc, fill_shape, shadow, stroke_line, use_map }
@@ -35,6 +35,14 @@ pub fn paint_land(pen: Pen, viewport: Viewport, course: Course) {
     if not is_by_loft { plant_trees(pen, field, edit rng) }
   }
 
+  paint_haze(pen)
+}
+
+// Trees keep clear of the lofts, so there are none until the maker has settled where those stand.
+pub fn paint_bare_land(pen: Pen, viewport: Viewport) {
+  use_map(pen, viewport)
+  var rng = random.new(players_scenery)
+  for field in lay_out_fields(players_scenery) { paint_field(pen, field, edit rng) }
   paint_haze(pen)
 }
 

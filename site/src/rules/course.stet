@@ -63,8 +63,10 @@ pub table scenery_of(course: Course) -> Int {
   :village => 1
   :corners => 2
   :moor    => 3
-  :made(_) => 4
+  :made(_) => players_scenery
 }
+
+pub const players_scenery = 4
 
 // `heading` is the way that the birds leave the truck, and `lofts` is in the order of `Loft.all`.
 // `falcon` is the center of the falcon's circle, on a course that has one.

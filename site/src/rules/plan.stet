@@ -2,7 +2,7 @@
 import arrays
 import math { pi }
 
-import ./course { Layout, map_height, map_width }
+import ./course { Course, Layout, map_height, map_width }
 import ./loft { Loft }
 import ./plane { Point, point }
 
@@ -150,6 +150,18 @@ pub fn Plan.move(edit self, piece: Piece, to: Spot) -> Obstacle? {
   none
 }
 
+// Turns the truck by some steps, to the right if they're positive.
+pub fn Plan.turn_truck(edit self, steps: i8) {
+  @sketch.bearing = (@sketch.bearing + Int(steps) * turning_step).floor_mod(360)
+}
+
+pub fn Plan.switch_falcon_off(edit self) { @sketch.falcon = none }
+
+pub fn copy_of(course: Course) -> Plan {
+  if course is :made(design) { return design.plan }
+  Plan.of(Sketch.of_layout(course.layout())) else panic("one of the four breaks the limits")
+}
+
 pub fn Sketch.layout(self) -> Layout {
   Layout {
     truck: @truck.place(),
@@ -160,7 +172,7 @@ pub fn Sketch.layout(self) -> Layout {
 }
 
 // The nearest sketch to a layout, whose truck may face any way.
-pub fn Sketch.of_layout(layout: Layout) -> Sketch {
+fn Sketch.of_layout(layout: Layout) -> Sketch {
   Sketch {
     truck: Spot.nearest(layout.truck),
     bearing: nearest_bearing(layout.heading),

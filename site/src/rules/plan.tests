@@ -1,9 +1,4 @@
-import ./course { Course }
 import ./plane { distance }
-
-pub fn copy_of(course: Course) -> Plan {
-  Plan.of(Sketch.of_layout(course.layout())) else panic("a course breaks the limits")
-}
 
 test "a copy of one of the four keeps every place, and its truck takes the nearest direction" {
   (course, bearing) =
