@@ -21,6 +21,8 @@ h2 { font-family: var(--font-heading) }
 .stage { position: relative; overflow: hidden; background: #ececd2; user-select: none }
 .canvases, .canvases canvas { position: absolute; inset: 0; width: 100%; height: 100% }
 .canvases.steering { cursor: crosshair; touch-action: none }
+.canvases.making { cursor: grab; touch-action: none }
+.canvases.making:active { cursor: grabbing }
 #river { background: #10142b; animation: nightfall 0.6s }
 @keyframes nightfall { from { opacity: 0 } }
 

@@ -1,4 +1,4 @@
-// The maker's map.
+// The maker's map. The stage around it hears the pointer.
 import browser
 
 import ./maker
@@ -19,12 +19,12 @@ pub view Board(viewport: Viewport) {
   }
 
   task paint_pieces {
-    restart on viewport, maker.plan, maker.chosen
+    restart on viewport, maker.sketch, maker.chosen
 
     await next_draw()
     pen = document.element("canvas#board").get_context("2d") else return
     fit(pen, viewport)
-    paint_board(pen, viewport, maker.plan.sketch, maker.chosen)
+    paint_board(pen, viewport, maker.sketch, maker.chosen)
   }
 
   <canvas id="bare-land" aria-hidden="true"></canvas>

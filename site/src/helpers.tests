@@ -84,6 +84,13 @@ pub fn spot_of(tab: BrowserTab, label: Str) -> Text {
   tab.texts(piece(label)).join("").replace("{label} ", "")
 }
 
+pub fn drag_piece(tab: BrowserTab, from: (F64, F64), to: (F64, F64)) {
+  aim_at(tab, from.0, from.1)
+  tab.pointer_down()
+  aim_at(tab, to.0, to.1)
+  tab.pointer_up()
+}
+
 pub fn advice(tab: BrowserTab) -> Text { tab.texts(css(".advice[role=status]")).join("") }
 
 pub fn save_as(tab: BrowserTab, name: Str) {

@@ -5,26 +5,49 @@ import ./game
 import ./library
 import ./rules/course { map_center }
 import ./rules/design { Design, Name, longest_name }
+import ./rules/grip { piece_at }
 import ./rules/plan { Piece, Plan, Spot, copy_of, grid_step }
 import ./rules/plane { Point, point }
 import ./rules/surprise { surprise }
-import ./rules/wording { went_back }
+import ./rules/wording { is_too_near, went_back }
 import ./viewport { Viewport }
 
-pub var plan: Plan = copy_of(:valley)
+// How many pixels a finger may miss a piece by.
+const finger_reach = 22.0
+
+// A piece that's being dragged. `offset` is from the pointer to the piece, which is at `spot`.
+data Drag { pointer: Int, piece: Piece, offset: Point, spot: Spot }
+
+var plan: Plan = copy_of(:valley)
 pub var name = ""
 
 // The piece that the arrows move.
 pub var chosen = Piece.truck
 
 // Why the latest move was refused, and why the latest Save was.
-pub var complaint: Text? = none
+var refused_move: Text? = none
 pub var refusal: Text? = none
+
+var drag: Drag? = none
+
+// The layout as it's shown. A piece that's being dragged isn't in the plan until it's let go.
+pub live sketch = if @drag is some(drag) {
+  @plan.sketch.putting(drag.piece, drag.spot)
+} else {
+  @plan.sketch
+}
+
+pub live obstacle = @sketch.obstacle_to(@chosen)
+pub live complaint = if @obstacle is some(obstacle) {
+  some(is_too_near(@chosen, obstacle))
+} else {
+  @refused_move
+}
 
 // Where the falcon's circle goes when it's switched on.
 var falcon_spot = Spot.nearest(map_center)
 
-// The arrows go by the way that the map lies on the screen.
+// The arrows and the pointer go by the way that the map lies on the screen.
 var viewport = Viewport { width: 1.0, height: 1.0 }
 
 pub fn open() {
@@ -47,7 +70,9 @@ pub fn save() {
 
 pub fn rename(typed: Str) { (@name, @refusal) = (typed, none) }
 
-pub fn choose(piece: Piece) { @chosen = piece }
+pub fn choose(piece: Piece) {
+  if @drag is none { @chosen = piece }
+}
 
 pub fn lay_on(screen: Viewport) { @viewport = screen }
 
@@ -86,10 +111,37 @@ pub fn press(event: KeyEvent) {
   move(@chosen, Spot.nearest(from.place() + @viewport.turn_back(arrow) * F64(grid_step)))
 }
 
-fn move(piece: Piece, to: Spot) {
+fn place_of(event: PointerEvent) -> Point { @viewport.to_map(point(event.x, event.y)) }
+
+pub fn pick_up(event: PointerEvent) {
+  if event.button != 0 or @drag is not none { return }
+  place = place_of(event)
+  piece = piece_at(@plan.sketch, place, finger_reach / @viewport.scale()) else return
+  spot = @plan.sketch.spot_of(piece) else panic("a falcon that's off is never picked up")
   settle()
-  if @plan.move(piece, to) is some(obstacle) { @complaint = went_back(piece, obstacle) }
+  @chosen = piece
+  @drag = Drag { pointer: event.id, piece, offset: spot.place() - place, spot }
 }
 
-// What was said of the layout no longer holds once it has changed.
-fn settle() { (@complaint, @refusal) = (none, none) }
+pub fn carry(event: PointerEvent) {
+  place = place_of(event)
+  if edit @drag is some(drag) and drag.pointer == event.id {
+    drag.spot = Spot.nearest(place + drag.offset)
+  }
+}
+
+pub fn put_down(event: PointerEvent) {
+  if @drag is some(drag) and drag.pointer == event.id { move(drag.piece, drag.spot) }
+}
+
+pub fn put_back(event: PointerEvent) {
+  if @drag?.pointer == event.id { @drag = none }
+}
+
+fn move(piece: Piece, to: Spot) {
+  settle()
+  if @plan.move(piece, to) is some(near) { @refused_move = went_back(piece, near) }
+}
+
+// A change to the layout ends any drag, and what was said of the layout no longer holds.
+fn settle() { (@drag, @refused_move, @refusal) = (none, none, none) }

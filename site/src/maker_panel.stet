@@ -8,14 +8,20 @@ import ./rules/wording { compass_words, label_of }
 pub view MakerPanel() {
   <h2 class="maker-title" tabindex="-1" autofocus>"Your course"</h2>
   <p class="advice" class.urgent={maker.complaint is not none} role="status">
-    {maker.complaint else "Drag a piece, or choose one and move it with the arrow keys."}
+    if maker.complaint is some(complaint) {
+      {complaint}
+    } else if maker.sketch.falcon is none {
+      "Drag a piece, or choose one and move it with the arrow keys."
+    } else {
+      "Drag a piece, or choose one and use the arrows. Drag the falcon by its circle."
+    }
   </p>
   <div class="pieces" role="group" aria-label="Pieces">
     for piece in ground_pieces key label_of(piece) { <PieceButton piece={piece}/> }
     <PieceButton piece={:falcon}/>
   </div>
   <div class="bearing">
-    <span role="status">"The truck faces {compass_words(maker.plan.sketch.bearing)}."</span>
+    <span role="status">"The truck faces {compass_words(maker.sketch.bearing)}."</span>
     <button class="icon" aria-label="Turn the truck left" data-tip="Turn left" on.click={maker.turn_truck(-1)}>
       <Icon name={icons.rotate_ccw}/>
     </button>
@@ -28,7 +34,7 @@ pub view MakerPanel() {
       <input
         type="checkbox"
         role="switch"
-        checked={maker.plan.sketch.falcon is not none}
+        checked={maker.sketch.falcon is not none}
         on.change={maker.switch_falcon(checked)}
       />
       "Falcon"
@@ -47,7 +53,7 @@ pub view MakerPanel() {
 
 // Tabbing to a piece chooses it, so the arrows always move the one that has the focus.
 view PieceButton(piece: Piece) {
-  spot = maker.plan.sketch.spot_of(piece) else return
+  spot = maker.sketch.spot_of(piece) else return
   <button
     class="plain"
     aria-pressed={piece == maker.chosen}

@@ -5,6 +5,7 @@ import ./board { Board }
 import ./controls
 import ./final_map { FinalMap }
 import ./game
+import ./maker
 import ./paint/land { paint_land }
 import ./paint/landmarks { paint_landmarks }
 import ./paint/pen { Pen, fit }
@@ -52,9 +53,18 @@ view Canvases() {
   <div
     class="canvases"
     class.steering={game.is_steering}
+    class.making={game.phase == :making}
     on.mount={await watch_size(element)}
-    on.pointerdown={aim(event)}
-    on.pointermove={aim(event)}
+    on.pointerdown={
+      aim(event)
+      if game.phase == :making { maker.pick_up(event) }
+    }
+    on.pointermove={
+      aim(event)
+      maker.carry(event)
+    }
+    on.pointerup={maker.put_down(event)}
+    on.pointercancel={maker.put_back(event)}
     on.pointerleave={controls.lift(event.id)}
   >
     if @viewport is some(viewport) {

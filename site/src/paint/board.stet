@@ -1,13 +1,14 @@
 // The pieces of a course that's being made.
 import browser
 
+import ../rules/course { map_height, map_width }
 import ../rules/falcon { Falcon, beat_radius }
-import ../rules/plan { Piece, Sketch }
+import ../rules/plan { Obstacle, Piece, Sketch, edge_gap, least_gap }
 import ../rules/plane { Point, direction, point }
 import ../viewport { Viewport }
 import ./birds { falcon_brown, paint_falcon }
 import ./landmarks { paint_landmarks }
-import ./pen { Pen, ink, stroke_line, stroke_ring, use_map }
+import ./pen { Pen, alarm, fill_disc, ink, stroke_line, stroke_ring, use_map }
 
 pub fn paint_board(pen: Pen, viewport: Viewport, sketch: Sketch, chosen: Piece) {
   layout = sketch.layout()
@@ -15,9 +16,26 @@ pub fn paint_board(pen: Pen, viewport: Viewport, sketch: Sketch, chosen: Piece) 
   paint_landmarks(pen, viewport, layout)
   use_map(pen, viewport)
   paint_arrow(pen, layout.truck, direction(layout.heading))
-  if sketch.spot_of(chosen) is some(spot) {
-    stroke_ring(pen, spot.place(), if chosen == :falcon { beat_radius } else { 112.0 }, ink, 4.0)
+
+  place = sketch.spot_of(chosen)?.place() else return
+  obstacle = sketch.obstacle_to(chosen)
+  if obstacle is some(near) { paint_barred(pen, sketch, chosen, near) }
+  radius = if chosen == :falcon { beat_radius } else { 112.0 }
+  stroke_ring(pen, place, radius, if obstacle is none { ink } else { alarm }, 4.0)
+}
+
+// Shades the ground that a piece has to be taken out of.
+fn paint_barred(pen: Pen, sketch: Sketch, piece: Piece, obstacle: Obstacle) {
+  if obstacle is :other(other) and sketch.spot_of(other) is some(spot) {
+    return fill_disc(pen, spot.place(), F64(least_gap), "{alarm}30")
   }
+
+  gap = F64(edge_gap(piece))
+  pen.begin_path()
+  pen.rect(0, 0, map_width, map_height)
+  pen.rect(gap, gap, map_width - 2.0 * gap, map_height - 2.0 * gap)
+  pen.fill_style = "{alarm}30"
+  pen.fill(fill_rule: :evenodd)
 }
 
 // The circle is bolder than in a race, since it's what the falcon is dragged by.

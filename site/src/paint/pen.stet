@@ -8,6 +8,7 @@ import ../viewport { Viewport }
 pub type Pen = CanvasRenderingContext2D
 
 pub const ink = "#2b2a3d"
+pub const alarm = "#c81e1e"
 pub const paper = "#fffaf0"
 pub const shadow = "rgb(52 66 40 / 0.2)"
 pub const serif = "'Iowan Old Style', 'Palatino Linotype', Georgia, serif"

@@ -9,7 +9,7 @@ import ../rules/race { Race, daylight_seconds }
 import ../rules/senses { lure_reach }
 import ../viewport { Viewport }
 import ./birds { paint_falcon, paint_flock, paint_leader, paint_perches }
-import ./pen { Pen, fill_disc, ink, paper, stroke_ring, use_map }
+import ./pen { Pen, alarm, fill_disc, ink, paper, stroke_ring, use_map }
 
 // `overrun` is the time since the race's latest step. The birds coast on by that much, so that they
 // move smoothly at any frame rate.
@@ -57,6 +57,6 @@ fn paint_path_ahead(pen: Pen, viewport: Viewport, leader: Leader, steering: Stee
     is_hard = path[step].bank.abs() > gentle_bank + 0.1
     radius = (if is_hard { 3.8 } else { 2.4 }) * viewport.figure_scale() / viewport.scale()
     fill_disc(pen, path[step].position, radius * 1.5, paper)
-    fill_disc(pen, path[step].position, radius, if is_hard { "#c81e1e" } else { ink })
+    fill_disc(pen, path[step].position, radius, if is_hard { alarm } else { ink })
   }
 }

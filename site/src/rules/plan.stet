@@ -13,7 +13,7 @@ expect F64(width) == map_width and F64(height) == map_height
 
 pub const grid_step = 10
 pub const turning_step = 15
-const least_gap = 240
+pub const least_gap = 240
 
 pub type Coordinate = Int where 0 <= it <= width and it % grid_step == 0
 
@@ -47,7 +47,7 @@ pub const ground_pieces: [Piece; 7] = [
   :loft(:foxglove),
 ]
 
-table edge_gap(piece: Piece) -> Int {
+pub table edge_gap(piece: Piece) -> Int {
   :truck   => 100
   :loft(_) => 140
   :falcon  => 250
