@@ -99,7 +99,7 @@ button.choice[aria-pressed="true"] { border-color: var(--gold); background: var(
 .rosette-silver { background: #d5dae6 }
 .rosette-bronze { background: #dda071 }
 
-dialog.help { color: var(--cream); background: var(--night) }
+.game dialog { color: var(--cream); background: var(--night); overflow-wrap: anywhere }
 .help h2 { font-size: 1.6rem; outline: none }
 .help .start { width: 100% }
 .help p { color: var(--mist) }

@@ -1,4 +1,5 @@
 // Leading the Pigeons Home: a game in which the player flies at the head of a mixed flock.
+import widgets/dialog
 import widgets/toasts
 import widgets/tooltips
 
@@ -27,6 +28,7 @@ view Page() {
     <Stage/>
     <Panel/>
     <Help/>
+    <dialog.ConfirmDialog/>
     <toasts.ToastList/>
     <tooltips.Tooltips/>
   </main>

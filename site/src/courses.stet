@@ -1,6 +1,9 @@
 // The list of courses to choose from.
+import icons { Icon }
+
 import ./game
 import ./library
+import ./maker
 import ./results { RosetteBadge }
 import ./rules/course { Course, the_four }
 import ./sending { CopyLink }
@@ -11,7 +14,11 @@ pub view Courses() {
     for entry in library.shelf.entries key entry.key {
       <Choice course={:made(entry.design)}/>
       if entry == library.chosen {
-        <div class="buttons"><CopyLink design={entry.design}/></div>
+        <div class="buttons">
+          <button on.click={maker.open_to_edit(entry)}><Icon name={icons.pencil}/>"Edit"</button>
+          <CopyLink design={entry.design}/>
+          <button on.click={library.ask_to_remove(entry)}><Icon name={icons.trash}/>"Remove"</button>
+        </div>
       }
     }
   </div>

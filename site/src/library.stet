@@ -3,6 +3,8 @@
 import page
 import router
 import storage
+import widgets/dialog
+import widgets/toasts
 
 import ./game
 import ./rules/course { Course }
@@ -12,7 +14,7 @@ import ./rules/shelf { AlreadyListed, Entry, Shelf }
 
 const prefix = "course/"
 
-pub var shelf = read_shelf()
+pub var shelf = Shelf.of(stored_entries())
 
 // It's none while the course that's shown isn't one of the player's own.
 var chosen_key: Text? = none
@@ -30,12 +32,12 @@ pub live link = read_link(router.url)
 
 live other_tabs = storage.watch(prefix, on.outside_change: read_again())
 
-fn read_shelf() -> Shelf {
+fn stored_entries() -> List<Entry> {
   keys = Storage.keys(:local).filter(key => key.starts_with(prefix))
-  Shelf.of(keys.filter_map(key => Entry.from_saved(key, try Storage.get(:local, key))))
+  keys.filter_map(key => Entry.from_saved(key, try Storage.get(:local, key)))
 }
 
-fn read_again() { @shelf = read_shelf() }
+fn read_again() { @shelf = Shelf.of(stored_entries()) }
 
 // A layout that's in the list goes by the name that it has there.
 pub fn choose(course: Course) {
@@ -54,11 +56,14 @@ task open_link {
 // Why a course wasn't saved, in words for the player.
 pub data NotSaved { reason: Text }
 
-// Saves a new course, and chooses it.
-pub fn save(design: Design) {
+// Saves a course, and chooses it. `replacing` is the key of the one that's being edited, if any.
+pub fn save(design: Design, replacing: Text? = none) {
   // Another tab may have saved this layout too lately for this one to have heard.
   read_again()
-  entry = @shelf.entry_for(prefix + page.uuid(), design) catch AlreadyListed(other) {
+  entry = @shelf.entry_for(
+    replacing else (prefix + page.uuid()),
+    design,
+  ) catch AlreadyListed(other) {
     fail NotSaved { reason: "Not saved: this layout is already listed, as “{other.name}”." }
   }
 
@@ -70,8 +75,8 @@ pub fn save(design: Design) {
   choose(:made(design))
 }
 
-// Another tab can edit or remove the chosen course, or keep the guest. A race goes on over the layout that it began
-// on.
+// The chosen course can be removed, or edited in another tab, and a guest can be kept there. A race
+// goes on over the layout that it began on.
 task follow_chosen {
   run while game.phase == :demonstration
   restart on @shelf
@@ -83,4 +88,30 @@ task follow_chosen {
   } else if @guest is some(design) and @shelf.holding(design.plan) is not none {
     choose(:made(design))
   }
+}
+
+pub action ask_to_remove(entry: Entry) {
+  skip if running
+
+  is_sure = await dialog.confirm(
+    "Remove “{entry.design.name.text}”?",
+    detail: "Your best race on it is kept, and shows again if the same layout comes back.",
+    accept: "Remove",
+    is_destructive: true,
+  )
+  if is_sure { remove(entry.key) }
+}
+
+fn remove(key: Str) {
+  plan = @shelf.at(key)?.design.plan
+
+  // If two tabs saved this layout at once, the copy that isn't listed has to go too.
+  for stored in stored_entries() {
+    if stored.key != key and stored.design.plan != plan { continue }
+    if not Storage.set(:local, stored.key, none) {
+      toasts.show("The browser wouldn't remove that course.", kind: :error)
+    }
+  }
+
+  read_again()
 }

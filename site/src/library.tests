@@ -1,6 +1,10 @@
-import test_tabs { css, wait }
+import test_tabs { BrowserTab, css, wait }
 
-import ./helpers { chosen_course, color_on, open_game, own_courses, store_course }
+import ./helpers {
+  choose_course, chosen_course, color_on, copy_link, drag_piece, open_game, own_courses, save_as,
+  spot_of, store_course,
+}
+import ./rules/course { the_four }
 import ./rules/design { awkward_codes, design_of, pims_code }
 import ./rules/loft { Loft }
 import ./rules/pilot { fly_whole_race }
@@ -71,4 +75,125 @@ test "a race counts toward the layout that it was flown on, though another tab e
 
   tab.click("Courses")
   expect chosen_course(tab) == ["Home Run"] and tab.count(css(".record")) == 0
+}
+
+fn choose_own(tab: BrowserTab, name: Str) { tab.click(css(".courses strong", text: name)) }
+
+fn open_editor(tab: BrowserTab) {
+  tab.click("Edit")
+  wait(400ms)
+}
+
+fn answer(tab: BrowserTab, button: Str) {
+  wait(1s)
+  tab.click(css("dialog button", text: button))
+  wait(1s)
+}
+
+fn records_shown(tab: BrowserTab) -> List<Text> { tab.texts(css(".record")) }
+
+test "a record stays with its layout, through a new name, an edit, a removal and a link" {
+  set_time_limit(180s)
+  valley = "Your best: 190 home in 2.0 s"
+  both: List<Text> = [valley, "Your best: 0 home in 1.2 s"]
+  tab = open_game()
+  tab.store(:local, "records", `{"best":{"valley":{"home":190,"steps":60}}}`)
+  store_course(tab, 1, "Mr Pim's drop?", pims_code)
+  choose_own(tab, "Mr Pim's drop?")
+  tab.click("Release the birds")
+  wait(3s)
+  tab.click("End")
+  wait(1s)
+  tab.click("Courses")
+  expect records_shown(tab) == both
+
+  open_editor(tab)
+  expect tab.value("Name") == "Mr Pim's drop?"
+  save_as(tab, "Home Run")
+  expect own_courses(tab) == ["Home Run"] and records_shown(tab) == both
+
+  for (from, to) in [(620.0, 630.0), (630.0, 620.0)] {
+    open_editor(tab)
+    drag_piece(tab, (from, 360.0), (to, 360.0))
+    save_as(tab, "Home Run")
+    expect records_shown(tab) == (if to == 620.0 { both } else { [valley] })
+  }
+
+  address = copy_link(tab)
+  tab.click("Remove")
+  answer(tab, "Remove")
+  expect own_courses(tab) == [] and records_shown(tab) == [valley]
+  tab.visit(address)
+  expect tab.texts(css(".guest .record")) == [both[1]]
+}
+
+test "a course is edited in its place, and can't take another's layout" {
+  set_time_limit(120s)
+  tab = open_game()
+  store_course(tab, 1, "First", pims_code)
+  store_course(tab, 2, "Second", pims_code.replace("620.360", "630.360"))
+  choose_own(tab, "First")
+  open_editor(tab)
+  drag_piece(tab, (620.0, 360.0), (630.0, 360.0))
+  save_as(tab, "Changed")
+  expect tab.has_text(css(".keeping"), "already listed, as “Second”")
+  tab.click("Cancel")
+  wait(1s)
+
+  open_editor(tab)
+  expect tab.value("Name") == "First" and spot_of(tab, "Thistle") == "620, 360"
+  drag_piece(tab, (620.0, 360.0), (640.0, 360.0))
+  save_as(tab, "Changed")
+  expect own_courses(tab) == ["Changed", "Second"] and chosen_course(tab) == ["Changed"]
+
+  // A new course that's made from it doesn't take its place.
+  tab.click("Make a course")
+  tab.press("up")
+  save_as(tab, "Third")
+  expect own_courses(tab) == ["Changed", "Second", "Third"]
+}
+
+test "an edit isn't lost when another tab has removed its course meanwhile" {
+  tab = open_game()
+  store_course(tab, 1, "First", pims_code)
+  store_course(tab, 2, "Second", awkward_codes[0])
+  choose_own(tab, "First")
+  open_editor(tab)
+  tab.store(:local, "course/1", none)
+  save_as(tab, "Back")
+  expect own_courses(tab) == ["Second", "Back"]
+}
+
+test "a save is refused for a layout that another tab has saved unheard" {
+  tab = open_game(address: "/?course=Guest&layout={pims_code}")
+  tab.store(
+    :local,
+    "course/1",
+    `{"number":1,"name":"Quiet","layout":"` + pims_code + `"}`,
+    is_heard: false,
+  )
+  tab.click("Keep this course")
+  expect own_courses(tab) == ["Quiet"] and chosen_course(tab) == ["Quiet"]
+  expect tab.stored_keys(:local) == ["course/1"]
+}
+
+test "removing a course asks first, and the four can't be edited or removed" {
+  set_time_limit(120s)
+  tab = open_game()
+  store_course(tab, 1, "First", pims_code)
+  store_course(tab, 2, "Its twin", pims_code)
+  store_course(tab, 3, "Other", awkward_codes[0])
+  choose_own(tab, "First")
+  tab.click("Remove")
+  expect tab.is_visible("Remove “First”?")
+  answer(tab, "Cancel")
+  expect own_courses(tab) == ["First", "Other"]
+
+  tab.click("Remove")
+  answer(tab, "Remove")
+  expect own_courses(tab) == ["Other"] and chosen_course(tab) == ["The Long Valley"]
+  for course in the_four {
+    choose_course(tab, course)
+    expect not tab.is_visible("Edit") and not tab.is_visible("Remove")
+  }
 }

@@ -8,6 +8,7 @@ import ./rules/design { Design, Name, longest_name }
 import ./rules/grip { piece_at }
 import ./rules/plan { Piece, Plan, Spot, copy_of, grid_step }
 import ./rules/plane { Point, point }
+import ./rules/shelf { Entry }
 import ./rules/surprise { surprise }
 import ./rules/wording { is_too_near, went_back }
 import ./viewport { Viewport }
@@ -20,6 +21,9 @@ data Drag { pointer: Int, piece: Piece, offset: Point, spot: Spot }
 
 var plan: Plan = copy_of(:valley)
 pub var name = ""
+
+// The key of the course that's being edited. It's none for a new one.
+var replacing: Text? = none
 
 // The piece that the arrows move.
 pub var chosen = Piece.truck
@@ -51,10 +55,15 @@ var falcon_spot = Spot.nearest(map_center)
 var viewport = Viewport { width: 1.0, height: 1.0 }
 
 pub fn open() {
-  (@plan, @name) = (copy_of(game.race.course), "")
+  (@plan, @name, @replacing) = (copy_of(game.race.course), "", none)
   (@chosen, @falcon_spot) = (:truck, Spot.nearest(map_center))
   settle()
   game.open_maker()
+}
+
+pub fn open_to_edit(entry: Entry) {
+  open()
+  (@plan, @name, @replacing) = (entry.design.plan, entry.design.name.text, entry.key)
 }
 
 pub fn cancel() { game.show(game.race.course) }
@@ -65,7 +74,7 @@ pub fn save() {
     return
   }
 
-  library.save(Design { name: trimmed, plan: @plan }) catch failure { @refusal = failure.reason }
+  library.save(Design { name: trimmed, plan: @plan }, replacing: @replacing) catch failure { @refusal = failure.reason }
 }
 
 pub fn rename(typed: Str) { (@name, @refusal) = (typed, none) }
