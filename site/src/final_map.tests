@@ -5,6 +5,7 @@ import ./helpers {
 }
 import ./rules/course { Course }
 import ./rules/design { design_of, pims_code }
+import ./rules/link { address_of }
 import ./rules/loft { Loft }
 import ./rules/race { Race }
 
@@ -155,4 +156,36 @@ test "the river is whole where the leader ran along an edge" {
 test "the picture of a player's course is named after it, with nothing that a file can't have" {
   course = Course.made(design_of("../Zoë's drop?", pims_code))
   expect picture_name(course) == "pigeons-zoë-s-drop.png"
+}
+
+fn finish_own_course(name: Str, width: Int, height: Int) -> BrowserTab {
+  tab = open_game(address: address_of(design_of(name, pims_code)), browser: name)
+  tab.resize(width, height)
+  tab.click("Release the birds")
+  wait(3s)
+  tab.click("End")
+  wait(3s)
+  tab
+}
+
+// The foot's words are proved. This shows that a player's name is among those that are painted.
+test "the foot of a player's map bears the course's name" {
+  set_time_limit(120s)
+  feet = ["Mr Pim's drop?", "Home Run"].map(
+    name => lettering(finish_own_course(name, 1260, 520), 700.0, 984.0, 200)
+  )
+
+  // The foot is centered, so the longer name begins further to the left.
+  starts = feet.filter_map(foot => foot.find(true))
+  expect starts[0] < starts[1]
+}
+
+test "the widest name fits on a small phone, in the list and at the map's foot" {
+  set_time_limit(120s)
+  tab = finish_own_course("W".repeat(24), 320, 568)
+  lit = List.filled_by(320, x => tab.color_at(css("#river"), F64(x), 358.0).r > 90)
+  expect lit[6..20].has(true) and not lit[..6].has(true) and not lit[314..].has(true)
+
+  tab.click("Courses")
+  expect not tab.overflows_horizontally(css("html"))
 }

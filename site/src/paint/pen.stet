@@ -12,6 +12,7 @@ pub const alarm = "#c81e1e"
 pub const paper = "#fffaf0"
 pub const shadow = "rgb(52 66 40 / 0.2)"
 pub const serif = "'Iowan Old Style', 'Palatino Linotype', Georgia, serif"
+const caption_font = "bold 19px {serif}"
 
 // Sizes a canvas to the viewport, which also wipes it.
 pub fn fit(pen: Pen, viewport: Viewport) {
@@ -80,11 +81,16 @@ pub fn fill_box(pen: Pen, x: Int, y: Int, width: Int, height: Int, color: Str, r
 
 // Writes centered words below the pen's origin, with a halo that keeps them clear of the scenery.
 pub fn caption(pen: Pen, words: Str, y: F64, color: Str, halo: Str) {
-  pen.font = "bold 19px {serif}"
+  pen.font = caption_font
   pen.text_align = :center
   pen.stroke_style = halo
   pen.line_width = 5
   pen.stroke_text(words, 0, y)
   pen.fill_style = color
   pen.fill_text(words, 0, y)
+}
+
+pub fn caption_width(pen: Pen, words: Str) -> F64 {
+  pen.font = caption_font
+  pen.measure_text(words).width
 }

@@ -10,7 +10,7 @@ import ../viewport { Viewport }
 import ./land { paint_land }
 import ./landmarks { paint_loft, paint_truck }
 import ./pen {
-  Pen, caption, fill_disc, paper, set_frame, stand_at, stroke_line, stroke_ring, use_map,
+  Pen, caption, caption_width, fill_disc, paper, set_frame, stand_at, stroke_line, stroke_ring, use_map,
 }
 
 const night = "#10142b"
@@ -82,8 +82,10 @@ fn paint_title(pen: Pen, viewport: Viewport, race: Race) {
   claim caption(words: "{race.course.title()} · {home} of 200 home") called
   claim caption.calls.size == 1
 
-  foot = point(viewport.width / 2.0, viewport.height - 14.0)
-  set_frame(pen, viewport, foot, point(viewport.figure_scale(), 0.0))
   words = "{race.course.title()} · {race.tally().home} of {race.flock.birds.size} home"
+
+  // A player's course can have a name that's too wide for a phone.
+  scale = min(viewport.figure_scale(), 0.95 * viewport.width / caption_width(pen, words))
+  set_frame(pen, viewport, point(viewport.width / 2.0, viewport.height - 14.0), point(scale, 0.0))
   caption(pen, words, 0.0, "#b4b9d9", night)
 }
