@@ -17,7 +17,12 @@ pub const all: List<Command<Action>> = [
 
 var listener = shortcuts.Listener()
 
-fn action_of(edit keys: shortcuts.Listener, event: KeyEvent, is_steering: Bool, is_making: Bool = false) -> Action? {
+fn action_of(
+  edit keys: shortcuts.Listener,
+  event: KeyEvent,
+  is_steering: Bool,
+  is_making: Bool = false,
+) -> Action? {
   // Steering goes by a key's place, and a shortcut by its letter. Whatever the layout, a key that's
   // steering the leader does nothing else.
   claim if is_steering and controls.steers(event) { result is none }
@@ -32,7 +37,8 @@ fn action_of(edit keys: shortcuts.Listener, event: KeyEvent, is_steering: Bool, 
 }
 
 pub fn press(event: KeyEvent) {
-  chosen = action_of(edit @listener, event, game.is_steering, is_making: game.phase == :making) else return
+  chosen =
+    action_of(edit @listener, event, game.is_steering, is_making: game.phase == :making) else return
   match chosen {
     :pause => game.toggle_pause()
     :restart => game.start()

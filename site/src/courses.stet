@@ -17,7 +17,9 @@ pub view Courses() {
         <div class="buttons">
           <button on.click={maker.open_to_edit(entry)}><Icon name={icons.pencil}/>"Edit"</button>
           <CopyLink design={entry.design}/>
-          <button on.click={library.ask_to_remove(entry)}><Icon name={icons.trash}/>"Remove"</button>
+          <button on.click={library.ask_to_remove(entry)}>
+            <Icon name={icons.trash}/>"Remove"
+          </button>
         </div>
       }
     }
@@ -27,7 +29,11 @@ pub view Courses() {
 pub view Choice(course: Course) {
   live best = game.records.best_on(course)
 
-  <button class="plain choice" aria-pressed={course == game.race.course} on.click={library.choose(course)}>
+  <button
+    class="plain choice"
+    aria-pressed={course == game.race.course}
+    on.click={library.choose(course)}
+  >
     <strong>{course.title()}</strong>
     if @best?.rosette() is some(rosette) { <RosetteBadge rosette={rosette}/> }
     if course.blurb() is some(blurb) { <small>{blurb}</small> }

@@ -42,6 +42,7 @@ pub live sketch = if @drag is some(drag) {
 }
 
 pub live obstacle = @sketch.obstacle_to(@chosen)
+
 pub live complaint = if @obstacle is some(obstacle) {
   some(is_too_near(@chosen, obstacle))
 } else {
@@ -74,7 +75,9 @@ pub fn save() {
     return
   }
 
-  library.save(Design { name: trimmed, plan: @plan }, replacing: @replacing) catch failure { @refusal = failure.reason }
+  library.save(Design { name: trimmed, plan: @plan }, replacing: @replacing) catch failure {
+    @refusal = failure.reason
+  }
 }
 
 pub fn rename(typed: Str) { (@name, @refusal) = (typed, none) }

@@ -22,10 +22,20 @@ pub view MakerPanel() {
   </div>
   <div class="bearing">
     <span role="status">"The truck faces {compass_words(maker.sketch.bearing)}."</span>
-    <button class="icon" aria-label="Turn the truck left" data-tip="Turn left" on.click={maker.turn_truck(-1)}>
+    <button
+      class="icon"
+      aria-label="Turn the truck left"
+      data-tip="Turn left"
+      on.click={maker.turn_truck(-1)}
+    >
       <Icon name={icons.rotate_ccw}/>
     </button>
-    <button class="icon" aria-label="Turn the truck right" data-tip="Turn right" on.click={maker.turn_truck(1)}>
+    <button
+      class="icon"
+      aria-label="Turn the truck right"
+      data-tip="Turn right"
+      on.click={maker.turn_truck(1)}
+    >
       <Icon name={icons.rotate_cw}/>
     </button>
   </div>
@@ -42,7 +52,9 @@ pub view MakerPanel() {
     <button on.click={maker.deal()}><Icon name={icons.dices}/>"Surprise me"</button>
   </div>
   <form class="keeping" on.submit={maker.save()}>
-    <label>"Name" <input autocomplete="off" value={maker.name} on.input={maker.rename(value)}/></label>
+    <label>
+      "Name" <input autocomplete="off" value={maker.name} on.input={maker.rename(value)}/>
+    </label>
     if maker.refusal is some(reason) { <p class="advice urgent" role="alert">{reason}</p> }
     <div class="buttons">
       <button class="primary start">"Save"</button>
@@ -54,13 +66,16 @@ pub view MakerPanel() {
 // Tabbing to a piece chooses it, so the arrows always move the one that has the focus.
 view PieceButton(piece: Piece) {
   spot = maker.sketch.spot_of(piece) else return
+
   <button
     class="plain"
     aria-pressed={piece == maker.chosen}
     on.focus={maker.choose(piece)}
     on.click={maker.choose(piece)}
   >
-    if piece is :loft(loft) { <span class="swatch" style.background-color={loft.color}></span> }
+    if piece is :loft(loft) {
+      <span class="swatch" style.background-color={loft.color}></span>
+    }
     <span>{label_of(piece)}</span>" "
     <small>"{spot.x}, {spot.y}"</small>
   </button>

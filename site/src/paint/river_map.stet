@@ -10,7 +10,8 @@ import ../viewport { Viewport }
 import ./land { paint_land }
 import ./landmarks { paint_loft, paint_truck }
 import ./pen {
-  Pen, caption, caption_width, fill_disc, paper, set_frame, stand_at, stroke_line, stroke_ring, use_map,
+  Pen, caption, caption_width, fill_disc, paper, set_frame, stand_at, stroke_line, stroke_ring,
+  use_map,
 }
 
 const night = "#10142b"
