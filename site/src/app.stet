@@ -7,12 +7,21 @@ import ./commands
 import ./controls
 import ./game
 import ./help { Help }
+import ./library
 import ./maker
 import ./panel { Panel }
+import ./rules/race
+import ./rules/score
 import ./sound { BrowserSpeaker, Speaker }
 import ./stage { Stage }
 
 with Speaker = BrowserSpeaker {}
+
+// A score gets into the records only by way of the race that made it.
+claim never uses score.Records.enter except [race.Race.count_toward]
+
+// A course is removed only once the player has said yes.
+claim before library.remove(_) { dialog.confirm returned true }
 
 view Page() {
   <main

@@ -69,8 +69,8 @@ pub fn end() {
     return
   }
 
-  (course, score) = (@race.course, @race.score())
-  @is_new_record = @saved.change(it => it.enter(course, score))
+  flown = @race
+  @is_new_record = @saved.change(it => flown.count_toward(edit it))
   @phase = :finished
 }
 

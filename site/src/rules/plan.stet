@@ -101,6 +101,11 @@ pub fn Sketch.spot_of(self, piece: Piece) -> Spot? {
 
 // The same layout with one piece put somewhere else. Putting the falcon down switches it on.
 pub fn Sketch.putting(self, piece: Piece, spot: Spot) -> Sketch {
+  claim result.bearing == @bearing
+  claim every other: Piece {
+    result.spot_of(other) == (if other == piece { some(spot) } else { @spot_of(other) })
+  }
+
   var sketch = self
   match piece {
     :truck => sketch.truck = spot

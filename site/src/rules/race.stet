@@ -1,5 +1,5 @@
 // One race, from the truck until the last bird lands or the light goes.
-import ./course { Course, sight_range }
+import ./course { Course, are_laid_out_alike, sight_range }
 import ./falcon { Falcon }
 import ./flock { Flock }
 import ./leader { Leader, Steering, step_seconds, steps_a_second }
@@ -7,7 +7,7 @@ import ./logbook { Entry, steps_between_entries }
 import ./plane { direction, distance }
 import ./river { Thread, river_of }
 import ./scene { Scene }
-import ./score { Score }
+import ./score { Records, Score }
 import ./senses { landing_range, look_around, sense }
 import ./tally { Tally }
 
@@ -60,6 +60,18 @@ pub fn Race.score(self) -> Score {
   claim result.steps == @steps
 
   Score { home: @tally().home, steps: @steps }
+}
+
+// Returns true if the race has beaten a record.
+pub fn Race.count_toward(self, edit records: Records) -> Bool {
+  // A race counts toward the record of the layout that it was flown on, and toward no other.
+  claim records.best_on(@course) is some(record) and not @score().beats(record)
+  claim every course: Course {
+    records.best_on(course) == (old records).best_on(course)
+      or (are_laid_out_alike(course, @course) and records.best_on(course) == @score())
+  }
+
+  records.enter(@course, @score())
 }
 
 pub fn Race.is_over(self) -> Bool {
