@@ -33,6 +33,20 @@ test "the help says how far a lure reaches" {
   expect tab.has_text(css(".help"), "lure reaches half as far again as the loft's ring")
 }
 
+test "the help explains a player's own courses" {
+  tab = open_game()
+  tab.click("How to play")
+  for words in [
+    "Make a course",
+    "240 apart",
+    "belongs to the layout",
+    "Keep this course",
+    "first four",
+  ] {
+    expect tab.has_text(css(".help"), words)
+  }
+}
+
 test "? opens the help, and no shortcut sets the birds flying behind it" {
   tab = start_race()
   tab.press("?")

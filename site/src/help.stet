@@ -35,6 +35,35 @@ pub view Help() {
         <strong>"Go back for stragglers. "</strong>
         "They circle where you lost them. Fly close before dusk, and they fall in behind you."
       </p>
+      <h3>"Your own courses"</h3>
+      <p>
+        <strong>"Make one. "</strong>
+        "“Make a course” starts from the chosen course. Drag the truck and the lofts, or choose one "
+        "and move it with the arrows. You can turn the truck, switch the falcon on and drag its "
+        "circle, or press “Surprise me”."
+      </p>
+      <p>
+        <strong>"Leave room. "</strong>
+        "The map is 1400 units by 1000, and places snap to the nearest 10. The lofts and the truck "
+        "stay 240 apart, which is a ring's width. A loft stays 140 from the edge, the truck 100, and "
+        "the center of the falcon's circle 250. A piece that's too near goes back."
+      </p>
+      <p>
+        <strong>"Keep it. "</strong>
+        "Give it a name of up to 24 characters, and it joins the list in this browser, where you can "
+        "edit or remove it. The list holds a layout once. A record belongs to the layout, so it "
+        "outlasts a new name or a removal, and a changed layout has its own."
+      </p>
+      <p>
+        <strong>"Send it. "</strong>
+        "“Copy link” gives its name and layout, and not your record. A friend can fly it at once, "
+        "and add it to their list with “Keep this course”."
+      </p>
+      <p>
+        <strong>"Fly it like any other. "</strong>
+        "It has the same rosettes. But only on the first four is it sure that all 200 can get home, "
+        "and that touching nothing wins no rosette."
+      </p>
       <shortcuts.Sheet commands={commands.all}/>
       <button class="primary start" on.click={@is_open = false}>"Got it"</button>
     </dialog.Dialog>

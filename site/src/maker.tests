@@ -129,3 +129,8 @@ test "with the storage full, Save says that it failed, and the maker keeps the l
   tab.click("Save")
   expect own_courses(tab) == ["Home Run"]
 }
+
+test "no run of clicks and keys in the maker breaks the page" {
+  set_time_limit(180s)
+  open_maker(course: :moor).run_random_steps(40)
+}
