@@ -27,7 +27,7 @@ been tried only in Chromium.
 - **Making.** "Make a course" opens the maker, with a copy of the chosen course. Drag the truck and
   the lofts, or choose one with Tab and move it with the arrows, 10 units a press. The truck turns
   in steps of 15°. The falcon can be switched on, and dragged by its circle. "Surprise me" deals a
-  layout at random, and leaves the falcon alone.
+  layout at random, and leaves the falcon alone. Cancel changes nothing.
 - **What's allowed.** The map is 1400 units by 1000, and every place snaps to the nearest 10. A loft
   is at least 140 from each edge, the truck 100, and the center of the falcon's circle 250. Any two
   of the lofts and the truck are at least 240 apart. A piece that's moved anywhere else goes back,
@@ -45,8 +45,9 @@ been tried only in Chromium.
 
 ## The rules that it keeps
 
-These are **proved**, for every course and any steering. The rules about birds are claimed in
-rules/race.stet, on the calls that the page makes, and what a bird feels in rules/senses.stet.
+These are **proved**, for the four courses, any that a player can make, and any steering. The rules
+about birds are claimed in rules/race.stet, on the calls that the page makes, and what a bird feels
+in rules/senses.stet. The limits of a layout are in rules/plan.stet.
 
 | What's proved | Where the proof stops, and only tests go on |
 |-|-|
@@ -59,32 +60,43 @@ rules/race.stet, on the calls that the page makes, and what a bird feels in rule
 | Outside its ring, a straggler rejoins the flock just when its neighbors pull harder than home by more than 0.2. | That flying close gives such a pull. |
 | A bird that has begun to go down can't be called back, or turned to another loft. It lands when it has reached that loft, and no sooner. No bird changes its home. | That it does fly there, and that reaching a loft means coming within 14 units. |
 | A race is over just when every bird has landed or it has run for 90 seconds, and then nothing in it changes. | The page's clock, pausing, and End. |
-| A score becomes its course's record just when it's the first or the best. No record gets worse, and no other course's changes. | That the page enters a race's score under that race's course, saves it and reads it back. |
+| A race's score becomes the record of the layout that it was flown on just when it's the first or the best. No record gets worse, and no other layout's changes. Players' courses with one layout share a record, whatever they're called. | That the page saves the records and reads them back, and that no copy of one of the four has its very layout. |
+| Every player's course that the page holds keeps the limits on its layout and its name, wherever it came from. Any layout or name that keeps them is taken. | That it's flown and drawn at those places, that it's written to storage and to a link as it is, and how characters are counted. |
+| A piece's move is refused just when it would break a limit, and then nothing moves. Otherwise that piece moves, and no other. | Which piece the pointer takes, where a drag or an arrow asks to put it, and what it's said to be too near. |
+| The list holds a layout once. A save is refused as a copy just when another listed course has that layout. | That the list is read from storage and shown, that an edit keeps its place, and that a new course goes last. |
+| The page removes a course only after the player has said yes. | That it removes the right one. |
 | During a race, each loft's name is written once, and at that loft's place on the map. | That the page paints the course that's being flown, and that the names show on the screen, above their lofts. |
 | The final map's captions are worded with the number of birds that are home, for each loft and in all. | That those words are painted, and in the right places. |
 | On any keyboard layout, a key that's steering the leader isn't taken for a shortcut too. | Which keys steer, and when. |
+| In the maker no key is taken for the shortcut that starts a race, and in a text field none is taken for any shortcut. | That the page knows when the maker is open. |
 
 These are **only tested**:
 
 - A pass over a loft lands its own birds, and a hard turn there sends strangers down.
 - The flock follows gentle turns. A hard turn or the falcon scatters it, and stragglers can be
   gathered again.
-- The leader turns back at the map's edge, and no bird jumps, or stays out of view for over 2
-  seconds.
-- All 200 birds can be brought home on every course, and no course gives a rosette to a player who
-  touches nothing.
+- The leader turns back at the map's edge, and no bird jumps. On the four courses, none stays out of
+  view for over 2 seconds.
+- On each of the four, all 200 birds can be brought home, a player who touches nothing gets no
+  rosette, and the pilot's time and an untouched race's count are what they were.
+- "Surprise me" gives a new layout each time, and without the falcon the demonstration brings home
+  185 or more on average.
+- A link or a saved course reads back as it was, and one that's cut short or damaged is refused.
+- A loft's name and perches stay on the screen, and the final map shows the whole river.
 - The river has a thread for each bird, from the truck, along the way that it flew, to the loft that
   it landed at.
-- The leader, the birds, the lofts and the falcon are drawn where they are. On a phone, the leader,
-  the lofts and the steering turn with the map.
+- The leader, the birds, the lofts, the falcon and a lure's reach are drawn where they are. On a
+  phone, the leader, the lofts, the steering and the maker's arrows turn with the map.
 - The controls, the table, the rosettes and saving the map.
 - The demonstration sets no record, and tabs that race side by side keep each other's records.
+  Tabs that save courses list each other's.
 - Which notes are asked for as birds land, and that none are while the sound is off.
 
 These are **checked at run time**: a saved score must have from 0 to 200 birds home, and a time
 that isn't negative. One that doesn't is dropped, and the other courses keep their records.
 
-No test hears what the browser makes of a note, and the scenery has only been looked at.
+No test hears what the browser makes of a note, or has it refuse to copy a link. The scenery has only
+been looked at.
 
 ## Where the brief was silent
 
@@ -101,7 +113,22 @@ No test hears what the browser makes of a note, and the scenery has only been lo
 - R, Restart, "Fly it again", Courses and a reload don't ask first, because a race is short, and
   trying again should be instant.
 - On the final map, a bird in the flock is drawn in a lane along the leader's path, so that the
-  colors run in bands. Outside the flock, its thread is its own path, smoothed.
+  colors run in bands. Outside the flock, its thread is its own path, smoothed. If the river
+  runs off the screen, the whole map is drawn a little smaller. On a very small screen, so is a loft
+  that's near the edge.
+- A piece that's dropped where it can't stand goes back to where that drag picked it up. A loft on
+  the center of the falcon's circle is what a press there takes, and the circle is taken by its rim.
+- A surprise's truck faces roughly toward the middle of the map.
+- The four's trucks face between the maker's steps, so even an unchanged copy is a new layout, with
+  a record of its own. The four have no "Copy link", since everyone has them.
+- A character in a name is what a reader would count as one, such as a flag. Two courses may have
+  the same name.
+- A link with a place that's off the grid is refused, and not snapped. A course that hasn't been
+  kept outlasts a reload, but goes when another is chosen. If the browser won't copy a link, it's
+  shown to be copied by hand.
+- When another tab edits or removes the chosen course, this one follows, but not during a race. If
+  two tabs edit one course, the later save wins, and an edit of one that has been removed is saved
+  as a new course.
 
 ## The code
 
@@ -112,11 +139,16 @@ All of it is in site/src.
 | rules/ | The race, with no vars or views. Start at choice.stet, and then senses.stet and flock.stet |
 | paint/ | The drawings |
 | game.stet, controls.stet | The state, the clock and the steering |
+| maker.stet, library.stet | The course that's being made, and those that are saved |
 | the rest | The views, the shortcuts and the sound |
 
 `stet prove --thorough` checks the proofs, and `stet test --thorough --scripts` runs the tests, which
 need Chromium. Some tests rely on the pilot's marks in rules/course.stet, so a change to how birds
-fly may need new marks.
+fly may need new marks. On a player's course the pilot finds its own line, in rules/route.stet, and
+takes no notice of the falcon.
 
-The page uses Stet's look, icons, data_table, dialog, shortcuts and tooltips. It leaves out toasts,
-because its advice has to last exactly as long as the trouble does, and a toast goes by a timer.
+The page uses Stet's look, icons, data_table, dialog, shortcuts, toasts and tooltips. The race's
+advice and the maker's aren't toasts, because they have to last exactly as long as the trouble does.
+It leaves out sortable and gestures, which reorder lists and pan pictures, and don't place pieces on
+a map. Each course is kept under its own key of `Storage`, and not in a slot or `storage.records`,
+so that damage stops at one course and Save knows at once whether it worked.
