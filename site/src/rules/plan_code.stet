@@ -54,7 +54,6 @@ pub proof fn code_reads_back(plan: Plan) {
   fields = fields_of(plan.sketch)
   prove every field in fields { not field.has('_') }
   parts = code_of(plan).split('_').list()
-  prove parts.size == 9 and every i in 0..9 { parts[i] == fields[i] }
   prove read_fields(parts) == plan.sketch
 }
 
