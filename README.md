@@ -64,7 +64,7 @@ in rules/senses.stet. The limits of a layout are in rules/plan.stet.
 | Every player's course that the page holds keeps the limits on its layout and its name, wherever it came from. Any layout or name that keeps them is taken. | That it's flown and drawn at those places, that it's written to storage and to a link as it is, and how characters are counted. |
 | A piece's move is refused just when it would break a limit, and then nothing moves. Otherwise that piece moves, and no other. | Which piece the pointer takes, where a drag or an arrow asks to put it, and what it's said to be too near. |
 | The list holds a layout once. A save is refused as a copy just when another listed course has that layout. | That the list is read from storage and shown, that an edit keeps its place, and that a new course goes last. |
-| The page removes a course only after the player has said yes. | That it removes the right one. |
+| Remove goes ahead only after the player has said yes. | That it removes the right course, and that nothing else removes one. |
 | During a race, each loft's name is written once, and at that loft's place on the map. | That the page paints the course that's being flown, and that the names show on the screen, above their lofts. |
 | The final map's captions are worded with the number of birds that are home, for each loft and in all. | That those words are painted, and in the right places. |
 | On any keyboard layout, a key that's steering the leader isn't taken for a shortcut too. | Which keys steer, and when. |
