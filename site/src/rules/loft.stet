@@ -8,6 +8,16 @@ pub table Loft | label: Str | color: Literal | birds: Int {
   foxglove     | "Foxglove" | "#f065b5"      | 33
 }
 
+// A value for each loft, in the order of `Loft.all`.
+pub fn by_loft<T>(value_for: fn(Loft) -> T) -> [T; 6] {
+  [
+    value_for(:poppy), value_for(:marigold), value_for(:fern), value_for(:bluebell),
+    value_for(:thistle), value_for(:foxglove),
+  ]
+}
+
+expect by_loft(loft => Int(loft)) == [0, 1, 2, 3, 4, 5]
+
 pub const flock_size = 200
 
 expect Loft.all.sum(loft => loft.birds) == flock_size

@@ -1,9 +1,8 @@
 // A layout that a player has made, and the limits that it keeps to.
-import arrays
 import math { pi }
 
 import ./course { Course, Layout, map_height, map_width }
-import ./loft { Loft }
+import ./loft { Loft, by_loft }
 import ./plane { Point, point }
 
 const width = 1400
@@ -171,7 +170,7 @@ pub fn Sketch.layout(self) -> Layout {
   Layout {
     truck: @truck.place(),
     heading: F64(@bearing) * pi / 180.0,
-    lofts: arrays.map(@lofts, spot => spot.place()),
+    lofts: by_loft(loft => @lofts[Int(loft)].place()),
     falcon: @falcon?.place(),
   }
 }
@@ -181,7 +180,7 @@ fn Sketch.of_layout(layout: Layout) -> Sketch {
   Sketch {
     truck: Spot.nearest(layout.truck),
     bearing: nearest_bearing(layout.heading),
-    lofts: arrays.map(layout.lofts, place => Spot.nearest(place)),
+    lofts: by_loft(loft => Spot.nearest(layout.place_of(loft))),
     falcon: layout.falcon.map(center => Spot.nearest(center)),
   }
 }

@@ -1,8 +1,8 @@
 // Deals a layout at random.
-import arrays
 import random { Rng }
 
 import ./course { map_center }
+import ./loft { by_loft }
 import ./plan { Plan, Sketch, Spot, nearest_bearing }
 import ./plane { angle_of, point }
 
@@ -16,7 +16,7 @@ pub fn surprise(falcon_from: Plan, edit rng: Rng) -> Plan {
       truck,
       // A truck that faced the edge would scatter the flock before the player could steer.
       bearing: nearest_bearing(angle_of(map_center - truck.place()) + rng.float() - 0.5),
-      lofts: arrays.filled_by<6, Spot>(_ => spot_within(140.0, edit rng)),
+      lofts: by_loft(_ => spot_within(140.0, edit rng)),
       falcon: falcon_from.sketch.falcon,
     })
 
