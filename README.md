@@ -13,14 +13,37 @@ can lay out courses of your own, and send them to friends.
 Then open the address that it prints. It's written in Stet, whose pages are experimental, and has
 been tried only in Chromium.
 
+## Questions for the owner
+
+- **Should the whistle call back a bird that's going down?** The ticket has every bird that's out of
+  the flock hear it. But a bird that has begun to go down is never called back, and one that has
+  landed never takes off, so those rules were kept and only stragglers answer.
+- **Should a bird that's answering ignore the lofts?** It doesn't. Like any straggler, it peels away
+  inside its own ring and can be lured down, and that ends its answer. So a whistle that draws birds
+  past a busy loft can lose some there.
+
 ## How to play
 
 - The leader flies toward your pointer or finger. The dots ahead of it go red in a hard turn.
 - Or turn gently with ← and →, and add ↓ to turn hard. A, D and S do the same, or the keys in
   their places on another layout. While you fly, those keys do nothing else.
+- W or the Whistle button calls the stragglers back, once in a race.
 - P pauses, R starts afresh, M turns the sound on or off, and ? opens the help.
 - There are four courses, one of them with a falcon. Bronze takes 150 birds home, silver 185 and
   gold all 200. The browser keeps your best race on each, by birds home and then by time.
+
+## The whistle
+
+- **Blowing it.** Each race has one. On a phone, a second finger can press the button while the
+  first steers. It can be blown only in flight, so in a countdown or a pause nothing happens and
+  nothing is spent. Once it's blown, the button is disabled, even if no bird heard it.
+- **Who hears it.** Every straggler that's no more than 300 units from the leader at that moment. A
+  ring shows that reach and fades within a second, and a short note rises, unless the sound is off.
+- **Answering.** A bird that hears it makes for the leader at 140 units a second. It turns as
+  quickly as ever, still shies from the falcon, and is gathered as any straggler is. It stops
+  answering when it rejoins the flock or starts down to a loft, or after 4 seconds of the race's time.
+- **Records.** A race with a whistle counts like any other, and one without flies just as it did
+  before there was a whistle. The demonstration never whistles.
 
 ## Your own courses
 
