@@ -17,6 +17,9 @@ const homeward_lean = 0.6
 const wheeling_speed = 46.0
 const homeward_drift = 1.2
 
+// One that's answering the whistle flies fast enough to overtake the flock.
+const answering_speed = 140.0
+
 // A bird that's carried off the map makes back for it, faster by this much for each unit that it's
 // out. Otherwise it would circle where the player can't see it.
 const returning_rate = 3.0
@@ -41,6 +44,8 @@ pub fn wanted_velocity(
       balance = flockward * senses.neighbor_pull + homeward * (senses.home_pull * homeward_lean)
       balance.normalize_or_zero() * pace(bird, leader, length) + dodging
     }
+    :straggling if bird.is_answering() =>
+      toward(bird.position, leader.position) * answering_speed + dodging
     :straggling => wheel(bird) + homeward * homeward_drift + dodging
     :descending(loft) => glide(bird.position, layout.place_of(loft))
     :landed(_) => point(0.0, 0.0)

@@ -7,9 +7,10 @@ import ./course { Layout, sight_range }
 import ./flight { wanted_velocity }
 import ./leader { cruising_speed }
 import ./loft { Loft, flock_size }
-import ./plane { direction, distance, point }
+import ./plane { Point, direction, distance, point }
 import ./scene { Scene }
 import ./senses { landing_range, look_around, sense }
+import ./whistle { earshot, longest_answer }
 
 // The flock's length, over the square root of the number of birds in it.
 const stretch = 16.0
@@ -39,6 +40,14 @@ pub fn Flock.new(layout: Layout) -> Flock {
   }
 
   Flock { birds }
+}
+
+// Only a straggler can hear it, since a bird that has begun to go down is never called back.
+pub fn Flock.hear_whistle(edit self, place: Point) {
+  @birds = @birds.map(bird => {
+    hears = bird.status == :straggling and distance(bird.position, place) <= earshot
+    if hears { Bird { ..bird, steps_to_answer: longest_answer } } else { bird }
+  })
 }
 
 // Every bird decides by where the others were before any of them moved.
@@ -138,5 +147,9 @@ fn stepped(bird: Bird, birds: [Bird], scene: Scene, length: F64) -> Bird {
   senses = sense(bird, around, scene.layout)
   var next = Bird { ..bird, status: choose(bird.status, bird.home, senses) }
   next.fly(wanted_velocity(next, around, senses, scene, length))
+  if next.is_answering() {
+    next.steps_to_answer = if next.status == :straggling { next.steps_to_answer - 1 } else { 0 }
+  }
+
   next
 }

@@ -1,7 +1,7 @@
 import ./choice { Status }
 import ./course { Course }
+import ./falcon { Falcon }
 import ./leader { Leader, Steering, gentle_bank }
-import ./plane { Point }
 import ./tally { Tally }
 
 // The lofts are out of the way, so only the steering can break up the flock.
@@ -115,4 +115,80 @@ test "a lured bird flies on through its own ring, and is counted at the wrong lo
   }
 
   expect Tally.of([bird]) == Tally { wrong_loft: 1 }
+}
+
+// The bird, after a whistle at that place. It takes the place of one of its own loft's in a flock.
+fn after_whistle(bird: Bird, place: Point) -> Bird {
+  var flock = Flock(open_country)
+  flock.birds[Int(bird.home)] = bird
+  flock.hear_whistle(place)
+  flock.birds[Int(bird.home)]
+}
+
+fn answering_at(position: Point) -> Bird {
+  after_whistle(bird_at(position, :fern, :straggling), position)
+}
+
+test "a straggler hears the whistle from 300 units away, and no further" {
+  (gap, hears) = each((0.0, true), (300.0, true), (300.01, false))
+  bird = bird_at(point(100.0, 500.0), :fern, :straggling)
+  expect after_whistle(bird, point(100.0 + gap, 500.0)).is_answering() == hears
+}
+
+test "the whistle is nothing to a bird that's in the flock, going down or landed" {
+  loft = each(Loft.fern, Loft.poppy)
+  status = each(Status.following, Status.descending(loft), Status.landed(loft))
+  bird = bird_at(point(100.0, 500.0), :fern, status)
+  expect after_whistle(bird, bird.position) == bird
+}
+
+test "a bird that answers comes round to 140 units a second, and gives up after 4 seconds" {
+  // The leader is due east, and too far off to be caught.
+  scene = Scene {
+    layout: open_country,
+    leader: Leader { position: point(1300.0, 900.0), heading: 0.0 },
+  }
+
+  var bird = answering_at(point(100.0, 900.0))
+  bird = stepped(bird, [], scene, 0.0)
+  expect distance(bird.velocity, point(140.0 * 3.2 / 30.0, 0.0)) < 0.001
+
+  for _ in 1..120 {
+    expect bird.is_answering()
+    bird = stepped(bird, [], scene, 0.0)
+  }
+
+  expect distance(bird.velocity, point(140.0, 0.0)) < 0.001
+  expect bird.status == :straggling and not bird.is_answering()
+  expect stepped(bird, [], scene, 0.0).velocity.length() < 131.0
+}
+
+test "a bird that answers still shies from the falcon" {
+  bird = answering_at(point(100.0, 900.0))
+  scene = Scene {
+    layout: open_country,
+    leader: Leader { position: point(350.0, 900.0), heading: 0.0 },
+    falcon: Falcon { position: point(100.0, 920.0), velocity: point(0.0, 0.0) },
+  }
+
+  velocity = stepped(bird, [], scene, 0.0).velocity
+  expect velocity.x > 14.0 and velocity.y < -20.0
+}
+
+test "a bird that has rejoined doesn't answer again if it comes loose" {
+  var bird = answering_at(point(100.0, 500.0))
+  bird = step_among(bird, [], :valley, leader_at: point(110.0, 500.0))
+  expect bird.status == :following
+  bird = step_among(bird, [], :valley)
+  expect bird.status == :straggling and not bird.is_answering()
+}
+
+test "a bird that answers still peels away inside its ring, and can still be lured" {
+  (place, divers, loft) = each(
+    (Course.valley.layout().place_of(:fern), 0, Loft.fern),
+    (point(480.0, 700.0), 10, Loft.poppy),
+  )
+  bird = answering_at(place)
+  after = step_among(bird, divers_around(bird, divers, :poppy), :valley)
+  expect bird.is_answering() and after.status == :descending(loft) and not after.is_answering()
 }

@@ -10,6 +10,7 @@ import ./scene { Scene }
 import ./score { Records, Score }
 import ./senses { landing_range, look_around, sense }
 import ./tally { Tally }
+import ./whistle { Whistle }
 
 pub const daylight_seconds = 90
 pub const daylight_steps = daylight_seconds * steps_a_second
@@ -21,6 +22,8 @@ pub type Race {
   pub readonly leader: Leader,
   pub readonly flock: Flock,
   pub readonly steps: Int = 0,
+  // It's none until it has been blown.
+  pub readonly whistle: Whistle? = none,
   logbook: List<Entry>,
 }
   claim 0 <= @steps <= daylight_steps
@@ -86,6 +89,14 @@ pub fn Race.seconds(self) -> F64 { F64(@steps) * step_seconds }
 pub fn Race.falcon(self) -> Falcon? { Falcon.at(try @course.layout().falcon, @seconds()) }
 
 pub fn Race.seconds_left(self) -> Int { (daylight_steps - @steps).ceil_div(steps_a_second) }
+
+// Returns false if the whistle is spent, or the race is over.
+pub fn Race.blow_whistle(edit self) -> Bool {
+  if @whistle is not none or @is_over() { return false }
+  @whistle = Whistle { place: @leader.position, step: @steps }
+  @flock.hear_whistle(@leader.position)
+  true
+}
 
 // This is what the page calls, so the flock's rules are claimed again here, for any steering.
 pub fn Race.step(edit self, steering: Steering) {
