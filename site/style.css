@@ -45,6 +45,8 @@ h2 { font-family: var(--font-heading) }
 .start { min-height: 48px; font-size: 1.05rem; font-weight: 600; background: var(--gold); color: var(--night) }
 .buttons { display: flex; flex-wrap: wrap; gap: 6px }
 .buttons button { flex: 1; min-height: 40px; padding-inline: 8px; white-space: nowrap; background: var(--dusk); border-color: var(--line) }
+.racing button { flex-basis: 40% }
+.whistle:enabled { touch-action: none }
 .start:hover, .buttons button:hover { filter: brightness(1.12) }
 
 .totals { display: grid; grid-template-columns: repeat(3, 1fr); gap: 6px; text-align: center }
@@ -110,9 +112,10 @@ button.choice[aria-pressed="true"] { border-color: var(--gold); background: var(
   .panel { gap: 8px; padding: 6px 16px 24px; overflow: visible }
   .panel h1, .panel h2 { font-size: 1.35rem }
 
-  /* These keep Pause on the screen along with the map. */
+  /* These keep Whistle and Pause on the screen along with the map. */
   .course-title { display: none }
   .totals div { padding: 3px 0 }
   .totals dd { font-size: 1.4rem }
   .advice { font-size: 0.95rem }
+  .racing button { flex-basis: 0; padding-inline: 4px }
 }

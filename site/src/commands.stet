@@ -6,9 +6,10 @@ import ./game
 import ./help
 import ./sound
 
-pub type Action = pause | restart | sound | help
+pub type Action = whistle | pause | restart | sound | help
 
 pub const all: List<Command<Action>> = [
+  Command { id: Action.whistle, label: "Whistle, once a race", keys: "w" },
   Command { id: Action.pause, label: "Pause or resume", keys: "p" },
   Command { id: Action.restart, label: "Start the race afresh", keys: "r" },
   Command { id: Action.sound, label: "Sound on or off", keys: "m" },
@@ -40,6 +41,7 @@ pub fn press(event: KeyEvent) {
   chosen =
     action_of(edit @listener, event, game.is_steering, is_making: game.phase == :making) else return
   match chosen {
+    :whistle => game.whistle()
     :pause => game.toggle_pause()
     :restart => game.start()
     :sound => sound.toggle()

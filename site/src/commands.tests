@@ -73,3 +73,26 @@ test "on a Colemak keyboard, the key for a hard turn doesn't restart the race" {
   expect action_of(edit keys, event, false) == :restart
   expect action_of(edit keys, event, true) is none
 }
+
+test "W does nothing in the demonstration, on the final map or in the maker" {
+  set_time_limit(120s)
+  tab = open_game()
+  tab.press("w")
+  expect tab.is_visible("Release the birds")
+  tab.click("Release the birds")
+  wait(2s)
+  expect tab.is_enabled("Whistle")
+  tab.click("End")
+  final_map = tab.screen()
+  tab.press("w")
+  expect tab.screen() == final_map
+
+  tab.click("Courses")
+  tab.click("Make a course")
+  maker = tab.screen()
+  tab.press("w")
+  expect tab.screen() == maker
+  tab.type("Name", "Swallo")
+  tab.press_in("Name", "w")
+  expect tab.value("Name") == "Swallow"
+}

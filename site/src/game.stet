@@ -62,6 +62,10 @@ pub fn toggle_pause() {
   if @phase == :paused { count_down() } else { pause() }
 }
 
+pub fn whistle() {
+  if @phase == :flying { _ = @race.blow_whistle() }
+}
+
 // The player can end a race early, and then the birds in the air stay counted as flying.
 pub fn end() {
   if @race.steps == 0 {

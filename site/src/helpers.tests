@@ -3,6 +3,7 @@ import test_tabs { BrowserTab, TestColor, css, open_blank_tab, wait }
 import url
 
 import ./rules/course { Course }
+import ./rules/whistle { open_code }
 
 // In this window the map is drawn at half size, with its corner 110 pixels across and 10 down.
 pub fn open_game(address: Str = "/", browser: Str = "tab") -> BrowserTab {
@@ -40,6 +41,35 @@ pub fn start_race() -> BrowserTab {
   tab.click("Release the birds")
   wait(2s)
   tab
+}
+
+// Starts a race whose lofts are all far to the east. Its countdown has 1.8 seconds to run.
+pub fn release_in_open() -> BrowserTab {
+  tab = open_game(address: "/?course=Open&layout={open_code}")
+  tab.click("Release the birds")
+  tab
+}
+
+// Waits, and then holds a hard left turn for 2 seconds.
+pub fn turn_hard(tab: BrowserTab, after: Duration) {
+  wait(after)
+  for key in ["left", "down"] { tab.key_down(key) }
+  wait(2s)
+  for key in ["left", "down"] { tab.key_up(key) }
+}
+
+// Flies the race in the open as far as 7 seconds: straight for 5, and then the hard turn.
+pub fn scatter_in_open() -> BrowserTab {
+  tab = release_in_open()
+  turn_hard(tab, 1800ms + 5s)
+  tab
+}
+
+// The number of stragglers that the advice gives, which is 0 if it's about something else.
+pub fn stragglers(tab: BrowserTab) -> Int {
+  words = tab.texts(css(".advice")).join("")
+  if not words.contains("straggler") { return 0 }
+  words.cut(' ').0.to_int() else panic("the advice has no count")
 }
 
 pub fn choose_course(tab: BrowserTab, course: Course) {

@@ -78,7 +78,16 @@ view InFlight() {
     <span>"{game.race.seconds_left()} s to dusk"</span>
   </div>
   <p class="advice" class.urgent={@advice.is_warning}>{@advice.words}</p>
-  <div class="buttons">
+  <div class="buttons racing">
+    // A browser sends no click for a finger while another is down, as one is that's steering.
+    <button
+      class="whistle"
+      disabled={game.race.whistle is not none}
+      on.pointerdown={if event.touch { game.whistle() }}
+      on.click={game.whistle()}
+    >
+      <Icon name={icons.music_2}/>"Whistle"
+    </button>
     <button on.click={game.toggle_pause()}>
       if game.phase == :paused {
         <Icon name={icons.play}/>"Resume"

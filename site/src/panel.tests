@@ -1,0 +1,131 @@
+import test_tabs { BrowserTab, css, wait }
+
+import ./helpers {
+  aim_at, name_of, open_game, release_in_open, scatter_in_open, start_race, stragglers, totals,
+  turn_hard,
+}
+import ./rules/plane { direction, point }
+import ./rules/whistle { open_code, race_at }
+import ./viewport { Viewport }
+
+with test_tabs
+
+test "without a whistle, the stragglers go on circling" {
+  set_time_limit(120s)
+  tab = scatter_in_open()
+  wait(1s)
+  expect stragglers(tab) == 127 and totals(tab) == [200, 0, 0]
+  wait(6s)
+  expect stragglers(tab) == 100 and totals(tab) == [200, 0, 0] and tab.is_enabled("Whistle")
+}
+
+test "W just after a hard turn brings every straggler back" {
+  set_time_limit(120s)
+  tab = scatter_in_open()
+  wait(1s)
+  tab.press("w")
+  expect stragglers(tab) == 127 and tab.is_disabled("Whistle")
+  wait(4s)
+  expect stragglers(tab) == 0 and totals(tab) == [200, 0, 0]
+}
+
+test "the button whistles too, and leaves the stragglers that are out of earshot" {
+  set_time_limit(120s)
+  tab = scatter_in_open()
+  wait(3s)
+  expect stragglers(tab) == 101
+  tab.click("Whistle")
+  wait(4s)
+  expect stragglers(tab) == 13
+}
+
+test "a whistle that no bird hears is spent, and a fresh race has a fresh one" {
+  set_time_limit(120s)
+  tab = release_in_open()
+  wait(1800ms + 1s)
+
+  // The keys have to steer still, though the button that had the focus is disabled.
+  tab.click("Whistle")
+  expect tab.is_disabled("Whistle")
+  turn_hard(tab, 4s)
+  wait(1s)
+  tab.press("w")
+  wait(6s)
+  expect stragglers(tab) == 100
+
+  tab.press("r")
+  expect tab.is_enabled("Whistle")
+  wait(2s)
+  tab.press("w")
+  expect tab.is_disabled("Whistle")
+}
+
+fn resume(tab: BrowserTab) {
+  tab.press("p")
+  while tab.count(css(".banner")) > 0 { wait(100ms) }
+}
+
+test "a countdown or a pause spends no whistle, and a pause takes no time from the answer" {
+  set_time_limit(120s)
+  tab = release_in_open()
+  tab.press("w")
+  tab.tap("Whistle")
+  turn_hard(tab, 1800ms + 5s)
+  tab.press("p")
+  tab.press("w")
+  tab.click("Whistle")
+  resume(tab)
+  wait(1s)
+  expect stragglers(tab) == 127 and tab.is_enabled("Whistle")
+
+  tab.press("w")
+  tab.set_frame_rate(10)
+  wait(500ms)
+  tab.press("p")
+  expect stragglers(tab) == 71
+  wait(10s)
+  expect stragglers(tab) == 71
+  resume(tab)
+  wait(3500ms)
+  expect stragglers(tab) == 0 and tab.is_visible("78 s to dusk")
+}
+
+test "on a phone, a second finger whistles while the first goes on steering" {
+  set_time_limit(120s)
+  tab = open_game(address: "/?course=Open&layout={open_code}")
+  tab.resize(390, 800, pixel_ratio: 2.0)
+  tab.click("Release the birds")
+  wait(1800ms + 2s)
+  (stage, button) = (tab.bounding_box(css(".stage")), tab.bounding_box("Whistle"))
+  expect stage.y == 0.0 and stage.height <= button.y and button.y + button.height <= 800.0
+  expect button.y == tab.bounding_box("Pause").y
+
+  viewport = Viewport { width: stage.width, height: stage.height }
+  target = point(600.0, 300.0)
+  tab.finger_down(css(".canvases"), viewport.to_screen(target).x, viewport.to_screen(target).y)
+  tab.finger_down("Whistle", 20.0, 20.0, finger: 2)
+
+  // A finger that slips mustn't set the browser scrolling or zooming, which would cancel the first.
+  tab.finger_move(css(".racing"), 20.0, -30.0, finger: 2)
+  tab.finger_up(finger: 2)
+  expect tab.is_disabled("Whistle")
+
+  wait(2s)
+  var leader = race_at(2).leader
+  for _ in 0..60 { leader.step(:toward(target)) }
+  pixel = viewport.to_screen(leader.position + direction(leader.heading).perpendicular() * 4.0)
+  expect leader.position.y < 470.0
+  expect name_of(tab.color_at(css("#sky"), pixel.x, pixel.y)) == "#ffffff"
+}
+
+test "a race with a whistle sets a record" {
+  set_time_limit(120s)
+  tab = start_race()
+  tab.press("w")
+  aim_at(tab, 1300.0, 950.0)
+  wait(9s)
+  expect tab.is_disabled("Whistle")
+  tab.click("End")
+  tab.reload()
+  expect tab.texts(css(".courses .record")) == ["Your best: 34 home in 9.2 s"]
+}
