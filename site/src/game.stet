@@ -63,7 +63,7 @@ pub fn toggle_pause() {
 }
 
 pub fn whistle() {
-  if @phase == :flying { _ = @race.blow_whistle() }
+  if @phase == :flying and @race.blow_whistle() { sound.whistle() }
 }
 
 // The player can end a race early, and then the birds in the air stay counted as flying.

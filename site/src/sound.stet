@@ -1,4 +1,5 @@
-// Each loft rings its own note as its birds come home, and a stray lands with a thud.
+// Each loft rings its own note as its birds come home, a stray lands with a thud, and the whistle
+// rises.
 import browser
 import storage
 
@@ -37,6 +38,10 @@ pub fn chime(loft: Loft) {
 
 pub fn thud() { play(116.0, 0.1, 0.2) }
 
+pub fn whistle() {
+  if @is_on { Speaker.slide(1100.0, 2000.0, 0.06, 0.35) }
+}
+
 fn play(frequency: F64, loudness: F64, seconds: F64) {
   if @is_on { Speaker.play(frequency, loudness, seconds) }
 }
@@ -44,12 +49,17 @@ fn play(frequency: F64, loudness: F64, seconds: F64) {
 // This is a port so that a test can listen.
 pub port Speaker {
   play(frequency: F64, loudness: F64, seconds: F64)
+  slide(from: F64, to: F64, loudness: F64, seconds: F64)
 }
 
 pub data BrowserSpeaker {}
 
 pub BrowserSpeaker is Speaker {
   fn play(self, frequency: F64, loudness: F64, seconds: F64) { ring(frequency, loudness, seconds) }
+
+  fn slide(self, from: F64, to: F64, loudness: F64, seconds: F64) {
+    pipe(from, to, loudness, seconds)
+  }
 }
 
 fn ring(frequency: F64, loudness: F64, seconds: F64) {
@@ -59,6 +69,23 @@ fn ring(frequency: F64, loudness: F64, seconds: F64) {
   volume = GainNode(context)
   volume.gain.set_value_at_time(loudness, now)
   volume.gain.exponential_ramp_to_value_at_time(0.0005, now + seconds)
+  tone.connect(volume)
+  volume.connect(context.destination)
+  tone.start(now)
+  tone.stop(now + seconds)
+}
+
+// Unlike a chime, this swells as it goes, or it would have died away before its pitch had moved.
+fn pipe(from: F64, to: F64, loudness: F64, seconds: F64) {
+  context = @audio else return
+  now = context.current_time
+  tone = OscillatorNode(context, frequency: from)
+  tone.frequency.set_value_at_time(from, now)
+  tone.frequency.exponential_ramp_to_value_at_time(to, now + seconds)
+  volume = GainNode(context)
+  volume.gain.set_value_at_time(0.0, now)
+  volume.gain.linear_ramp_to_value_at_time(loudness, now + 0.7 * seconds)
+  volume.gain.linear_ramp_to_value_at_time(0.0, now + seconds)
   tone.connect(volume)
   volume.connect(context.destination)
   tone.start(now)

@@ -16,6 +16,7 @@ data SilentSpeaker {}
 
 SilentSpeaker is Speaker {
   fn play(self, _frequency: F64, _loudness: F64, _seconds: F64) {}
+  fn slide(self, _from: F64, _to: F64, _loudness: F64, _seconds: F64) {}
 }
 
 // Flies the test's race without the page. A loft's birds that land in one step share a sound.
@@ -50,4 +51,28 @@ test "a homecoming rings its loft's note and a stray thuds, unless the sound is 
   thuds = notes.count(note => note == 116.0)
   expect totals(tab).all(count => count > 0) and notes.size == chimes + thuds
   expect (chimes, thuds) == (if is_muted { (0, 0) } else { count_chimes_and_thuds() })
+}
+
+test "the whistle is one rising note, when it's blown and the sound is on"
+    with test_tabs, Speaker = SilentSpeaker {} {
+  set_time_limit(120s)
+  is_muted = each(false, true)
+  tab = open_game()
+  if is_muted { tab.press("m") }
+
+  // W is pressed in the demonstration, the countdown and a pause, on the final map and in the
+  // maker.
+  for step in ["Release the birds", "Pause", "End", "Courses", "Make a course", "Cancel"] {
+    tab.press("w")
+    wait(2s)
+    tab.click(step)
+  }
+
+  expect Speaker.slide.calls.is_empty()
+  tab.click("Release the birds")
+  wait(2s)
+  tab.tap("Whistle")
+  tab.press("w")
+  expect tab.is_disabled("Whistle") and Speaker.slide.calls.size == (if is_muted { 0 } else { 1 })
+  expect Speaker.slide.calls.all(call => call.args.from < call.args.to and call.args.seconds < 0.5)
 }

@@ -2,13 +2,15 @@ import test_tabs { BrowserTab, css, wait }
 
 import ./rules/course { the_four }
 import ./helpers {
-  aim_at, choose_course, color_on, name_of, open_game, pixel_on, start_race, totals, whiteness_on,
+  aim_at, choose_course, color_on, name_of, open_game, pixel_on, scatter_in_open, start_race,
+  totals, whiteness_on,
 }
 import ./rules/bird { Bird }
 import ./rules/loft { Loft }
 import ./rules/plane { Point, direction }
 import ./rules/race { Race }
 import ./rules/senses { Neighborhood, sense }
+import ./rules/whistle { open_code }
 
 with test_tabs
 
@@ -137,6 +139,44 @@ test "a lure's reach shows faintly round a loft while birds go down there, and a
   expect opacity_south_of(tab, poppy, 180.0) == 0
   wait(3s)
   expect totals(tab) == [167, 33, 0] and opacity_south_of(tab, foxglove, 180.0) == 0
+}
+
+// How opaque the sky is to the north, east and south of a place, this far from it.
+fn opacities_round(tab: BrowserTab, center: Point, radius: F64) -> List<Int> {
+  [point(0.0, -radius), point(radius, 0.0), point(0.0, radius)].map(
+    offset => pixel_on(tab, "#sky", center.x + offset.x, center.y + offset.y).a
+  )
+}
+
+test "the whistle's reach shows round the place where it was blown, and fades within a second" {
+  set_time_limit(120s)
+  place = point(595.0, 402.0)
+  tab = scatter_in_open()
+  wait(1s)
+  expect opacities_round(tab, place, 300.0) == [0, 0, 0]
+  tab.press("w")
+  wait(200ms)
+  expect opacities_round(tab, place, 300.0).all(opacity => opacity > 150)
+  for radius in [292.0, 308.0] { expect opacities_round(tab, place, radius) == [0, 0, 0] }
+  wait(400ms)
+  expect opacities_round(tab, place, 300.0).all(opacity => 40 < opacity < 150)
+  wait(400ms)
+  expect opacities_round(tab, place, 300.0) == [0, 0, 0]
+}
+
+test "W shows no ring in the demonstration, a countdown or a pause" {
+  set_time_limit(120s)
+  phase = each("demonstration", "countdown", "pause", "flight")
+  tab = open_game(address: "/?course=Open&layout={open_code}")
+  if phase != "demonstration" { tab.click("Release the birds") }
+  if phase is "pause" | "flight" { wait(2s) }
+  if phase == "pause" { tab.press("p") }
+  tab.press("w")
+  wait(200ms)
+
+  // The leader sets off from (250, 500), and this line is beyond the dots ahead of it.
+  line = List.filled_by(30, i => color_on(tab, "#sky", 520.0 + 3.0 * F64(i), 500.0))
+  expect line.any(color => color != "") == (phase == "flight")
 }
 
 test "a stranger perches after a loft's own birds, and keeps its own color" {

@@ -7,9 +7,13 @@ import ../rules/leader { Leader, Steering, gentle_bank, step_seconds }
 import ../rules/loft { Loft }
 import ../rules/race { Race, daylight_seconds }
 import ../rules/senses { lure_reach }
+import ../rules/whistle { Whistle, earshot }
 import ../viewport { Viewport }
 import ./birds { paint_falcon, paint_flock, paint_leader, paint_perches }
 import ./pen { Pen, alarm, fill_disc, ink, paper, stroke_ring, use_map }
+
+// The whistle's ring fades over this many seconds of the race's time.
+const whistle_fade = 0.9
 
 // `overrun` is the time since the race's latest step. The birds coast on by that much, so that they
 // move smoothly at any frame rate.
@@ -18,6 +22,7 @@ pub fn paint_sky(pen: Pen, viewport: Viewport, race: Race, steering: Steering?, 
   seconds = race.seconds() + overrun
   paint_evening(pen, seconds / F64(daylight_seconds))
   paint_lures(pen, viewport, race.flock.birds, layout)
+  if race.whistle is some(whistle) { paint_whistle(pen, viewport, whistle, seconds) }
   paint_perches(pen, viewport, race.flock.birds, layout)
   if steering is some(asked) { paint_path_ahead(pen, viewport, race.leader, asked) }
   paint_flock(pen, viewport, race.flock.birds, layout, seconds, overrun)
@@ -47,6 +52,16 @@ fn paint_lures(pen: Pen, viewport: Viewport, birds: [Bird], layout: Layout) {
       stroke_ring(pen, layout.place_of(loft), lure_reach, "{loft.color}70", 1.5 / viewport.scale())
     }
   }
+}
+
+// A ring shows how far the whistle carried, from where it was blown.
+fn paint_whistle(pen: Pen, viewport: Viewport, whistle: Whistle, seconds: F64) {
+  age = seconds - F64(whistle.step) * step_seconds
+  if age >= whistle_fade { return }
+  use_map(pen, viewport)
+  pen.global_alpha = 1.0 - age / whistle_fade
+  stroke_ring(pen, whistle.place, earshot, ink, 3.0 / viewport.scale())
+  pen.global_alpha = 1.0
 }
 
 // Dots show where the leader is about to fly. They're large and red where the turn is a hard one.
