@@ -33,6 +33,13 @@ test "the help says how far a lure reaches" {
   expect tab.has_text(css(".help"), "lure reaches half as far again as the loft's ring")
 }
 
+test "the help explains the whistle, and lists its key" {
+  tab = open_game()
+  tab.click("How to play")
+  expect tab.has_text(css(".help"), "Stragglers within 300 units")
+  expect tab.has_text(css(".help dl"), "Whistle, once a race")
+}
+
 test "the help explains a player's own courses" {
   tab = open_game()
   tab.click("How to play")

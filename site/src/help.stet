@@ -35,6 +35,12 @@ pub view Help() {
         <strong>"Go back for stragglers. "</strong>
         "They circle where you lost them. Fly close before dusk, and they fall in behind you."
       </p>
+      <p>
+        <strong>"Or whistle, once a race. "</strong>
+        "Press W or “Whistle” in flight. Stragglers within 300 units, which a ring shows, "
+        "hurry after you for up to 4 seconds. It can't call back a bird that's going down, or keep "
+        "one from a lure, and it's spent even if no bird hears it. The race counts like any other."
+      </p>
       <h3>"Your own courses"</h3>
       <p>
         <strong>"Make one. "</strong>

@@ -64,7 +64,7 @@ view Welcome() {
 }
 
 view InFlight() {
-  live advice = advise(game.race.flock.birds)
+  live advice = advise(game.race.flock.birds, game.race.whistle is none)
 
   <h2 class="course-title">{game.race.course.title()}</h2>
   <Totals/>

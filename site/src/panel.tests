@@ -15,6 +15,7 @@ test "without a whistle, the stragglers go on circling" {
   tab = scatter_in_open()
   wait(1s)
   expect stragglers(tab) == 127 and totals(tab) == [200, 0, 0]
+  expect tab.has_text(css(".advice"), "Whistle")
   wait(6s)
   expect stragglers(tab) == 100 and totals(tab) == [200, 0, 0] and tab.is_enabled("Whistle")
 }
@@ -36,7 +37,7 @@ test "the button whistles too, and leaves the stragglers that are out of earshot
   expect stragglers(tab) == 101
   tab.click("Whistle")
   wait(4s)
-  expect stragglers(tab) == 13
+  expect tab.texts(css(".advice")) == ["13 stragglers are circling. Fly close to gather them."]
 }
 
 test "a whistle that no bird hears is spent, and a fresh race has a fresh one" {
@@ -116,6 +117,18 @@ test "on a phone, a second finger whistles while the first goes on steering" {
   pixel = viewport.to_screen(leader.position + direction(leader.heading).perpendicular() * 4.0)
   expect leader.position.y < 470.0
   expect name_of(tab.color_at(css("#sky"), pixel.x, pixel.y)) == "#ffffff"
+}
+
+test "the advice that mentions the whistle doesn't push its button away" {
+  set_time_limit(120s)
+  (width, height) = each((1260, 520), (390, 800))
+  tab = release_in_open()
+  tab.resize(width, height)
+  before = tab.bounding_box("Whistle")
+  turn_hard(tab, 1800ms + 5s)
+
+  // Two lines of words and the room that's kept for them are rounded a 64th of a pixel apart.
+  expect stragglers(tab) > 99 and tab.bounding_box("Whistle").y.is_near(before.y, 0.1)
 }
 
 test "a race with a whistle sets a record" {

@@ -5,7 +5,7 @@ import ./tally { Tally }
 
 pub data Advice { words: Text, is_warning: Bool = false }
 
-pub fn advise(birds: [Bird]) -> Advice {
+pub fn advise(birds: [Bird], has_whistle: Bool) -> Advice {
   if Loft.all.first_where(
     loft => birds.any(bird => bird.home != loft and bird.status == :descending(loft))
   ) is some(loft) {
@@ -14,10 +14,11 @@ pub fn advise(birds: [Bird]) -> Advice {
 
   stragglers = Tally.of(birds).stragglers
   if stragglers > 0 {
+    remedy = if has_whistle { "Whistle, or fly close" } else { "Fly close" }
     words = if stragglers == 1 {
-      "1 straggler is circling. Fly close to gather it."
+      "1 straggler is circling. {remedy} to gather it."
     } else {
-      "{stragglers} stragglers are circling. Fly close to gather them."
+      "{stragglers} stragglers are circling. {remedy} to gather them."
     }
 
     return Advice { words, is_warning: true }
