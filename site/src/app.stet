@@ -20,6 +20,9 @@ with Speaker = BrowserSpeaker {}
 // A score gets into the records only by way of the race that made it.
 claim never uses score.Records.enter except [race.Race.count_toward]
 
+// The whistle is blown only by way of the player's control, which works only in flight.
+claim never uses race.Race.blow_whistle except [game.whistle]
+
 // A course is removed only once the player has said yes.
 claim before library.remove(_) { dialog.confirm returned true }
 

@@ -63,6 +63,11 @@ pub fn toggle_pause() {
 }
 
 pub fn whistle() {
+  // In a countdown, in a pause or outside a race, nothing is spent and no note is played.
+  claim if old @phase != :flying {
+    Race.blow_whistle never called and sound.whistle never called
+  }
+
   if @phase == :flying and @race.blow_whistle() { sound.whistle() }
 }
 

@@ -1,4 +1,5 @@
 // One race, from the truck until the last bird lands or the light goes.
+import ./bird { Bird }
 import ./course { Course, are_laid_out_alike, sight_range }
 import ./falcon { Falcon }
 import ./flock { Flock }
@@ -34,9 +35,19 @@ pub type Race {
       if sighting.status is :landed(_) { @flock.birds[i].status == sighting.status }
     }
   }
+  // Only a straggler answers, only to a whistle that has been blown, and never past 4 seconds
+  // after.
+  claim every bird in @flock.birds {
+    if bird.steps_to_answer > 0 {
+      bird.status == :straggling
+        and @whistle is some(whistle)
+        and whistle.step <= @steps
+        and @steps + bird.steps_to_answer == whistle.step + 4 * steps_a_second
+    }
+  }
 
 pub fn Race.new(course: Course) -> Race {
-  claim result.course == course and result.steps == 0
+  claim result.course == course and result.steps == 0 and result.whistle is none
   claim every bird in result.flock.birds { bird.status == :following }
 
   layout = course.layout()
@@ -92,6 +103,28 @@ pub fn Race.seconds_left(self) -> Int { (daylight_steps - @steps).ceil_div(steps
 
 // Returns false if the whistle is spent, or the race is over.
 pub fn Race.blow_whistle(edit self) -> Bool {
+  // A race has one whistle, and it's spent whether or not a bird hears it.
+  claim result == (old @whistle is none and not old @is_over())
+  claim if not result { identical(self, old self) }
+  claim if result {
+    identical(@whistle, some(Whistle { place: @leader.position, step: @steps }))
+  }
+
+  // It's heard by every straggler within 300 units of the leader, and by no other bird.
+  claim every i, bird in old @flock.birds {
+    is_near = distance(bird.position, @leader.position) <= 300.0
+    if result {
+      (@flock.birds[i].steps_to_answer > 0) == (bird.status == :straggling and is_near)
+    }
+  }
+
+  // It changes nothing else, so it can't call back a bird that's going down, or rouse a landed one.
+  claim every i, bird in old @flock.birds {
+    identical(@flock.birds[i], Bird { ..bird, steps_to_answer: @flock.birds[i].steps_to_answer })
+  }
+
+  claim @course == old @course and @steps == old @steps and identical(@leader, old @leader)
+
   if @whistle is not none or @is_over() { return false }
   @whistle = Whistle { place: @leader.position, step: @steps }
   @flock.hear_whistle(@leader.position)
@@ -183,6 +216,18 @@ pub fn Race.step(edit self, steering: Steering) {
       (@flock.birds[i].status == :following) == (senses.neighbor_pull > senses.home_pull + 0.2)
     }
   }
+
+  // No bird begins to answer after the whistle, and one that's answering goes on until it stops
+  // straggling or its time is up.
+  claim every i, bird in old @flock.birds {
+    after = @flock.birds[i]
+    if not old @is_over() {
+      (after.steps_to_answer > 0) == (bird.steps_to_answer > 1 and after.status == :straggling)
+    }
+  }
+
+  // A step neither blows the whistle nor gives it back.
+  claim identical(@whistle, old @whistle)
 
   // No bird changes its home, and no race its course.
   claim every i, bird in old @flock.birds { @flock.birds[i].home == bird.home }
