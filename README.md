@@ -82,6 +82,8 @@ in rules/senses.stet. The limits of a layout are in rules/plan.stet.
 | No bird starts down to a strange loft from more than 180 units away from it. Of the strange lofts within that reach, a bird feels the one whose lure is strongest. | How a distance is measured, and that a straggler does follow a lure that's stronger than home. |
 | Outside its ring, a straggler rejoins the flock just when its neighbors pull harder than home by more than 0.2. | That flying close gives such a pull. |
 | A bird that has begun to go down can't be called back, or turned to another loft. It lands when it has reached that loft, and no sooner. No bird changes its home. | That it does fly there, and that reaching a loft means coming within 14 units. |
+| A race starts with one whistle, and never gets another. It's spent the first time that it's blown, whether or not a bird hears it. The page blows it only in flight, so never in the demonstration. | That W and the button blow it, that the button is then disabled, and that the page knows when a race is in flight. |
+| The whistle is heard by just the stragglers within 300 units of the leader, and changes nothing else about any bird. No other bird ever answers, so none does in a race without a whistle. One that heard it answers until it stops straggling or 4 seconds are up, and never again. | How a bird flies while it's answering, and that one that isn't flies as it did before there was a whistle. |
 | A race is over just when every bird has landed or it has run for 90 seconds, and then nothing in it changes. | The page's clock, pausing, and End. |
 | A race's score becomes the record of the layout that it was flown on just when it's the first or the best. No record gets worse, and no other layout's changes. Players' courses with one layout share a record, whatever they're called. | That the page saves the records and reads them back, and that no copy of one of the four has its very layout. |
 | Every player's course that the page holds keeps the limits on its layout and its name, wherever it came from. Any layout or name that keeps them is taken. | That it's flown and drawn at those places, that it's written to storage and to a link as it is, and how characters are counted. |
@@ -98,6 +100,8 @@ These are **only tested**:
 - A pass over a loft lands its own birds, and a hard turn there sends strangers down.
 - The flock follows gentle turns. A hard turn or the falcon scatters it, and stragglers can be
   gathered again.
+- A whistle soon after a hard turn gathers the birds that hear it, and the race still sets a record.
+  The advice mentions the whistle until it's spent.
 - The leader turns back at the map's edge, and no bird jumps. On the four courses, none stays out of
   view for over 2 seconds.
 - On each of the four, all 200 birds can be brought home, a player who touches nothing gets no
@@ -108,12 +112,14 @@ These are **only tested**:
 - A loft's name and perches stay on the screen, and the final map shows the whole river.
 - The river has a thread for each bird, from the truck, along the way that it flew, to the loft that
   it landed at.
-- The leader, the birds, the lofts, the falcon and a lure's reach are drawn where they are. On a
-  phone, the leader, the lofts, the steering and the maker's arrows turn with the map.
+- The leader, the birds, the lofts, the falcon, and a lure's or a whistle's reach are drawn where
+  they are. On a phone, the leader, the lofts, the steering and the maker's arrows turn with the
+  map.
 - The controls, the table, the rosettes and saving the map.
 - The demonstration sets no record, and tabs that race side by side keep each other's records.
   Tabs that save courses list each other's.
-- Which notes are asked for as birds land, and that none are while the sound is off.
+- Which notes are asked for as birds land and for the whistle, and that none are while the sound is
+  off.
 
 These are **checked at run time**: a saved score must have from 0 to 200 birds home, and a time
 that isn't negative. One that doesn't is dropped, and the other courses keep their records.
@@ -132,6 +138,10 @@ been looked at.
   down loosen the flock wherever they are.
 - A bird that has begun to go down is never called back, so the sight of home doesn't turn one
   that's been lured. One at the wrong loft stays there.
+- A bird that's answering the whistle is still counted as a straggler, and still keeps clear of
+  other birds and the map's edge. The whistle's ring fades by the race's time, so a pause holds it.
+- The Whistle button is disabled only once the whistle is spent, and not in a countdown or a pause.
+  A finger blows it on touching the button, without waiting to lift.
 - Birds that are in the air at dusk, or when you press End, stay counted as flying.
 - R, Restart, "Fly it again", Courses and a reload don't ask first, because a race is short, and
   trying again should be instant.
