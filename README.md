@@ -72,26 +72,29 @@ These are **proved**, for the four courses, any that a player can make, and any 
 about birds are claimed in rules/race.stet, on the calls that the page makes, and what a bird feels
 in rules/senses.stet. The limits of a layout are in rules/plan.stet.
 
+Three things are only tested, wherever they come up below: how a distance in a race is measured,
+that the race's seconds keep pace with real ones, and that places and rings are drawn true to the map.
+
 | What's proved | Where the proof stops, and only tests go on |
 |-|-|
 | A bird leaves the flock when home pulls harder than its neighbors do, and at no other time. | How strong each pull is. |
-| A follower or a straggler peels away to its loft when it's inside that loft's ring, and nowhere else, as long as its neighbors' pull isn't NaN. | That the pull never is NaN, that a ring's radius is 120 units, and that it's drawn at that size. |
+| A follower or a straggler peels away to its loft when it's inside that loft's ring, and nowhere else. | That a ring's radius is 120 units, and that the neighbors' pull always works out to a number, which the proof assumes. |
 | There are always 200 birds, and each loft has its 33 or 34. Each is counted exactly once, and under the right heading: flying, home or at the wrong loft. | That the panel shows those counts. |
 | A bird that has landed, at home or at the wrong loft, never takes off again in that race, or moves at all. | That it's drawn on its perch. |
 | No bird goes straight from the flock down to a strange loft. It has to come loose first, and then feel a lure that's stronger than home, to a loft that another bird is already going down to. | How strong a lure is, and that the other bird is near. |
-| No bird starts down to a strange loft from more than 180 units away from it. Of the strange lofts within that reach, a bird feels the one whose lure is strongest. | How a distance is measured, and that a straggler does follow a lure that's stronger than home. |
-| Outside its ring, a straggler rejoins the flock just when its neighbors pull harder than home by more than 0.2. | That flying close gives such a pull. |
+| No bird starts down to a strange loft from more than 180 units away from it. Of the strange lofts within that reach, a bird feels the one whose lure is strongest. | That a straggler does follow a lure that's stronger than home. |
+| Outside its ring, a straggler rejoins the flock just when its neighbors pull clearly harder than home: by more than 0.2, where the sight of home pulls 1. | That flying close gives such a pull. |
 | A bird that has begun to go down can't be called back, or turned to another loft. It lands when it has reached that loft, and no sooner. No bird changes its home. | That it does fly there, and that reaching a loft means coming within 14 units. |
 | A race starts with one whistle, and never gets another. It's spent the first time that it's blown, whether or not a bird hears it. The page blows it only in flight, so never in the demonstration. | That W and the button blow it, that the button is then disabled, and that the page knows when a race is in flight. |
-| The whistle is heard by just the stragglers within 300 units of the leader, and changes nothing else about any bird. No other bird ever answers, so none does in a race without a whistle. One that heard it answers until it stops straggling or 4 seconds are up, and never again. | How a bird flies while it's answering, and that one that isn't flies as it did before there was a whistle. |
-| A race is over just when every bird has landed or it has run for 90 seconds, and then nothing in it changes. | The page's clock, pausing, and End. |
-| A race's score becomes the record of the layout that it was flown on just when it's the first or the best. No record gets worse, and no other layout's changes. Players' courses with one layout share a record, whatever they're called. | That the page saves the records and reads them back, and that no copy of one of the four has its very layout. |
-| Every player's course that the page holds keeps the limits on its layout and its name, wherever it came from. Any layout or name that keeps them is taken. | That it's flown and drawn at those places, that it's written to storage and to a link as it is, and how characters are counted. |
+| The stragglers within 300 units of the leader answer the whistle, and no other bird ever does. Each answers until it stops straggling or 4 seconds are up, and never again. | What answering does: that those birds make for the leader, that the rest fly on as before, and that a race without a whistle is unchanged. |
+| A race is over just when every bird has landed or it has run for 90 seconds, and then nothing in it changes. | Pausing, and stopping early with End. |
+| When a race ends, its score becomes the record of its layout just when it's the first or the best. No record gets worse, and no other layout's changes. Players' courses with one layout share a record, whatever they're called. | That the page enters the score when the race is over or you press End, saves the records, and reads them back. That a copy of one of the four never has exactly its layout. |
+| Every player's course that the page holds keeps the limits on its layout and its name, wherever it came from. The check of those limits refuses nothing that keeps them. | That it's flown at those places, that it comes back unchanged from storage or a link, and how characters are counted. |
 | A piece's move is refused just when it would break a limit, and then nothing moves. Otherwise that piece moves, and no other. | Which piece the pointer takes, where a drag or an arrow asks to put it, and what it's said to be too near. |
 | The list holds a layout once. A save is refused as a copy just when another listed course has that layout. | That the list is read from storage and shown, that an edit keeps its place, and that a new course goes last. |
 | Remove goes ahead only after the player has said yes. | That it removes the right course, and that nothing else removes one. |
 | During a race, each loft's name is written once, and at that loft's place on the map. | That the page paints the course that's being flown, and that the names show on the screen, above their lofts. |
-| The final map's captions are worded with the number of birds that are home, for each loft and in all. | That those words are painted, and in the right places. |
+| The final map's captions are worded with the number of birds that are home, for each loft and in all. | That those words are painted, and in the right places. With a name in Hebrew or Arabic, the total is painted out of order (see REVIEWS.md). |
 | On any keyboard layout, a key that's steering the leader isn't taken for a shortcut too. | Which keys steer, and when. |
 | In the maker no key is taken for the shortcut that starts a race, and in a text field none is taken for any shortcut. | That the page knows when the maker is open. |
 
@@ -108,7 +111,8 @@ These are **only tested**:
   rosette, and the pilot's time and an untouched race's count are what they were.
 - "Surprise me" gives a new layout each time, and without the falcon the demonstration brings home
   185 or more on average.
-- A link or a saved course reads back as it was, and one that's cut short or damaged is refused.
+- A link or a saved course is refused if it's cut short, can't be read or breaks a limit. One that's
+  been changed into another allowed course opens as that course.
 - A loft's name and perches stay on the screen, and the final map shows the whole river.
 - The river has a thread for each bird, from the truck, along the way that it flew, to the loft that
   it landed at.
@@ -122,7 +126,8 @@ These are **only tested**:
   off.
 
 These are **checked at run time**: a saved score must have from 0 to 200 birds home, and a time
-that isn't negative. One that doesn't is dropped, and the other courses keep their records.
+that isn't negative. One that doesn't is dropped, and the other courses keep their records. But
+the records are saved as one text, and if that can't be read at all, none of them shows.
 
 No test hears what the browser makes of a note, or has it refuse to copy a link. The scenery has only
 been looked at.
@@ -144,7 +149,7 @@ been looked at.
   A finger blows it on touching the button, without waiting to lift.
 - Birds that are in the air at dusk, or when you press End, stay counted as flying.
 - R, Restart, "Fly it again", Courses and a reload don't ask first, because a race is short, and
-  trying again should be instant.
+  trying again should be instant. A race that's restarted before its end sets no record.
 - On the final map, a bird in the flock is drawn in a lane along the leader's path, so that the
   colors run in bands. Outside the flock, its thread is its own path, smoothed. If the river
   runs off the screen, the whole map is drawn a little smaller. On a very small screen, so is a loft
