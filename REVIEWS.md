@@ -44,3 +44,51 @@ one hard turn, and its birds are counted 12 seconds after that turn begins.
   leaves it with none, where End would have kept the score.
 - **All the records are saved as one text.** When that was cut short by hand, no record showed, and
   nothing said why.
+
+## 2027-01-08, a second look
+
+**Tried, in Chromium on the built page:** larger text and a wider font, which control comes under a
+finger after each press, the ticket's cases 1 to 3, storage that's full or blocked, a refused
+clipboard, coming Back to a race after another tab has saved, one course edited in two tabs, a name
+typed through an input method, a drag on a scrolled page, forced colors, the tightest lofts on small
+screens, and resizing the final map before saving it. With the processor slowed six times, the race
+kept pace with real seconds. The whistle's note was rendered, and does rise. Fingers were emulated.
+
+**Tried, on the rules built natively:** 150 races on players' courses with the truck, the lofts and
+the falcon pushed to the edges, a third each by the pilot, untouched, and steered at random with a
+whistle. No place was ever NaN, and no bird took over 3 seconds to go down.
+
+### Bugs
+
+1. **One tap on Whistle can restart the race, or end it.** It takes a touch screen, and text that's
+   a little larger or wider than this machine's. It didn't happen with a mouse, or with the default
+   text here, which is Liberation Serif at 16.
+   - **Input:** set Chromium's font size to 20, which is its "Large", on a touch screen of 1024 by
+     768. On The Long Valley, touch nothing for 20 seconds, turn hard left (← and ↓) for 2, and wait
+     1. There are 100 home, and the advice reads "10 stragglers are circling. Whistle, or fly close
+     to gather them." Tap the middle of Whistle once.
+   - **Right answer:** the whistle is blown and the race goes on, as the ticket says.
+   - **What it did:** the buttons jumped up under the finger, and the same tap pressed Restart. A
+     new countdown began with 0 home, and the race was gone, with no record.
+   - **Also seen,** on the ticket's course and flight, with a tap at 8 seconds. It restarts on a
+     phone held sideways, 844 by 390, at size 20. With the tap on the button's lower part, it
+     restarts at 1024 by 768 at size 18, and at the default size if the serif font is DejaVu Serif.
+     With that font at 320 by 693, the tap presses End, and the final map comes up.
+
+### For the owner to decide
+
+- **A finger that touches Whistle in the countdown spends it, if it lifts in flight.** Touch it as
+  "1" shows, and lift a third of a second later, once the birds are off. README.md says that a finger
+  blows it on touching, and that nothing is spent in a countdown.
+- **Renaming a course can undo another tab's edit, without a word.** Open Edit in two tabs. In one,
+  press "Surprise me" and save, and in the other change only the name and save. The new layout is
+  gone. README.md says that the later save wins.
+- **A course that was sent is gone after one look at another.** Open a link, fly it, and choose The
+  Village. Back doesn't bring it back, so the player needs the link again.
+- **A name can be invisible.** A link with `course=%E2%80%8B`, a space of no width, opens as a
+  course with no name to be seen.
+- **On a player's course, a falcon near a corner can keep birds out of view for 3 seconds.** In 12 of
+  the 150 races, all with a falcon, a bird was past the map's margin for over 2. The longest was an
+  untouched race on `100.100_165_1020.620_140.620_1020.380_620.380_1260.620_1020.140_250.250`.
+- **Touching nothing won a rosette on 21 of 50 such courses,** which README.md allows. It brings 196
+  home on `1300.100_195_1020.860_380.860_140.860_380.140_140.620_1260.620_1150.250`.
