@@ -1,0 +1,61 @@
+import test_tabs { BrowserTab, css, wait }
+
+import ./helpers { open_game }
+
+with test_tabs
+
+// A race that's 0.2 seconds past its countdown.
+fn flying(width: Int, height: Int) -> BrowserTab {
+  tab = open_game()
+  tab.resize(width, height)
+  tab.click("Release the birds")
+  wait(2s)
+  tab
+}
+
+// Puts a finger on the panel, at a place in the window.
+fn touch_at(tab: BrowserTab, x: F64, y: F64) {
+  panel = tab.bounding_box(css(".panel"))
+  tab.finger_down(css(".panel"), x - panel.x, y - panel.y)
+}
+
+test "a finger that lifts doesn't press a button that has come under it" {
+  set_time_limit(180s)
+  (width, height) = each((1260, 520), (390, 800))
+  tab = flying(width, height)
+  buttons = tab.bounding_boxes(css(".racing button"))
+  for button in buttons {
+    wait(1s)
+    tab.click("End")
+    wait(1s)
+
+    // R brings the race's buttons back, in the place of whatever the finger came down on.
+    touch_at(tab, button.x + button.width / 2.0, button.y + button.height / 2.0)
+    tab.press("r")
+    wait(2s)
+    expect tab.bounding_boxes(css(".racing button")) == buttons
+    tab.finger_up()
+    expect tab.count(css(".banner, .verdict")) == 0 and tab.is_enabled("Whistle")
+  }
+}
+
+test "a finger that's down as the race ends doesn't throw the final map away" {
+  set_time_limit(180s)
+  (width, height) = each((1260, 520), (390, 800))
+  label = each("Fly it again", "Courses")
+  tab = flying(width, height)
+  tab.click("End")
+  button = tab.bounding_box(label)
+  tab.press("r")
+  wait(2s)
+
+  touch_at(tab, button.x + 20.0, button.y + button.height / 2.0)
+  tab.click("End")
+  wait(1s)
+  expect tab.bounding_box(label) == button
+  tab.finger_up()
+  expect tab.count(css(".verdict")) == 1
+
+  tab.tap(label)
+  expect tab.count(css(".verdict")) == 0
+}
