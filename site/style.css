@@ -63,6 +63,11 @@ h2 { font-family: var(--font-heading) }
 .advice { min-height: 2.8em; padding-left: 12px; border-left: 3px solid var(--line); font: italic 1.1rem / 1.4 var(--font-heading) }
 .advice.urgent { border-color: #ff9a8f; color: #ffc4bd }
 
+/* Words that change in a race keep the room that their longest would take, so that nothing moves. */
+[data-longest]::before { content: attr(data-longest); visibility: hidden }
+.advice[data-longest]::before { float: left; width: 100%; margin-right: -100% }
+.racing [data-longest]::before { display: block; height: 0 }
+
 .panel .lofts { border: 0; background: none; --row-background: transparent }
 .lofts :is(table, th, td) { background: none }
 .lofts :is(th, td) { height: auto; padding: 6px 4px; border-color: var(--line) }
@@ -111,6 +116,9 @@ button.choice[aria-pressed="true"] { border-color: var(--gold); background: var(
   .game { grid-template: min(138vw, 66svh) auto / minmax(0, 1fr) }
   .panel { gap: 8px; padding: 6px 16px 24px; overflow: visible }
   .panel h1, .panel h2 { font-size: 1.35rem }
+
+  /* The room that's kept for "Resume" comes out of the margins, and not out of the other buttons. */
+  .panel:has(.racing) { padding-inline: calc(16px - 0.45rem) }
 
   /* These keep Whistle and Pause on the screen along with the map. */
   .course-title { display: none }

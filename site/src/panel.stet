@@ -8,7 +8,7 @@ import ./help
 import ./maker
 import ./maker_panel { MakerPanel }
 import ./results { Results }
-import ./rules/advice { advise }
+import ./rules/advice { advise, longest_advice }
 import ./rules/race { daylight_seconds }
 import ./sending { Arrival }
 import ./sound
@@ -68,16 +68,6 @@ view InFlight() {
 
   <h2 class="course-title">{game.race.course.title()}</h2>
   <Totals/>
-  <div class="daylight">
-    <Icon name={icons.sun}/>
-    <progress
-      aria-label="Daylight"
-      max={daylight_seconds}
-      value={game.race.seconds_left()}
-    ></progress>
-    <span>"{game.race.seconds_left()} s to dusk"</span>
-  </div>
-  <p class="advice" class.urgent={@advice.is_warning}>{@advice.words}</p>
   <div class="buttons racing">
     // A browser sends no click for a finger while another is down, as one is that's steering.
     <button
@@ -89,14 +79,25 @@ view InFlight() {
       <Icon name={icons.music_2}/>"Whistle"
     </button>
     <button on.click={game.toggle_pause()}>
-      if game.phase == :paused {
-        <Icon name={icons.play}/>"Resume"
-      } else {
-        <Icon name={icons.pause}/>"Pause"
-      }
+      <Icon name={if game.phase == :paused { icons.play } else { icons.pause }}/>
+      <span data-longest="Resume">
+        if game.phase == :paused { "Resume" } else { "Pause" }
+      </span>
     </button>
     <button on.click={game.start()}><Icon name={icons.rotate_ccw}/>"Restart"</button>
     <button on.click={game.end()}><Icon name={icons.flag}/>"End"</button>
   </div>
+  <div class="daylight">
+    <Icon name={icons.sun}/>
+    <progress
+      aria-label="Daylight"
+      max={daylight_seconds}
+      value={game.race.seconds_left()}
+    ></progress>
+    <span>"{game.race.seconds_left()} s to dusk"</span>
+  </div>
+  <p class="advice" class.urgent={@advice.is_warning} data-longest={longest_advice}>
+    {@advice.words}
+  </p>
   <LoftTable/>
 }

@@ -126,9 +126,7 @@ test "the advice that mentions the whistle doesn't push its button away" {
   tab.resize(width, height)
   before = tab.bounding_box("Whistle")
   turn_hard(tab, 1800ms + 5s)
-
-  // Two lines of words and the room that's kept for them are rounded a 64th of a pixel apart.
-  expect stragglers(tab) > 99 and tab.bounding_box("Whistle").y.is_near(before.y, 0.1)
+  expect stragglers(tab) > 99 and tab.bounding_box("Whistle") == before
 }
 
 test "a race with a whistle sets a record" {
