@@ -1,4 +1,5 @@
 // Leading the Pigeons Home: a game in which the player flies at the head of a mixed flock.
+import browser
 import widgets/dialog
 import widgets/toasts
 import widgets/tooltips
@@ -14,6 +15,7 @@ import ./rules/race
 import ./rules/score
 import ./sound { BrowserSpeaker, Speaker }
 import ./stage { Stage }
+import ./touch
 
 with Speaker = BrowserSpeaker {}
 
@@ -29,6 +31,7 @@ claim before library.remove(_) { dialog.confirm returned true }
 view Page() {
   <main
     class="game dark"
+    on.mount={touch.guard_buttons(element)}
     on.keydown={
       commands.press(event)
       controls.press(event)

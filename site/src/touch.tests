@@ -13,11 +13,8 @@ fn flying(width: Int, height: Int) -> BrowserTab {
   tab
 }
 
-// Puts a finger on the panel, at a place in the window.
-fn touch_at(tab: BrowserTab, x: F64, y: F64) {
-  panel = tab.bounding_box(css(".panel"))
-  tab.finger_down(css(".panel"), x - panel.x, y - panel.y)
-}
+// Puts a finger at a place in the window, without scrolling to it.
+fn touch_at(tab: BrowserTab, x: F64, y: F64) { tab.finger_down(css("html"), x, y) }
 
 test "a finger that lifts doesn't press a button that has come under it" {
   set_time_limit(180s)
