@@ -12,9 +12,9 @@ test "the sound stays off after a reload" with test_tabs {
   expect tab.attribute("Sound", "aria-pressed") == "false"
 }
 
-data SilentSpeaker {}
+pub data SilentSpeaker {}
 
-SilentSpeaker is Speaker {
+pub SilentSpeaker is Speaker {
   fn play(self, _frequency: F64, _loudness: F64, _seconds: F64) {}
   fn slide(self, _from: F64, _to: F64, _loudness: F64, _seconds: F64) {}
 }

@@ -1,6 +1,7 @@
 import test_tabs { BrowserTab, css, wait }
 
 import ./helpers { open_game }
+import ./sound { SilentSpeaker, Speaker }
 
 with test_tabs
 
@@ -55,4 +56,26 @@ test "a finger that's down as the race ends doesn't throw the final map away" {
 
   tab.tap(label)
   expect tab.count(css(".verdict")) == 0
+}
+
+test "a finger that came down on Whistle in a countdown or a pause doesn't blow it by lifting"
+    with Speaker = SilentSpeaker {} {
+  set_time_limit(120s)
+  is_paused = each(false, true)
+  tab = flying(390, 800)
+  tab.press(if is_paused { "p" } else { "r" })
+  wait(1600ms)
+  expect tab.texts(css(".banner")) == [if is_paused { "Paused" } else { "1" }]
+  tab.finger_down("Whistle", 20.0, 20.0)
+  if is_paused {
+    tab.press("p")
+    wait(1600ms)
+  }
+
+  wait(500ms)
+  tab.finger_up()
+  expect tab.count(css(".banner")) == 0
+  expect tab.is_enabled("Whistle") and Speaker.slide.calls.is_empty()
+  tab.tap("Whistle")
+  expect tab.is_disabled("Whistle") and Speaker.slide.calls.size == 1
 }
