@@ -79,3 +79,62 @@ test "a finger that came down on Whistle in a countdown or a pause doesn't blow 
   tab.tap("Whistle")
   expect tab.is_disabled("Whistle") and Speaker.slide.calls.size == 1
 }
+
+type RacePhase = countdown | flight | pause
+
+// What the player can see of a race: whether it's flying, and whether the whistle is spent.
+data Seen { phase: RacePhase, is_spent: Bool = false }
+
+fn look(tab: BrowserTab) -> Seen {
+  phase: RacePhase = match tab.texts(css(".banner")) {
+    [] => :flight
+    ["Paused"] => :pause
+    else => :countdown
+  }
+
+  Seen { phase, is_spent: tab.is_disabled("Whistle") }
+}
+
+// Takes the same race on to that phase, by the keyboard and the clock.
+fn reach(tab: BrowserTab, phase: RacePhase) {
+  while look(tab).phase != phase {
+    if phase == :flight and look(tab).phase == :countdown { wait(2s) } else { tab.press("p") }
+  }
+}
+
+table after_touching(label: Str, phase: RacePhase) -> Seen {
+  "Whistle" | :flight => Seen { phase, is_spent: true }
+  _         | _       => Seen { phase }
+}
+
+test "a finger acts as it comes down and never as it lifts, whatever the race does in between" {
+  set_time_limit(240s)
+  label = "Whistle"
+  is_steering = each(false, true)
+  tab = flying(390, 800)
+  if is_steering { tab.finger_down(css(".canvases"), 195.0, 100.0, finger: 2) }
+  for touched in RacePhase.all {
+    for lifted in RacePhase.all {
+      tab.press("r")
+      reach(tab, touched)
+      tab.finger_down(label, 20.0, 20.0)
+      seen = look(tab)
+      expect seen == after_touching(label, touched)
+      reach(tab, lifted)
+      tab.finger_up()
+      expect look(tab) == Seen { ..seen, phase: lifted }
+    }
+  }
+}
+
+test "a finger that came down on a spent whistle doesn't blow the next race's" {
+  set_time_limit(120s)
+  tab = flying(390, 800)
+  tab.press("w")
+  button = tab.bounding_box("Whistle")
+  touch_at(tab, button.x + 20.0, button.y + 20.0)
+  tab.press("r")
+  wait(2s)
+  tab.finger_up()
+  expect look(tab) == Seen { phase: :flight }
+}
