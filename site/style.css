@@ -46,7 +46,7 @@ h2 { font-family: var(--font-heading) }
 .buttons { display: flex; flex-wrap: wrap; gap: 6px }
 .buttons button { flex: 1; min-height: 40px; padding-inline: 8px; white-space: nowrap; background: var(--dusk); border-color: var(--line) }
 .racing button { flex-basis: 40% }
-.whistle:enabled { touch-action: none }
+.instant:enabled { touch-action: none }
 .start:hover, .buttons button:hover { filter: brightness(1.12) }
 
 .totals { display: grid; grid-template-columns: repeat(3, 1fr); gap: 6px; text-align: center }

@@ -12,6 +12,7 @@ import ./rules/advice { advise, longest_advice }
 import ./rules/race { daylight_seconds }
 import ./sending { Arrival }
 import ./sound
+import ./touch { InstantButton }
 
 pub view Panel() {
   <aside class="panel">
@@ -69,15 +70,9 @@ view InFlight() {
   <h2 class="course-title">{game.race.course.title()}</h2>
   <Totals/>
   <div class="buttons racing">
-    // A browser sends no click for a finger while another is down, as one is that's steering.
-    <button
-      class="whistle"
-      disabled={game.race.whistle is not none}
-      on.pointerdown={if event.touch { game.whistle() }}
-      on.click={game.whistle()}
-    >
+    <InstantButton class="whistle" disabled={game.race.whistle is not none} on.press={game.whistle()}>
       <Icon name={icons.music_2}/>"Whistle"
-    </button>
+    </InstantButton>
     <button on.click={game.toggle_pause()}>
       <Icon name={if game.phase == :paused { icons.play } else { icons.pause }}/>
       <span data-longest="Resume">
