@@ -1,7 +1,10 @@
 import test_tabs { BrowserTab, css, wait }
 
-import ./helpers { open_game }
+import ./helpers { name_of, open_game }
+import ./rules/plane { direction, point }
+import ./rules/whistle { open_code, race_at }
 import ./sound { SilentSpeaker, Speaker }
+import ./viewport { Viewport }
 
 with test_tabs
 
@@ -137,4 +140,67 @@ test "a finger that came down on a spent whistle doesn't blow the next race's" {
   wait(2s)
   tab.finger_up()
   expect look(tab) == Seen { phase: :flight }
+}
+
+fn tap_with_second_finger(tab: BrowserTab, label: Str) {
+  tab.finger_down(label, 20.0, 20.0, finger: 2)
+  tab.finger_up(finger: 2)
+}
+
+test "a second finger pauses and resumes, but can't restart or end, and the first still steers" {
+  set_time_limit(120s)
+  tab = open_game(address: "/?course=Open&layout={open_code}")
+  tab.resize(390, 800, pixel_ratio: 2.0)
+  tab.click("Release the birds")
+  wait(1800ms + 2s)
+  stage = tab.bounding_box(css(".stage"))
+  viewport = Viewport { width: stage.width, height: stage.height }
+  target = point(600.0, 300.0)
+  tab.finger_down(css(".canvases"), viewport.to_screen(target).x, viewport.to_screen(target).y)
+  for label in ["Restart", "End"] { tap_with_second_finger(tab, label) }
+  expect look(tab) == Seen { phase: :flight }
+
+  tab.finger_down("Pause", 20.0, 20.0, finger: 2)
+  expect look(tab) == Seen { phase: :pause }
+
+  // A finger that slips mustn't set the browser scrolling or zooming, which would cancel the first.
+  tab.finger_move(css(".racing"), 120.0, -30.0, finger: 2)
+  tab.finger_up(finger: 2)
+  wait(1s)
+  expect look(tab) == Seen { phase: :pause } and tab.is_visible("88 s to dusk")
+
+  tap_with_second_finger(tab, "Resume")
+  wait(1800ms + 2s)
+  var leader = race_at(2).leader
+  for _ in 0..60 { leader.step(:toward(target)) }
+  pixel = viewport.to_screen(leader.position + direction(leader.heading).perpendicular() * 4.0)
+  expect leader.position.y < 470.0
+  expect name_of(tab.color_at(css("#sky"), pixel.x, pixel.y)) == "#ffffff"
+}
+
+fn press_by(tab: BrowserTab, means: Str, label: Str) {
+  match means {
+    "finger" => tab.tap(label)
+    "mouse" => tab.click(label)
+    else => tab.press_in(label, "enter")
+  }
+}
+
+test "a lone finger, the mouse and Enter each press every button once, even just after a touch" {
+  set_time_limit(180s)
+  means = each("finger", "mouse", "enter")
+  tab = flying(390, 800)
+  tab.tap(css(".totals"))
+  press_by(tab, means, "Pause")
+  expect look(tab) == Seen { phase: :pause }
+  press_by(tab, means, "Resume")
+  expect look(tab) == Seen { phase: :countdown }
+  wait(2s)
+  press_by(tab, means, "Whistle")
+  expect look(tab) == Seen { phase: :flight, is_spent: true }
+  press_by(tab, means, "Restart")
+  expect look(tab) == Seen { phase: :countdown }
+  wait(2s)
+  press_by(tab, means, "End")
+  expect tab.count(css(".verdict")) == 1
 }
