@@ -107,20 +107,31 @@ fn reach(tab: BrowserTab, phase: RacePhase) {
 
 table after_touching(label: Str, phase: RacePhase) -> Seen {
   "Whistle" | :flight => Seen { phase, is_spent: true }
+  "Pause"   | :pause  => Seen { phase: :countdown }
+  "Pause"   | _       => Seen { phase: :pause }
   _         | _       => Seen { phase }
 }
 
 test "a finger acts as it comes down and never as it lifts, whatever the race does in between" {
-  set_time_limit(240s)
-  label = "Whistle"
-  is_steering = each(false, true)
+  set_time_limit(300s)
+
+  // A lone finger presses Restart and End by lifting, so those are left to the test of clicks.
+  (label, is_steering) = each(
+    ("Whistle", false),
+    ("Whistle", true),
+    ("Pause", false),
+    ("Pause", true),
+    ("Restart", true),
+    ("End", true),
+  )
   tab = flying(390, 800)
+  button = tab.bounding_box(label)
   if is_steering { tab.finger_down(css(".canvases"), 195.0, 100.0, finger: 2) }
   for touched in RacePhase.all {
     for lifted in RacePhase.all {
       tab.press("r")
       reach(tab, touched)
-      tab.finger_down(label, 20.0, 20.0)
+      touch_at(tab, button.x + 20.0, button.y + 20.0)
       seen = look(tab)
       expect seen == after_touching(label, touched)
       reach(tab, lifted)
