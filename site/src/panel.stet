@@ -73,12 +73,12 @@ view InFlight() {
     <InstantButton class="whistle" disabled={game.race.whistle is not none} on.press={game.whistle()}>
       <Icon name={icons.music_2}/>"Whistle"
     </InstantButton>
-    <button on.click={game.toggle_pause()}>
+    <InstantButton on.press={game.toggle_pause()}>
       <Icon name={if game.phase == :paused { icons.play } else { icons.pause }}/>
       <span data-longest="Resume">
         if game.phase == :paused { "Resume" } else { "Pause" }
       </span>
-    </button>
+    </InstantButton>
     <button on.click={game.start()}><Icon name={icons.rotate_ccw}/>"Restart"</button>
     <button on.click={game.end()}><Icon name={icons.flag}/>"End"</button>
   </div>
