@@ -70,7 +70,11 @@ view InFlight() {
   <h2 class="course-title">{game.race.course.title()}</h2>
   <Totals/>
   <div class="buttons racing">
-    <InstantButton class="whistle" disabled={game.race.whistle is not none} on.press={game.whistle()}>
+    <InstantButton
+      class="whistle"
+      disabled={game.race.whistle is not none}
+      on.press={game.whistle()}
+    >
       <Icon name={icons.music_2}/>"Whistle"
     </InstantButton>
     <InstantButton on.press={game.toggle_pause()}>
