@@ -40,6 +40,8 @@ h2 { font-family: var(--font-heading) }
 .panel h1 { flex: 1; margin: 0; font-size: 1.9rem; line-height: 1.08; font-weight: 600 }
 .panel h1.compact { font-size: 1.1rem; color: var(--mist) }
 .panel h2 { font-size: 1.6rem; line-height: 1.15; overflow-wrap: anywhere }
+/* However tall its letters are, a name takes four lines at most. */
+.course-title { max-height: 4.6em; overflow: clip; overflow-clip-margin: 0.1em }
 .lede { font-size: 0.95rem; line-height: 1.5 }
 .hint { font-size: 0.85rem; color: var(--mist) }
 .start { min-height: 48px; font-size: 1.05rem; font-weight: 600; background: var(--gold); color: var(--night) }
@@ -116,14 +118,22 @@ button.choice[aria-pressed="true"] { border-color: var(--gold); background: var(
   .game { grid-template: min(138vw, 66svh) auto / minmax(0, 1fr) }
   .panel { gap: 8px; padding: 6px 16px 24px; overflow: visible }
   .panel h1, .panel h2 { font-size: 1.35rem }
-
-  /* The room that's kept for "Resume" comes out of the margins, and not out of the other buttons. */
-  .panel:has(.racing) { padding-inline: calc(16px - 0.45rem) }
-
-  /* These keep Whistle and Pause on the screen along with the map. */
   .course-title { display: none }
   .totals div { padding: 3px 0 }
   .totals dd { font-size: 1.4rem }
   .advice { font-size: 0.95rem }
   .racing button { flex-basis: 0; padding-inline: 4px }
+
+  /* The room that's kept for "Resume" comes out of the margins, and not out of the other buttons. */
+  .in-race { padding-inline: calc(16px - 0.45rem) }
+}
+
+/* Where room is short, a race's counts and buttons come first, and its titles follow the advice. */
+@media (max-width: 900px) and (orientation: portrait), (max-height: 32rem) {
+  .in-race { gap: 8px; padding-top: 6px }
+  .in-race :is(header, .course-title) { order: 1 }
+  .in-race .lofts { order: 2 }
+  .in-race .totals div { padding: 3px 0 }
+  .in-race .totals dd { font-size: 1.4rem }
+  .in-race .advice { font-size: 0.95rem }
 }

@@ -86,6 +86,9 @@ pub fn end() {
 fn count_down() {
   (@phase, @beats_left) = (:countdown, countdown_beats)
   bring_map_into_view()
+
+  // Where the panel is beside the map, it scrolls by itself.
+  Window.scroll("panel", 0, 0)
 }
 
 // On a phone, the player may have scrolled the map away to reach a button.

@@ -15,7 +15,7 @@ import ./sound
 import ./touch { InstantButton }
 
 pub view Panel() {
-  <aside class="panel">
+  <aside id="panel" class="panel" class.in-race={game.phase is :countdown | :flying | :paused}>
     <header>
       <h1 class.compact={game.phase != :demonstration}>"Leading the Pigeons Home"</h1>
       <button
