@@ -126,6 +126,7 @@ export async function withChromium(use) {
   }
 
   try {
+    await send("Browser.setDownloadBehavior", { behavior: "deny" })
     await use(open)
   } finally {
     send("Browser.close")

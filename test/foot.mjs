@@ -1,0 +1,79 @@
+#!/usr/bin/env node
+// Reads the foot of the final map, on the screen and in the saved picture.
+import assert from "node:assert/strict"
+
+import { withChromium } from "./support/chromium.mjs"
+import { openCourse, release, waitForFlight } from "./support/race.mjs"
+
+// In this window the map, and so its lettering, is drawn at full size.
+const screen = { width: 1780, height: 1040 }
+
+// This runs in the page. It letters the words itself, lays them over the right end of the foot in
+// the canvas and in the picture, and says whether the same pixels are lit in each.
+async function feetEndWith(words) {
+  const [width, height, rows] = [1440, 1040, 32]
+  const litBy = paint => {
+    const pen = new OffscreenCanvas(width, rows).getContext("2d")
+    pen.translate(0, rows - height)
+    paint(pen)
+    const { data } = pen.getImageData(0, 0, width, rows)
+    return Array.from({ length: width }, (_, x) =>
+      Array.from({ length: rows }, (_, y) => data[4 * (y * width + x)] > 100))
+  }
+
+  const hasInk = column => column.includes(true)
+  const inked = columns => columns.slice(columns.findIndex(hasInk), columns.findLastIndex(hasInk) + 1)
+
+  // A letter may begin partway through a pixel.
+  const letterings = [0, 0.25, 0.5, 0.75].map(x => inked(litBy(pen => {
+    pen.fillStyle = "#10142b"
+    pen.fillRect(0, 0, width, height)
+    pen.font = "bold 19px 'Iowan Old Style', 'Palatino Linotype', Georgia, serif"
+    pen.fillStyle = "#b4b9d9"
+    pen.fillText(words, 10 + x, height - 14)
+  })))
+
+  return [document.querySelector("#river"), await createImageBitmap(await picture)].map(image => {
+    const foot = inked(litBy(pen => pen.drawImage(image, 0, 0)))
+    return letterings.some(lettering => `${foot.slice(-lettering.length)}` == `${lettering}`)
+  })
+}
+
+async function finish(tab, seconds) {
+  await release(tab)
+  await waitForFlight(tab)
+  await tab.wait(seconds)
+  await tab.tap(".racing button:last-child")
+  await tab.wait(3)
+  await tab.run(() => {
+    const address = URL.createObjectURL
+    window.picture = new Promise(keep => URL.createObjectURL = file => (keep(file), address(file)))
+  })
+  await tab.tap(".buttons button:last-child")
+}
+
+// Each name, and how it should look. U+202D sets the letters after it from left to right.
+const leftToRight = letters => `\u202D${letters}\u202C`
+const backward = letters => [...letters].reverse().join("")
+const names = [
+  ["Open", "Open"],
+  ["מסלול הבית", leftToRight(backward("מסלול הבית"))],
+  ["مسار البيت", "\u2067مسار البيت\u2069"],
+  ["מסלול 2", leftToRight(backward("מסלול 2"))],
+  ["\u202Eabc", "cba"],
+  ["\u2069\u202Eabc", "cba"],
+]
+
+const misread = []
+
+async function checkFoot(open, name, seconds, words) {
+  const tab = await open(openCourse(name), screen)
+  await finish(tab, seconds)
+  if ((await tab.run(feetEndWith, words)).includes(false)) misread.push(encodeURIComponent(name))
+  await tab.send("Page.close")
+}
+
+await withChromium(async open => {
+  for (const [name, look] of names) await checkFoot(open, name, 14, `${look} · 41 of 200 home`)
+})
+assert.equal(misread.length, 0, `the foot is wrong for:\n${misread.join("\n")}`)
