@@ -25,12 +25,12 @@ async function feetEndWith(words) {
   const inked = columns => columns.slice(columns.findIndex(hasInk), columns.findLastIndex(hasInk) + 1)
 
   // A letter may begin partway through a pixel.
-  const letterings = [0, 0.25, 0.5, 0.75].map(x => inked(litBy(pen => {
+  const letterings = Array.from({ length: 64 }, (_, i) => inked(litBy(pen => {
     pen.fillStyle = "#10142b"
     pen.fillRect(0, 0, width, height)
     pen.font = "bold 19px 'Iowan Old Style', 'Palatino Linotype', Georgia, serif"
     pen.fillStyle = "#b4b9d9"
-    pen.fillText(words, 10 + x, height - 14)
+    pen.fillText(words, 10 + i / 64, height - 14)
   })))
 
   return [document.querySelector("#river"), await createImageBitmap(await picture)].map(image => {
@@ -60,8 +60,22 @@ const names = [
   ["מסלול הבית", leftToRight(backward("מסלול הבית"))],
   ["مسار البيت", "\u2067مسار البيت\u2069"],
   ["מסלול 2", leftToRight(backward("מסלול 2"))],
+  ["מסלול!", leftToRight(backward("מסלול!"))],
   ["\u202Eabc", "cba"],
   ["\u2069\u202Eabc", "cba"],
+]
+
+// These have digits, breaks and each kind of control that sets a direction, opened or closed.
+const awkward = [..."aאم7٣(- \n\u2029\u200F\u061C\u202A\u202B\u202C\u202D\u202E\u2066\u2067\u2068\u2069"]
+let seed = 1
+const draw = () => awkward[(seed = seed * 48271 % 2147483647) % awkward.length]
+const hardNames = [
+  ...Array.from({ length: 5 }, () => Array.from({ length: 24 }, draw).join("")),
+  "\u200B",
+
+  // One is far wider than the map, and the other's marks reach past its end.
+  ("\u1100".repeat(20) + "\u1161").repeat(24),
+  "i" + "\u035C\u0361\u0489\u20DD".repeat(9),
 ]
 
 const misread = []
@@ -75,5 +89,6 @@ async function checkFoot(open, name, seconds, words) {
 
 await withChromium(async open => {
   for (const [name, look] of names) await checkFoot(open, name, 14, `${look} · 41 of 200 home`)
+  for (const name of hardNames) await checkFoot(open, name, 0.2, "· 0 of 200 home")
 })
 assert.equal(misread.length, 0, `the foot is wrong for:\n${misread.join("\n")}`)

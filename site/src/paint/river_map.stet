@@ -78,10 +78,12 @@ fn paint_counted_loft(pen: Pen, viewport: Viewport, race: Race, loft: Loft) {
 }
 
 fn paint_title(pen: Pen, viewport: Viewport, race: Race) {
-  // The map's foot names the course, and counts the birds that are at their own lofts.
+  // The map's foot names the course, and counts the birds that are at their own lofts. A canvas
+  // orders a caption's letters all together, so the count has a caption with none of the name's.
   spec home = race.flock.birds.count(bird => bird.status == :landed(bird.home))
-  claim caption(words: "{race.course.title()} · {home} of 200 home") called
-  claim caption.calls.size == 1
+  claim caption(words: in_own_direction(race.course.title())) called
+  claim caption(words: " · {home} of 200 home") called
+  claim caption.calls.size == 2
 
   words = "{race.course.title()} · {race.tally().home} of {race.flock.birds.size} home"
 
@@ -90,3 +92,6 @@ fn paint_title(pen: Pen, viewport: Viewport, race: Race) {
   set_frame(pen, viewport, point(viewport.width / 2.0, viewport.height - 14.0), point(scale, 0.0))
   caption(pen, words, 0.0, "#b4b9d9", night)
 }
+
+// Between these two marks, words run the way that their first letter does.
+fn in_own_direction(words: Str) -> Text { "\u{2068}{words}\u{2069}" }
