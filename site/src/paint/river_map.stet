@@ -16,6 +16,7 @@ import ./pen {
 
 const night = "#10142b"
 const moonlight = "#1b2150"
+const mist = "#b4b9d9"
 
 // This is in CSS pixels, since a thinner thread would fade on a small screen.
 const thread_pixels = 1.1
@@ -85,12 +86,30 @@ fn paint_title(pen: Pen, viewport: Viewport, race: Race) {
   claim caption(words: " · {home} of 200 home") called
   claim caption.calls.size == 2
 
-  words = "{race.course.title()} · {race.tally().home} of {race.flock.birds.size} home"
+  name = in_own_direction(race.course.title())
+  count = " · {race.tally().home} of {race.flock.birds.size} home"
+  (name_width, count_width) = (caption_width(pen, name), caption_width(pen, count))
 
-  // A player's course can have a name that's too wide for a phone.
-  scale = min(viewport.figure_scale(), 0.95 * viewport.width / caption_width(pen, words))
-  set_frame(pen, viewport, point(viewport.width / 2.0, viewport.height - 14.0), point(scale, 0.0))
-  caption(pen, words, 0.0, "#b4b9d9", night)
+  // A name that's too wide for the screen is made smaller, and the count keeps its size.
+  room = 0.95 * viewport.width
+  count_scale = min(viewport.figure_scale(), room / 2.0 / count_width)
+  name_scale = min(count_scale, (room - count_scale * count_width) / name_width)
+  name_half = point(name_scale * name_width / 2.0, 0.0)
+  count_half = point(count_scale * count_width / 2.0, 0.0)
+  seam = point(viewport.width / 2.0, viewport.height - 14.0) + name_half - count_half
+
+  // A letter's marks can reach past its end, so the name is cut off in the space after it.
+  pen.save()
+  set_frame(pen, viewport, seam, point(count_scale, 0.0))
+  pen.begin_path()
+  pen.rect(3, -5000, -10000, 10000)
+  pen.clip()
+  set_frame(pen, viewport, seam - name_half, point(name_scale, 0.0))
+  caption(pen, name, 0.0, mist, night)
+  pen.restore()
+
+  set_frame(pen, viewport, seam + count_half, point(count_scale, 0.0))
+  caption(pen, count, 0.0, mist, night)
 }
 
 // Between these two marks, words run the way that their first letter does.
