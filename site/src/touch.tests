@@ -215,3 +215,22 @@ test "a lone finger, the mouse and Enter each press every button once, even just
   press_by(tab, means, "End")
   expect tab.count(css(".verdict")) == 1
 }
+
+test "a double tap that starts a race doesn't go on to pause it" {
+  set_time_limit(120s)
+  tab = flying(1260, 520)
+  pause = tab.bounding_box("Pause")
+  tab.click("End")
+  wait(1s)
+  again = tab.bounding_box("Fly it again")
+  expect again.overlaps(pause)
+  for _ in 0..2 {
+    touch_at(tab, pause.x + 20.0, max(pause.y, again.y) + 2.0)
+    tab.finger_up()
+    expect look(tab) == Seen { phase: :countdown }
+  }
+
+  wait(600ms)
+  touch_at(tab, pause.x + 20.0, max(pause.y, again.y) + 2.0)
+  expect look(tab) == Seen { phase: :pause }
+}
