@@ -13,35 +13,45 @@ can lay out courses of your own, and send them to friends.
 Then open the address that it prints. It's written in Stet, whose pages are experimental, and has
 been tried only in Chromium.
 
-## Questions for the owner
-
-- **Should the whistle call back a bird that's going down?** The ticket has every bird that's out of
-  the flock hear it. But a bird that has begun to go down is never called back, and one that has
-  landed never takes off, so those rules were kept and only stragglers answer.
-- **Should a bird that's answering ignore the lofts?** It doesn't. Like any straggler, it peels away
-  inside its own ring and can be lured down, and that ends its answer. So a whistle that draws birds
-  past a busy loft can lose some there.
-
 ## How to play
 
 - The leader flies toward your pointer or finger. The dots ahead of it go red in a hard turn.
 - Or turn gently with ← and →, and add ↓ to turn hard. A, D and S do the same, or the keys in
   their places on another layout. While you fly, those keys do nothing else.
 - W or the Whistle button calls the stragglers back, once in a race.
-- P pauses, R starts afresh, M turns the sound on or off, and ? opens the help.
+- P pauses, R starts afresh, M turns the sound on or off, and ? opens the help. The owner has
+  decided that W, P, R and M go by their letters, and not by their places on the keyboard.
 - There are four courses, one of them with a falcon. Bronze takes 150 birds home, silver 185 and
   gold all 200. The browser keeps your best race on each, by birds home and then by time.
 
+## Screens and fingers
+
+- **What shows.** Throughout a race, the whole map, the three counts, Whistle and Pause show without
+  scrolling. That holds in any window from 320 by 550 upright, or from 568 by 320 sideways, at the
+  browser's font sizes from 16 to 20. The daylight and the advice show too where there's room.
+- **Nothing moves.** Whistle, Pause, Restart and End stay where they are, whatever the advice says.
+- **One touch, one press.** A touch presses one button at most, once, and only the button that it
+  came down on.
+- **Whistle and Pause** act as a finger touches them, and lifting it does nothing. A second finger
+  can press them while the first steers. Restart and End ignore a second finger, so that a stray
+  touch can't cost a race.
+- **The final map's foot** has the course's name and then its score, as in "Open · 41 of 200 home",
+  on the screen and in the picture. The name keeps its own reading order, and no name changes how
+  the score reads.
+
 ## The whistle
 
-- **Blowing it.** Each race has one. On a phone, a second finger can press the button while the
-  first steers. It can be blown only in flight, so in a countdown or a pause nothing happens and
-  nothing is spent. Once it's blown, the button is disabled, even if no bird heard it.
+- **Blowing it.** Each race has one. It can be blown only in flight, so in a countdown or a pause
+  nothing happens and nothing is spent. Once it's blown, the button is disabled, even if no bird
+  heard it.
 - **Who hears it.** Every straggler that's no more than 300 units from the leader at that moment. A
   ring shows that reach and fades within a second, and a short note rises, unless the sound is off.
 - **Answering.** A bird that hears it makes for the leader at 140 units a second. It turns as
   quickly as ever, still shies from the falcon, and is gathered as any straggler is. It stops
   answering when it rejoins the flock or starts down to a loft, or after 4 seconds of the race's time.
+- **What it can't do.** Only stragglers answer, so it never calls back a bird that's going down. One
+  that's answering can still peel away or be lured. The owner has decided both, because choosing
+  where to whistle is the player's skill.
 - **Records.** A race with a whistle counts like any other, and one without flies just as it did
   before there was a whistle. The demonstration never whistles.
 
@@ -94,7 +104,7 @@ that the race's seconds keep pace with real ones, and that places and rings are 
 | The list holds a layout once. A save is refused as a copy just when another listed course has that layout. | That the list is read from storage and shown, that an edit keeps its place, and that a new course goes last. |
 | Remove goes ahead only after the player has said yes. | That it removes the right course, and that nothing else removes one. |
 | During a race, each loft's name is written once, and at that loft's place on the map. | That the page paints the course that's being flown, and that the names show on the screen, above their lofts. |
-| The final map's captions are worded with the number of birds that are home, for each loft and in all. | That those words are painted, and in the right places. With a name in Hebrew or Arabic, the total is painted out of order (see REVIEWS.md). |
+| The final map's captions are worded with the number of birds that are home, for each loft and in all. The total is a caption of its own, with none of the course's name in it. | That those words are painted, and in the right places, with the name to the left of the total and in its own order. |
 | On any keyboard layout, a key that's steering the leader isn't taken for a shortcut too. | Which keys steer, and when. |
 | In the maker no key is taken for the shortcut that starts a race, and in a text field none is taken for any shortcut. | That the page knows when the maker is open. |
 
@@ -120,6 +130,10 @@ These are **only tested**:
   they are. On a phone, the leader, the lofts, the steering and the maker's arrows turn with the
   map.
 - The controls, the table, the rosettes and saving the map.
+- What shows in a race, and that nothing in its panel moves, in 16 windows at font sizes 16, 18 and
+  20, with two serif fonts.
+- What a finger presses, alone or beside one that's steering, and when the screen changes under it.
+  The fingers are emulated.
 - The demonstration sets no record, and tabs that race side by side keep each other's records.
   Tabs that save courses list each other's.
 - Which notes are asked for as birds land and for the whistle, and that none are while the sound is
@@ -146,7 +160,11 @@ been looked at.
 - A bird that's answering the whistle is still counted as a straggler, and still keeps clear of
   other birds and the map's edge. The whistle's ring fades by the race's time, so a pause holds it.
 - The Whistle button is disabled only once the whistle is spent, and not in a countdown or a pause.
-  A finger blows it on touching the button, without waiting to lift.
+- On a phone, or in a window no more than 32 times as tall as the font size, a race's panel begins
+  with its counts and buttons. The title, Sound and the help follow the advice, and may need a
+  scroll, as Restart and End may. Each countdown scrolls back to the top. In a race, a course's name
+  is cut off after four lines.
+- A name that's too wide for the final map's foot is made smaller, and the score keeps its size.
 - Birds that are in the air at dusk, or when you press End, stay counted as flying.
 - R, Restart, "Fly it again", Courses and a reload don't ask first, because a race is short, and
   trying again should be instant. A race that's restarted before its end sets no record.
@@ -170,20 +188,22 @@ been looked at.
 
 ## The code
 
-All of it is in site/src.
+The page is all in site/src.
 
 | Where | What |
 |-|-|
 | rules/ | The race, with no vars or views. Start at choice.stet, and then senses.stet and flock.stet |
 | paint/ | The drawings |
 | game.stet, controls.stet | The state, the clock and the steering |
+| touch.stet | Which button a finger presses, and when |
 | maker.stet, library.stet | The course that's being made, and those that are saved |
 | the rest | The views, the shortcuts and the sound |
 
 `stet prove --thorough` checks the proofs, and `stet test --thorough --scripts` runs the tests, which
-need Chromium. Some tests rely on the pilot's marks in rules/course.stet, so a change to how birds
-fly may need new marks. On a player's course the pilot finds its own line, in rules/route.stet, and
-takes no notice of the falcon.
+need Chromium. The scripts in test/ drive it from node, since a page test can't change the browser's
+fonts or read a saved picture. Some tests rely on the pilot's marks in rules/course.stet, so a change
+to how birds fly may need new marks. On a player's course the pilot finds its own line, in
+rules/route.stet, and takes no notice of the falcon.
 
 The page uses Stet's look, icons, data_table, dialog, shortcuts, toasts and tooltips. The race's
 advice and the maker's aren't toasts, because they have to last exactly as long as the trouble does.

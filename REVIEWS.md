@@ -1,5 +1,8 @@
 # Reviews
 
+Each review describes the game as it was then. The two bugs below have since been fixed, and
+README.md has what the owner decided about the whistle, short phones, fingers and the letter keys.
+
 ## 2027-01-08, after the whistle
 
 **Tried, in Chromium on the built page:** twelve phone and tablet sizes, two fingers, keys behind the
