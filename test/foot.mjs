@@ -44,6 +44,7 @@ async function finish(tab, seconds) {
   await waitForFlight(tab)
   await tab.wait(seconds)
   await tab.tap(".racing button:last-child")
+  await tab.waitFor("#river")
   await tab.wait(3)
   await tab.run(() => {
     const address = URL.createObjectURL

@@ -83,6 +83,7 @@ view InFlight() {
         if game.phase == :paused { "Resume" } else { "Pause" }
       </span>
     </InstantButton>
+    // These two wait for a click, so a second finger that strays onto them can't cost a race.
     <button on.click={game.start()}><Icon name={icons.rotate_ccw}/>"Restart"</button>
     <button on.click={game.end()}><Icon name={icons.flag}/>"End"</button>
   </div>

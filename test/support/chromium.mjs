@@ -4,6 +4,7 @@ import { mkdtempSync, readFileSync, rmSync } from "node:fs"
 import { createServer } from "node:http"
 import { tmpdir } from "node:os"
 import { extname, join } from "node:path"
+import { setTimeout as sleep } from "node:timers/promises"
 
 const types = { ".html": "text/html", ".css": "text/css", ".js": "text/javascript" }
 
@@ -82,6 +83,11 @@ class Tab {
       selector)
   }
 
+  // Waits for a match to appear, while the game's clock stands still.
+  async waitFor(selector) {
+    while ((await this.boxes(selector)).length == 0) await sleep(10)
+  }
+
   wait(seconds) { return this.run(seconds => pass(seconds), seconds) }
 
   key(type, code) { return this.send("Input.dispatchKeyEvent", { type, code, key: code }) }
@@ -121,7 +127,7 @@ export async function withChromium(use) {
     await tab.send("Emulation.setTouchEmulationEnabled", { enabled: true, maxTouchPoints: 5 })
     await tab.setScreen(screen)
     await tab.send("Page.navigate", { url: `http://127.0.0.1:${server.address().port}${address}` })
-    while (!await tab.run(() => document.querySelector("#sky") != null));
+    await tab.waitFor("#sky")
     return tab
   }
 

@@ -5,7 +5,10 @@ const openLayout = "200.500_0_1020.200_1260.200_1020.500_1260.500_1020.800_1260.
 export const openCourse = (name = "Open") =>
   `/?course=${encodeURIComponent(name)}&layout=${openLayout}`
 
-export const release = tab => tab.tap(".start")
+export async function release(tab) {
+  await tab.tap(".start")
+  await tab.waitFor(".racing")
+}
 
 export async function waitForFlight(tab) {
   while ((await tab.texts(".banner")).length > 0) await tab.wait(0.2)
