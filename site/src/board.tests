@@ -4,7 +4,7 @@ import ./helpers {
   advice, aim_at, color_on, drag_piece, open_game, open_maker, piece, pixel_on, save_as, spot_of,
 }
 import ./paint/perch { seats_for }
-import ./rules/design { pims_code }
+import ./rules/fixtures { tight_valley_code }
 import ./rules/plane { direction, point }
 
 with test_tabs
@@ -32,7 +32,7 @@ test "a piece snaps to the grid, and goes back from too near another, with a war
   drag_piece(tab, (1260.0, 590.0), (1270.0, 590.0))
   expect advice(tab) == "Fern was too near the edge, so it went back."
   save_as(tab, "Pim")
-  expect tab.stored(:local, tab.stored_keys(:local)[0])?.contains(pims_code) == true
+  expect tab.stored(:local, tab.stored_keys(:local)[0])?.contains(tight_valley_code) == true
 }
 
 test "a piece that's taken by its ring doesn't jump, and one that's dropped off the map goes back" {
@@ -51,7 +51,7 @@ test "a course that's saved during a drag has the piece where it was last allowe
   tab.pointer_down()
   aim_at(tab, 500.0, 850.0)
   tab.press_in("Name", "enter")
-  expect tab.stored(:local, tab.stored_keys(:local)[0])?.contains(pims_code) == true
+  expect tab.stored(:local, tab.stored_keys(:local)[0])?.contains(tight_valley_code) == true
 
   tab.pointer_up()
   wait(1s)

@@ -1,7 +1,7 @@
 import test_tabs { css, wait }
 
-import ./rules/course { the_four }
 import ./helpers { choose_course, color_on, open_game, totals }
+import ./rules/course { the_four }
 
 with test_tabs
 

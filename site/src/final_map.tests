@@ -4,7 +4,7 @@ import ./helpers {
   aim_at, choose_course, color_on, fly_round_valley, open_game, start_race, totals, whiteness_on,
 }
 import ./rules/course { Course }
-import ./rules/design { design_of, pims_code }
+import ./rules/fixtures { design_of, tight_valley_code }
 import ./rules/link { address_of }
 import ./rules/loft { Loft }
 import ./rules/race { Race }
@@ -154,12 +154,12 @@ test "the river is whole where the leader ran along an edge" {
 }
 
 test "the picture of a player's course is named after it, with nothing that a file can't have" {
-  course = Course.made(design_of("../Zoë's drop?", pims_code))
+  course = Course.made(design_of("../Zoë's drop?", tight_valley_code))
   expect picture_name(course) == "pigeons-zoë-s-drop.png"
 }
 
 fn finish_own_course(name: Str, width: Int, height: Int) -> BrowserTab {
-  tab = open_game(address: address_of(design_of(name, pims_code)), browser: name)
+  tab = open_game(address: address_of(design_of(name, tight_valley_code)), browser: name)
   tab.resize(width, height)
   tab.click("Release the birds")
   wait(3s)

@@ -1,7 +1,7 @@
 import test_tabs { BrowserTab, css, wait }
 
 import ./helpers { color_on, open_game, start_race, totals }
-import ./rules/pilot { fly_whole_race }
+import ./rules/fixtures { piloted_race }
 
 with test_tabs
 
@@ -51,7 +51,7 @@ test "a restart puts every bird back in the truck, even from a pause" {
 test "the demonstration starts over when it's done, and sets no record" {
   set_time_limit(300s)
   tab = open_game()
-  wait(Duration.from_ms(fly_whole_race(:valley).steps * 1000 / 30) - 1s)
+  wait(Duration.from_ms(piloted_race(:valley).steps * 1000 / 30) - 1s)
 
   // This is the first seat on Poppy's perches.
   expect color_on(tab, "#sky", 423.0, 885.0) == "#e5433d"

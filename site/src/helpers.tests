@@ -3,7 +3,8 @@ import test_tabs { BrowserTab, TestColor, css, open_blank_tab, wait }
 import url
 
 import ./rules/course { Course }
-import ./rules/whistle { open_code }
+import ./rules/fixtures { open_code }
+import ./sound { Speaker }
 
 // In this window the map is drawn at half size, with its corner 110 pixels across and 10 down.
 pub fn open_game(address: Str = "/", browser: Str = "tab") -> BrowserTab {
@@ -148,4 +149,12 @@ pub fn fly_round_valley(tab: BrowserTab) {
     aim_at(tab, x, y)
     wait(time)
   }
+}
+
+// A test reads the notes that were asked of this in `Speaker.play.calls` and `Speaker.slide.calls`.
+pub data SilentSpeaker {}
+
+pub SilentSpeaker is Speaker {
+  fn play(self, _frequency: F64, _loudness: F64, _seconds: F64) {}
+  fn slide(self, _from: F64, _to: F64, _loudness: F64, _seconds: F64) {}
 }

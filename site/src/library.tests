@@ -5,18 +5,18 @@ import ./helpers {
   spot_of, store_course,
 }
 import ./rules/course { the_four }
-import ./rules/design { awkward_codes, design_of, pims_code }
+import ./rules/fixtures { awkward_codes, design_of, piloted_race, tight_valley_code }
 import ./rules/loft { Loft }
-import ./rules/pilot { fly_whole_race }
 
 with test_tabs
 
 test "saved courses are listed after the four, oldest first, and one that's damaged is dropped" {
   tab = open_game()
-  records =
-    `{"best":{"valley":{"home":190,"steps":60},"` + pims_code + `":{"home":200,"steps":90}}}`
+  records = `{"best":{"valley":{"home":190,"steps":60},"`
+    + tight_valley_code
+    + `":{"home":200,"steps":90}}}`
   tab.store(:local, "records", records)
-  store_course(tab, 10, "Newer", pims_code)
+  store_course(tab, 10, "Newer", tight_valley_code)
   store_course(tab, 9, "Older", awkward_codes[0])
   expect own_courses(tab) == ["Older", "Newer"]
 
@@ -29,20 +29,20 @@ test "saved courses are listed after the four, oldest first, and one that's dama
 
 test "a saved course that breaks a limit isn't listed" {
   tab = open_game()
-  store_course(tab, 1, "Too tight", pims_code.replace("720.850", "710.850"))
-  store_course(tab, 2, "Just right", pims_code)
+  store_course(tab, 1, "Too tight", tight_valley_code.replace("720.850", "710.850"))
+  store_course(tab, 2, "Just right", tight_valley_code)
   expect own_courses(tab) == ["Just right"]
 }
 
 test "the demonstration flies a player's course" {
   set_time_limit(120s)
   tab = open_game()
-  store_course(tab, 1, "Home Run", pims_code)
+  store_course(tab, 1, "Home Run", tight_valley_code)
   tab.click(css(".courses strong", text: "Home Run"))
 
   // Each loft's first seat is taken, a moment before the demonstration starts over.
-  course = Course.made(design_of("Home Run", pims_code))
-  wait(Duration.from_ms(fly_whole_race(course).steps * 1000 / 30) - 400ms)
+  course = Course.made(design_of("Home Run", tight_valley_code))
+  wait(Duration.from_ms(piloted_race(course).steps * 1000 / 30) - 400ms)
   for loft in Loft.all {
     place = course.layout().place_of(loft)
     expect color_on(tab, "#sky", place.x - 57.0, place.y + 35.0) == loft.color
@@ -51,9 +51,9 @@ test "the demonstration flies a player's course" {
 
 test "the chosen course follows another tab's edit, and gives way when it's removed there" {
   tab = open_game()
-  store_course(tab, 1, "Home Run", pims_code)
+  store_course(tab, 1, "Home Run", tight_valley_code)
   tab.click(css(".courses strong", text: "Home Run"))
-  store_course(tab, 1, "Away Day", pims_code.replace("620.360", "700.200"))
+  store_course(tab, 1, "Away Day", tight_valley_code.replace("620.360", "700.200"))
   wait(400ms)
   expect chosen_course(tab) == ["Away Day"]
   expect color_on(tab, "#land", 694.0, 180.0) == Loft.thistle.color
@@ -64,14 +64,15 @@ test "the chosen course follows another tab's edit, and gives way when it's remo
 
 test "a race counts toward the layout that it was flown on, though another tab edits the course" {
   tab = open_game()
-  store_course(tab, 1, "Home Run", pims_code)
+  store_course(tab, 1, "Home Run", tight_valley_code)
   tab.click(css(".courses strong", text: "Home Run"))
   tab.click("Release the birds")
   wait(2s)
-  store_course(tab, 1, "Home Run", pims_code.replace("620.360", "630.360"))
+  store_course(tab, 1, "Home Run", tight_valley_code.replace("620.360", "630.360"))
   wait(1s)
   tab.click("End")
-  expect tab.stored(:local, "records") == `{"best":{"` + pims_code + `":{"home":0,"steps":36}}}`
+  expect tab.stored(:local, "records")
+    == `{"best":{"` + tight_valley_code + `":{"home":0,"steps":36}}}`
 
   tab.click("Courses")
   expect chosen_course(tab) == ["Home Run"] and tab.count(css(".record")) == 0
@@ -98,7 +99,7 @@ test "a record stays with its layout, through a new name, an edit, a removal and
   both: List<Text> = [valley, "Your best: 0 home in 1.2 s"]
   tab = open_game()
   tab.store(:local, "records", `{"best":{"valley":{"home":190,"steps":60}}}`)
-  store_course(tab, 1, "Mr Pim's drop?", pims_code)
+  store_course(tab, 1, "Mr Pim's drop?", tight_valley_code)
   choose_own(tab, "Mr Pim's drop?")
   tab.click("Release the birds")
   wait(3s)
@@ -130,8 +131,8 @@ test "a record stays with its layout, through a new name, an edit, a removal and
 test "a course is edited in its place, and can't take another's layout" {
   set_time_limit(120s)
   tab = open_game()
-  store_course(tab, 1, "First", pims_code)
-  store_course(tab, 2, "Second", pims_code.replace("620.360", "630.360"))
+  store_course(tab, 1, "First", tight_valley_code)
+  store_course(tab, 2, "Second", tight_valley_code.replace("620.360", "630.360"))
   choose_own(tab, "First")
   open_editor(tab)
   drag_piece(tab, (620.0, 360.0), (630.0, 360.0))
@@ -155,7 +156,7 @@ test "a course is edited in its place, and can't take another's layout" {
 
 test "an edit isn't lost when another tab has removed its course meanwhile" {
   tab = open_game()
-  store_course(tab, 1, "First", pims_code)
+  store_course(tab, 1, "First", tight_valley_code)
   store_course(tab, 2, "Second", awkward_codes[0])
   choose_own(tab, "First")
   open_editor(tab)
@@ -165,11 +166,11 @@ test "an edit isn't lost when another tab has removed its course meanwhile" {
 }
 
 test "a save is refused for a layout that another tab has saved unheard" {
-  tab = open_game(address: "/?course=Guest&layout={pims_code}")
+  tab = open_game(address: "/?course=Guest&layout={tight_valley_code}")
   tab.store(
     :local,
     "course/1",
-    `{"number":1,"name":"Quiet","layout":"` + pims_code + `"}`,
+    `{"number":1,"name":"Quiet","layout":"` + tight_valley_code + `"}`,
     is_heard: false,
   )
   tab.click("Keep this course")
@@ -180,8 +181,8 @@ test "a save is refused for a layout that another tab has saved unheard" {
 test "removing a course asks first, and the four can't be edited or removed" {
   set_time_limit(120s)
   tab = open_game()
-  store_course(tab, 1, "First", pims_code)
-  store_course(tab, 2, "Its twin", pims_code)
+  store_course(tab, 1, "First", tight_valley_code)
+  store_course(tab, 2, "Its twin", tight_valley_code)
   store_course(tab, 3, "Other", awkward_codes[0])
   choose_own(tab, "First")
   tab.click("Remove")

@@ -4,8 +4,8 @@ import ./helpers {
   aim_at, name_of, open_game, release_in_open, scatter_in_open, start_race, stragglers, totals,
   turn_hard,
 }
+import ./rules/fixtures { open_code, open_race_at }
 import ./rules/plane { direction, point }
-import ./rules/whistle { open_code, race_at }
 import ./viewport { Viewport }
 
 with test_tabs
@@ -112,7 +112,7 @@ test "on a phone, a second finger whistles while the first goes on steering" {
   expect tab.is_disabled("Whistle")
 
   wait(2s)
-  var leader = race_at(2).leader
+  var leader = open_race_at(2).leader
   for _ in 0..60 { leader.step(:toward(target)) }
   pixel = viewport.to_screen(leader.position + direction(leader.heading).perpendicular() * 4.0)
   expect leader.position.y < 470.0

@@ -3,18 +3,18 @@ import test_tabs { css, wait }
 import ./helpers {
   choose_course, chosen_course, color_on, copy_link, open_game, own_courses, store_course,
 }
-import ./rules/design { pims_code }
+import ./rules/fixtures { tight_valley_code }
 import ./rules/loft { Loft }
 
 with test_tabs
 
-const home_run = "/?course=Home+Run&layout={pims_code}"
+const home_run = "/?course=Home+Run&layout={tight_valley_code}"
 
 test "a friend who opens a link can fly its course, and it's listed only once they keep it" {
   set_time_limit(120s)
   sender = open_game()
-  sender.store(:local, "records", `{"best":{"` + pims_code + `":{"home":200,"steps":90}}}`)
-  store_course(sender, 1, "Home Run", pims_code)
+  sender.store(:local, "records", `{"best":{"` + tight_valley_code + `":{"home":200,"steps":90}}}`)
+  store_course(sender, 1, "Home Run", tight_valley_code)
   sender.click(css(".courses strong", text: "Home Run"))
   link = copy_link(sender)
   expect link == home_run and sender.count(css(".record")) == 1
@@ -44,7 +44,7 @@ test "a friend who opens a link can fly its course, and it's listed only once th
 
 test "a link to a layout that's listed chooses that entry, by the name that it has there" {
   tab = open_game()
-  store_course(tab, 1, "Mine", pims_code)
+  store_course(tab, 1, "Mine", tight_valley_code)
   tab.visit(home_run)
   expect chosen_course(tab) == ["Mine"] and own_courses(tab) == ["Mine"]
   expect not tab.is_visible("Keep this course")

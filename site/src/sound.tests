@@ -1,7 +1,7 @@
 import test_tabs { wait }
 
-import ./helpers { aim_at, open_game, start_race, totals }
-import ./rules/plane { point }
+import ./helpers { SilentSpeaker, aim_at, open_game, start_race, totals }
+import ./rules/fixtures { careless_target }
 import ./rules/race { Race }
 
 test "the sound stays off after a reload" with test_tabs {
@@ -12,19 +12,12 @@ test "the sound stays off after a reload" with test_tabs {
   expect tab.attribute("Sound", "aria-pressed") == "false"
 }
 
-pub data SilentSpeaker {}
-
-pub SilentSpeaker is Speaker {
-  fn play(self, _frequency: F64, _loudness: F64, _seconds: F64) {}
-  fn slide(self, _from: F64, _to: F64, _loudness: F64, _seconds: F64) {}
-}
-
 // Flies the test's race without the page. A loft's birds that land in one step share a sound.
 fn count_chimes_and_thuds() -> (Int, Int) {
   var race = Race(:valley), chimes = Set<(Int, Loft)>(), thuds = Set<(Int, Loft)>()
   for step in 0..264 {
     before = copy race.flock.birds
-    race.step(if step < 84 { :straight } else { :toward(point(100.0, 990.0)) })
+    race.step(if step < 84 { :straight } else { :toward(careless_target) })
     for i, bird in race.flock.birds {
       if bird.status is :landed(loft) and not before[i].has_landed() {
         if loft == bird.home { chimes.add((step, loft)) } else { thuds.add((step, bird.home)) }

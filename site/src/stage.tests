@@ -1,16 +1,16 @@
 import test_tabs { BrowserTab, css, wait }
 
-import ./rules/course { the_four }
 import ./helpers {
   aim_at, choose_course, color_on, name_of, open_game, pixel_on, scatter_in_open, start_race,
   totals, whiteness_on,
 }
 import ./rules/bird { Bird }
+import ./rules/course { the_four }
+import ./rules/fixtures { open_code }
 import ./rules/loft { Loft }
 import ./rules/plane { Point, direction }
 import ./rules/race { Race }
 import ./rules/senses { Neighborhood, sense }
-import ./rules/whistle { open_code }
 
 with test_tabs
 

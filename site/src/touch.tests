@@ -1,9 +1,9 @@
 import test_tabs { BrowserTab, css, wait }
 
-import ./helpers { name_of, open_game }
+import ./helpers { SilentSpeaker, name_of, open_game }
+import ./rules/fixtures { open_code, open_race_at }
 import ./rules/plane { direction, point }
-import ./rules/whistle { open_code, race_at }
-import ./sound { SilentSpeaker, Speaker }
+import ./sound { Speaker }
 import ./viewport { Viewport }
 
 with test_tabs
@@ -182,7 +182,7 @@ test "a second finger pauses and resumes, but can't restart or end, and the firs
 
   tap_with_second_finger(tab, "Resume")
   wait(1800ms + 2s)
-  var leader = race_at(2).leader
+  var leader = open_race_at(2).leader
   for _ in 0..60 { leader.step(:toward(target)) }
   pixel = viewport.to_screen(leader.position + direction(leader.heading).perpendicular() * 4.0)
   expect leader.position.y < 470.0

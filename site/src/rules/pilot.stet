@@ -1,5 +1,4 @@
 // A pilot that flies a course by its marks, as a player would with the pointer.
-import ./course { Course }
 import ./leader { Steering }
 import ./plane { distance }
 import ./race { Race }
@@ -33,10 +32,4 @@ fn round_up(race: Race) -> Steering {
 
   straggler = birds.first_where(bird => bird.status == :straggling) else return :straight
   :toward(straggler.position)
-}
-
-pub fn fly_whole_race(course: Course) -> Race {
-  var race = Race(course), pilot = Pilot()
-  while not race.is_over() { race.step(pilot.steer(race)) }
-  race
 }

@@ -1,4 +1,4 @@
-import ./plane { distance }
+import ./fixtures { is_fit_to_fly }
 
 test "a copy of one of the four keeps every place, and its truck takes the nearest direction" {
   (course, bearing) =
@@ -37,19 +37,6 @@ test "each kind of piece keeps its own distance from the edge" {
   var plan = copy_of(:valley)
   expect plan.move(piece, inside) is none
   expect plan.move(piece, outside) == :edge
-}
-
-// This measures the layout that would be flown, as a ruler would.
-pub fn is_fit_to_fly(layout: Layout) -> Bool {
-  places = layout.lofts[..] + [layout.truck]
-  room_around(layout.truck) >= 100.0
-    and layout.lofts.all(loft => room_around(loft) >= 140.0)
-    and (layout.falcon is none or room_around(layout.falcon else layout.truck) >= 250.0)
-    and places.all(place => places.count(other => distance(place, other) < 240.0) == 1)
-}
-
-fn room_around(place: Point) -> F64 {
-  min(min(place.x, 1400.0 - place.x), min(place.y, 1000.0 - place.y))
 }
 
 test "any run of moves is refused just where a ruler would refuse it" (

@@ -1,17 +1,12 @@
 import random
 
 import ./course { nearest_on_map, the_four, scenery_of }
-import ./design { awkward_codes, design_of }
-import ./pilot { fly_whole_race }
+import ./fixtures { awkward_courses, piloted_race }
 import ./plane { distance, point }
-
-fn courses_to_try() -> List<Course> {
-  the_four + awkward_codes.map(code => Course.made(design_of("Awkward", code)))
-}
 
 test "every bird can be brought home before dusk" {
   set_time_limit(120s)
-  race = fly_whole_race(each(the_four))
+  race = piloted_race(each(the_four))
   expect race.tally().home == 200 and race.seconds_left() > 0
 }
 
@@ -35,7 +30,7 @@ test "scattering the flock and waiting for dusk brings few home" {
 // A bird that was lost to a NaN or far off the map would keep every claim, and never come home.
 test "a flock that's left to wander all day stays near the map" {
   set_time_limit(120s)
-  var race = Race(each(courses_to_try()))
+  var race = Race(each(the_four + awkward_courses()))
   bank = each(0.0, 0.3)
   while not race.is_over() {
     race.step(:bank(bank))
@@ -48,7 +43,7 @@ test "a flock that's left to wander all day stays near the map" {
 // The claims say what a bird decides, and not how it moves. So these are the harms that they miss.
 test "under wild steering, no bird jumps, hangs in the air or has a pull that's NaN" {
   set_time_limit(120s)
-  course = each(courses_to_try())
+  course = each(the_four + awkward_courses())
   layout = course.layout()
   var race = Race(course), rng = random.new(scenery_of(course)), steering = Steering.straight
   var steps_descending = List.filled(200, 0)
@@ -108,7 +103,7 @@ test "the four courses fly as they always have, with the pilot and with no steer
     (Course.corners, 2303, 142),
     (Course.moor, 1084, 117),
   )
-  expect fly_whole_race(course).score() == Score { home: 200, steps: piloted_steps }
+  expect piloted_race(course).score() == Score { home: 200, steps: piloted_steps }
 
   var race = Race(course)
   while not race.is_over() { race.step(:straight) }

@@ -1,6 +1,7 @@
 import ./bird { Bird }
 import ./choice { Status }
 import ./course { Course, the_four }
+import ./fixtures { past_poppy }
 import ./leader { Leader }
 import ./logbook { Sighting }
 import ./pilot { Pilot }
@@ -115,7 +116,7 @@ test "a race that's ended between two entries of the logbook still shows its las
   var race = Race(:valley), landings = 0
   poppy = race.course.layout().place_of(:poppy)
   while landings < 8 {
-    race.step(:toward(point(1300.0, 950.0)))
+    race.step(:toward(past_poppy))
     expect not race.is_over()
     if race.tally().home == landings { continue }
     landings = race.tally().home

@@ -1,7 +1,7 @@
 import random
 
-import ./design { Design, Name, awkward_codes, design_of }
-import ./pilot { fly_whole_race }
+import ./design { Design, Name }
+import ./fixtures { awkward_courses, piloted_race }
 import ./plan { copy_of }
 import ./surprise { surprise }
 
@@ -11,7 +11,7 @@ test "the demonstration brings 185 or more home on average, over 20 surprises" {
   var rng = random.new(5), home = 0
   for _ in 0..20 {
     plan = surprise(copy_of(:valley), edit rng)
-    home += fly_whole_race(:made(Design { name, plan })).tally().home
+    home += piloted_race(:made(Design { name, plan })).tally().home
   }
 
   expect home >= 20 * 185
@@ -19,6 +19,6 @@ test "the demonstration brings 185 or more home on average, over 20 surprises" {
 
 test "the demonstration brings most birds home on an awkward course too" {
   set_time_limit(120s)
-  race = fly_whole_race(:made(design_of("Awkward", each(awkward_codes))))
+  race = piloted_race(each(awkward_courses()))
   expect race.tally().home >= 150
 }

@@ -1,5 +1,5 @@
 import ./course { the_four }
-import ./design { design_of, pims_code }
+import ./fixtures { design_of, tight_valley_code }
 
 test "gold takes every bird, silver 185 and bronze 150" {
   names =
@@ -37,8 +37,8 @@ expect the_four.map(course => course.key()) == ["valley", "village", "corners", 
 test "a record follows a layout through a new name, and no change to the layout shares it" {
   var records = Records {}
   score = Score { home: 190, steps: 900 }
-  _ = records.enter(:made(design_of("Mr Pim's drop?", pims_code)), score)
-  expect records.best_on(:made(design_of("Home Run", pims_code))) == score
+  _ = records.enter(:made(design_of("Mr Pim's drop?", tight_valley_code)), score)
+  expect records.best_on(:made(design_of("Home Run", tight_valley_code))) == score
   expect the_four.all(course => records.best_on(course) is none)
 
   (was, now) = each(
@@ -48,11 +48,13 @@ test "a record follows a layout through a new name, and no change to the layout 
     ("480.850_720.850", "720.850_480.850"),
     ("none", "720.500"),
   )
-  expect records.best_on(:made(design_of("Mr Pim's drop?", pims_code.replace(was, now)))) is none
+  expect records.best_on(:made(design_of("Mr Pim's drop?", tight_valley_code.replace(was, now))))
+    is none
 }
 
 test "a course that's named after one of the four doesn't get its record" {
   var records = Records {}
   _ = records.enter(:valley, Score { home: 190, steps: 900 })
-  expect records.best_on(:made(design_of(each("valley", "The Long Valley"), pims_code))) is none
+  expect records.best_on(:made(design_of(each("valley", "The Long Valley"), tight_valley_code)))
+    is none
 }

@@ -1,47 +1,31 @@
-import ./course { Course, nearest_on_map, the_four }
-import ./design { awkward_codes, design_of }
+import ./course { nearest_on_map, the_four }
+import ./fixtures { awkward_courses, open_race_at, scatter_until }
 import ./plane { distance, point }
 import ./race { Race }
-
-// The lofts are all far to the east, so a turn near the truck is in open country.
-pub const open_code = "200.500_0_1020.200_1260.200_1020.500_1260.500_1020.800_1260.800_none"
-
-// Flies on to that time: straight for 5 seconds, hard left for 2, and then straight.
-fn fly_until(edit race: Race, seconds: Int) {
-  while race.steps < seconds * 30 {
-    race.step(if 150 <= race.steps < 210 { :bank(-1.0) } else { :straight })
-  }
-}
-
-pub fn race_at(seconds: Int) -> Race {
-  var race = Race(:made(design_of("Open", open_code)))
-  fly_until(edit race, seconds)
-  race
-}
 
 fn answering(race: Race) -> Int { race.flock.birds.count(bird => bird.is_answering()) }
 
 test "without a whistle, a hard turn leaves as many circling as it always has" {
-  var race = race_at(8)
+  var race = open_race_at(8)
   expect race.tally().stragglers == 127 and answering(race) == 0
-  fly_until(edit race, 14)
+  scatter_until(edit race, 14)
   expect race.tally().stragglers == 100 and race.tally().flying == 200
 }
 
 test "a whistle just after the turn is heard by every straggler, and gathers them all" {
-  var race = race_at(8)
+  var race = open_race_at(8)
   expect race.blow_whistle() and answering(race) == 127
   expect race.whistle is some(whistle) and distance(whistle.place, point(595.0, 402.0)) < 1.0
-  fly_until(edit race, 12)
+  scatter_until(edit race, 12)
   expect race.tally().stragglers == 0 and race.tally().flying == 200
 }
 
 test "a late whistle gathers those in earshot, and the rest go on circling" {
-  var race = race_at(10)
+  var race = open_race_at(10)
   expect race.tally().stragglers == 101
   before = copy race
   expect race.blow_whistle() and answering(race) == 88
-  fly_until(edit race, 14)
+  scatter_until(edit race, 14)
   for i, bird in before.flock.birds {
     is_far = bird.status == :straggling and distance(bird.position, before.leader.position) > 300.0
     expect race.flock.birds[i].status == (if is_far { :straggling } else { :following })
@@ -51,16 +35,16 @@ test "a late whistle gathers those in earshot, and the rest go on circling" {
 }
 
 test "a whistle that no bird hears changes no flight, and is spent all the same" {
-  var race = race_at(1)
+  var race = open_race_at(1)
   expect race.blow_whistle() and answering(race) == 0
-  fly_until(edit race, 8)
+  scatter_until(edit race, 8)
   expect not race.blow_whistle()
-  fly_until(edit race, 14)
-  expect race.flock.birds == race_at(14).flock.birds
+  scatter_until(edit race, 14)
+  expect race.flock.birds == open_race_at(14).flock.birds
 }
 
 test "a race that's over can't be whistled in" {
-  var race = race_at(0)
+  var race = open_race_at(0)
   while not race.is_over() { race.step(:straight) }
   expect not race.blow_whistle() and race.whistle is none
 }
@@ -68,8 +52,7 @@ test "a race that's over can't be whistled in" {
 // These go by how the birds move, and not by what they're marked as doing.
 test "a whistle by a loft or the falcon makes no bird jump, or hurry unless it heard" {
   set_time_limit(120s)
-  var race =
-    Race(each(the_four + awkward_codes.map(code => Course.made(design_of("Awkward", code)))))
+  var race = Race(each(the_four + awkward_courses()))
   for step in 0..each(150, 210) {
     race.step(if step < 90 { :straight } else { :bank(-1.0) })
   }
