@@ -1,6 +1,8 @@
 import test_tabs { css, wait }
 
-import ./helpers { choose_course, color_on, open_game, whiteness_on }
+import ./helpers {
+  choose_course, color_on, open_game, poppys_first_seat, release_birds, whiteness_on,
+}
 import ./rules/race { Race }
 
 with test_tabs
@@ -22,10 +24,9 @@ test "the first screen shows a flock being led home" {
   set_time_limit(120s)
   tab = open_game()
 
-  // This is the first seat on Poppy's perches.
-  expect color_on(tab, "#sky", 423.0, 885.0) == ""
+  expect poppys_first_seat(tab) == ""
   wait(10s)
-  expect color_on(tab, "#sky", 423.0, 885.0) == "#e5433d"
+  expect poppys_first_seat(tab) == "#e5433d"
 }
 
 test "no run of clicks and keys breaks the page" {
@@ -36,8 +37,8 @@ test "no run of clicks and keys breaks the page" {
 test "on a phone, a race starts with the whole map and Pause in view" {
   tab = open_game()
   tab.resize(390, 740)
-  tab.click(css(".courses strong", text: "Falcon Moor"))
-  tab.click("Release the birds")
+  choose_course(tab, "Falcon Moor")
+  release_birds(tab)
   wait(400ms)
   pause = tab.bounding_box("Pause")
   expect tab.bounding_box(css(".stage")).y == 0.0 and pause.y + pause.height <= 740.0
@@ -49,10 +50,9 @@ test "with reduced motion, nothing flies until the player starts" {
   tab.set_reduced_motion(true)
   tab.reload()
   wait(8s)
-  expect color_on(tab, "#sky", 423.0, 885.0) == ""
-  tab.click("Release the birds")
-  wait(10s)
-  expect color_on(tab, "#sky", 423.0, 885.0) == "#e5433d"
+  expect poppys_first_seat(tab) == ""
+  release_birds(tab, flown: 8200ms)
+  expect poppys_first_seat(tab) == "#e5433d"
 }
 
 test "with reduced motion, giving up during the countdown sets nothing flying" {
@@ -60,11 +60,11 @@ test "with reduced motion, giving up during the countdown sets nothing flying" {
   tab = open_game()
   tab.set_reduced_motion(true)
   tab.reload()
-  tab.click("Release the birds")
+  release_birds(tab)
   wait(1s)
   tab.click("End")
   wait(10s)
-  expect color_on(tab, "#sky", 423.0, 885.0) == ""
+  expect poppys_first_seat(tab) == ""
 }
 
 test "with reduced motion, the first screen is still, whichever way the player comes to it" {
@@ -79,7 +79,7 @@ test "with reduced motion, the first screen is still, whichever way the player c
   )
   tab = open_game()
   tab.set_reduced_motion(true)
-  choose_course(tab, :valley)
+  choose_course(tab, "The Long Valley")
   for step in route.split(',') {
     if step != "wait" { tab.click(step) }
     wait(1s)

@@ -1,7 +1,8 @@
 import test_tabs { BrowserTab, css, wait }
 
 import ./helpers {
-  advice, aim_at, color_on, drag_piece, open_game, open_maker, piece, pixel_on, save_as, spot_of,
+  aim_at, color_on, drag_piece, maker_says, open_game, open_maker, piece, pixel_on, release_birds,
+  save_as, spot_of,
 }
 import ./paint/perch { seats_for }
 import ./rules/fixtures { tight_valley_code }
@@ -12,25 +13,25 @@ with test_tabs
 test "a piece snaps to the grid, and goes back from too near another, with a warning on the way" {
   tab = open_maker()
   drag_piece(tab, (880.0, 660.0), (722.0, 848.0))
-  expect spot_of(tab, "Marigold") == "720, 850" and advice(tab).starts_with("Drag a piece")
+  expect spot_of(tab, "Marigold") == "720, 850" and maker_says(tab).starts_with("Drag a piece")
 
-  aim_at(tab, 720.0, 850.0)
+  aim_at(tab, point(720.0, 850.0))
   tab.pointer_down()
-  aim_at(tab, 710.0, 850.0)
+  aim_at(tab, point(710.0, 850.0))
   wait(400ms)
-  expect advice(tab) == "Marigold is too near Poppy."
+  expect maker_says(tab) == "Marigold is too near Poppy."
   expect color_on(tab, "#board", 710.0, 962.0) == "#c81e1e"
   expect pixel_on(tab, "#board", 480.0, 630.0).a > 0
 
   tab.pointer_up()
   wait(400ms)
   expect spot_of(tab, "Marigold") == "720, 850"
-  expect advice(tab) == "Marigold was too near Poppy, so it went back."
+  expect maker_says(tab) == "Marigold was too near Poppy, so it went back."
   expect color_on(tab, "#board", 720.0, 962.0) == "#2b2a3d"
   expect color_on(tab, "#board", 480.0, 630.0) == ""
 
   drag_piece(tab, (1260.0, 590.0), (1270.0, 590.0))
-  expect advice(tab) == "Fern was too near the edge, so it went back."
+  expect maker_says(tab) == "Fern was too near the edge, so it went back."
   save_as(tab, "Pim")
   expect tab.stored(:local, tab.stored_keys(:local)[0])?.contains(tight_valley_code) == true
 }
@@ -41,7 +42,7 @@ test "a piece that's taken by its ring doesn't jump, and one that's dropped off 
   expect spot_of(tab, "Thistle") == "630, 360"
   drag_piece(tab, (110.0, 800.0), (1900.0, 300.0))
   expect spot_of(tab, "Truck") == "110, 800"
-  expect advice(tab) == "The truck was too near the edge, so it went back."
+  expect maker_says(tab) == "The truck was too near the edge, so it went back."
 }
 
 test "a course that's saved during a drag has the piece where it was last allowed to stand" {
@@ -49,7 +50,7 @@ test "a course that's saved during a drag has the piece where it was last allowe
   tab.type("Name", "Pim")
   drag_piece(tab, (880.0, 660.0), (720.0, 850.0))
   tab.pointer_down()
-  aim_at(tab, 500.0, 850.0)
+  aim_at(tab, point(500.0, 850.0))
   tab.press_in("Name", "enter")
   expect tab.stored(:local, tab.stored_keys(:local)[0])?.contains(tight_valley_code) == true
 
@@ -85,10 +86,10 @@ test "the falcon's circle keeps 250 from the edge, and in the race it's where it
   drag_piece(tab, (970.0, 500.0), (500.0, 250.0))
   drag_piece(tab, (250.0, 250.0), (240.0, 250.0))
   expect spot_of(tab, "Falcon") == "250, 250"
-  expect advice(tab) == "The falcon's circle was too near the edge, so it went back."
+  expect maker_says(tab) == "The falcon's circle was too near the edge, so it went back."
 
   save_as(tab, "High Moor")
-  tab.click("Release the birds")
+  release_birds(tab)
   wait(400ms)
   expect color_on(tab, "#sky", 427.0, 429.0) == "#4a3222"
     and color_on(tab, "#sky", 897.0, 679.0) == ""
@@ -133,7 +134,7 @@ test "on a tall phone, ↑ goes east, a finger drags without scrolling, and the 
   expect spot_of(tab, "Foxglove") == "140, 200" and tab.bounding_box(css(".stage")).y == 0.0
 
   save_as(tab, "Far West")
-  tab.click("Release the birds")
+  release_birds(tab)
   wait(400ms)
   scale = screen.loft_scale(point(140.0, 200.0))
   expect has_lettering(tab, to.x, to.y - 51.0 * scale)

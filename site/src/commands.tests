@@ -1,6 +1,6 @@
 import test_tabs { css, wait }
 
-import ./helpers { open_game, start_race }
+import ./helpers { open_game, release_birds, start_race }
 
 with test_tabs
 
@@ -18,7 +18,7 @@ test "R starts a race, P pauses and resumes it, and M turns the sound off" {
 }
 
 test "asking for help pauses the race, and it stays paused afterward" {
-  tab = start_race()
+  tab = start_race(flown: 200ms)
   tab.click("How to play")
   expect tab.is_visible("How to lead pigeons")
   wait(5s)
@@ -55,7 +55,7 @@ test "the help explains a player's own courses" {
 }
 
 test "? opens the help, and no shortcut sets the birds flying behind it" {
-  tab = start_race()
+  tab = start_race(flown: 200ms)
   tab.press("?")
   tab.press("p")
   tab.press("r")
@@ -63,7 +63,7 @@ test "? opens the help, and no shortcut sets the birds flying behind it" {
 }
 
 test "a race that has been ended can't be paused and resumed" {
-  tab = start_race()
+  tab = start_race(flown: 200ms)
   tab.click("End")
   tab.press("p")
   tab.hide()
@@ -86,8 +86,7 @@ test "W does nothing in the demonstration, on the final map or in the maker" {
   tab = open_game()
   tab.press("w")
   expect tab.is_visible("Release the birds")
-  tab.click("Release the birds")
-  wait(2s)
+  release_birds(tab, flown: 200ms)
   expect tab.is_enabled("Whistle")
   tab.click("End")
   final_map = tab.screen()

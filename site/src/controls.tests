@@ -1,24 +1,21 @@
 import random
 import test_tabs { BrowserTab, css, wait }
 
-import ./helpers { aim_at, color_on, open_game, start_race, totals }
+import ./helpers { Screen, aim_at, color_on, desk, on_desk, start_race, totals }
+import ./rules/fixtures { careless_target, past_poppy }
 import ./rules/plane { point }
 import ./rules/race { Race }
 
 with test_tabs
 
+// The dots are small, so they're read on a fine screen.
+const fine_desk = Screen { ..desk, pixel_ratio: 2.0 }
+
 const calm_dot = "#2b2a3d"
 const red_dot = "#c81e1e"
 
-// The leader is still during a countdown, so the dots ahead of it show how it's being steered.
-fn counting_down() -> BrowserTab {
-  tab = open_game()
-  tab.resize(1260, 520, pixel_ratio: 2.0)
-  tab.click("Release the birds")
-  tab
-}
-
-// The color at the place where this steering puts the last dot.
+// The leader is still during a countdown, so the dots ahead of it show how it's being steered. This
+// is the color at the place where that steering puts the last dot.
 fn last_dot(tab: BrowserTab, expected: Steering) -> Text {
   wait(200ms)
   place = Race(:valley).leader.path_ahead(expected, 75)[74].position
@@ -26,7 +23,7 @@ fn last_dot(tab: BrowserTab, expected: Steering) -> Text {
 }
 
 test "an arrow key makes a gentle turn until it's let go, and Down makes it a hard one" {
-  tab = counting_down()
+  tab = start_race(screen: fine_desk)
   expect last_dot(tab, :bank(-0.3)) == ""
   tab.key_down("left")
   expect last_dot(tab, :bank(-0.3)) == calm_dot
@@ -39,7 +36,7 @@ test "an arrow key makes a gentle turn until it's let go, and Down makes it a ha
 test "the arrows and A, D and S all steer, and left and right together cancel out" {
   set_time_limit(120s)
   (left, right, tighten) = each(("left", "right", "down"), ("a", "d", "s"))
-  tab = counting_down()
+  tab = start_race(screen: fine_desk)
   tab.key_down(right)
   expect last_dot(tab, :bank(0.3)) == calm_dot
   tab.key_down(tighten)
@@ -51,22 +48,22 @@ test "the arrows and A, D and S all steer, and left and right together cancel ou
 }
 
 test "the browser's own shortcuts don't steer" {
-  tab = counting_down()
+  tab = start_race(screen: fine_desk)
   tab.key_down("ctrl")
   tab.key_down("a")
   expect last_dot(tab, :straight) == calm_dot
 }
 
 test "a pointer that stays where it was still steers after a pause" {
-  tab = counting_down()
-  aim_at(tab, 700.0, 400.0)
+  tab = start_race(screen: fine_desk)
+  aim_at(tab, point(700.0, 400.0))
   tab.press("p")
   tab.press("p")
   expect last_dot(tab, :toward(point(700.0, 400.0))) == calm_dot
 }
 
 test "a key that's held through a pause still steers" {
-  tab = counting_down()
+  tab = start_race(screen: fine_desk)
   tab.key_down("left")
   tab.press("p")
   tab.press("p")
@@ -74,7 +71,7 @@ test "a key that's held through a pause still steers" {
 }
 
 test "a player can change thumbs, by putting one down before lifting the other" {
-  tab = counting_down()
+  tab = start_race(screen: fine_desk)
   tab.finger_down(css(".canvases"), 460.0, 500.0, finger: 1)
   tab.finger_down(css(".canvases"), 460.0, 210.0, finger: 2)
   tab.finger_up(finger: 1)
@@ -82,15 +79,15 @@ test "a player can change thumbs, by putting one down before lifting the other" 
 }
 
 test "a finger that's interrupted stops steering" {
-  tab = counting_down()
+  tab = start_race(screen: fine_desk)
   tab.finger_down(css(".canvases"), 460.0, 210.0)
   tab.cancel_touch()
   expect last_dot(tab, :straight) == calm_dot
 }
 
 test "the keys take over from a pointer that's been left on the map" {
-  tab = counting_down()
-  aim_at(tab, 700.0, 400.0)
+  tab = start_race(screen: fine_desk)
+  aim_at(tab, point(700.0, 400.0))
   expect last_dot(tab, :toward(point(700.0, 400.0))) == calm_dot
   tab.key_down("d")
   expect last_dot(tab, :bank(0.3)) == calm_dot
@@ -99,7 +96,7 @@ test "the keys take over from a pointer that's been left on the map" {
 }
 
 test "a finger steers until it lifts" {
-  tab = counting_down()
+  tab = start_race(screen: fine_desk)
   tab.finger_down(css(".canvases"), 460.0, 210.0)
   expect last_dot(tab, :toward(point(700.0, 400.0))) == calm_dot
   tab.finger_up()
@@ -107,7 +104,7 @@ test "a finger steers until it lifts" {
 }
 
 test "a key that was held when the player went away isn't stuck" {
-  tab = counting_down()
+  tab = start_race(screen: fine_desk)
   tab.key_down("left")
   tab.hide()
   tab.show()
@@ -116,7 +113,7 @@ test "a key that was held when the player went away isn't stuck" {
 }
 
 test "a key that's let go while the help is open isn't stuck" {
-  tab = counting_down()
+  tab = start_race(screen: fine_desk)
   tab.key_down("left")
   tab.click("How to play")
   tab.key_up("left")
@@ -127,8 +124,7 @@ test "a key that's let go while the help is open isn't stuck" {
 
 test "a finger that's lifted after the race has ended, or behind the help, isn't stuck" {
   set_time_limit(120s)
-  tab = counting_down()
-  wait(2s)
+  tab = start_race(screen: fine_desk, flown: 200ms)
   tab.finger_down(css(".canvases"), 460.0, 210.0)
   tab.press_in(each("End", "How to play"), "enter")
   wait(1s)
@@ -155,7 +151,7 @@ fn Hands.toggle_finger(edit self, tab: BrowserTab, finger: Int) {
   @fingers[finger] = not @fingers[finger]
   @aiming.retain(other => other != finger)
   if not @fingers[finger] { return tab.finger_up(finger: finger + 1) }
-  pixel = point(110.0, 10.0) + places_to_touch[finger] / 2.0
+  pixel = on_desk(places_to_touch[finger])
   tab.finger_down(css(".canvases"), pixel.x, pixel.y, finger: finger + 1)
   @aiming.push(finger)
 }
@@ -171,7 +167,7 @@ fn Hands.steering(self) -> Steering {
 
 test "after any run of keys, fingers and pauses, the leader goes by what's being held" {
   set_time_limit(180s)
-  tab = counting_down()
+  tab = start_race(screen: fine_desk)
   var hands = Hands {}, rng = random.new(each(1, 2))
   for _ in 0..30 {
     for _ in 0..3 {
@@ -191,17 +187,16 @@ test "after any run of keys, fingers and pauses, the leader goes by what's being
 
 test "passing straight over a loft sheds its own birds, and no others" {
   set_time_limit(120s)
-  tab = start_race()
-  aim_at(tab, 1300.0, 950.0)
+  tab = start_race(flown: 200ms)
+  aim_at(tab, past_poppy)
   wait(9s)
   expect totals(tab) == [166, 34, 0]
 }
 
 test "a hard turn over a loft sends strangers down" {
   set_time_limit(120s)
-  tab = start_race()
-  wait(2600ms)
-  aim_at(tab, 100.0, 990.0)
+  tab = start_race(flown: 2800ms)
+  aim_at(tab, careless_target)
   wait(8s)
   expect totals(tab)[2] >= 20 and totals(tab).sum() == 200
 }

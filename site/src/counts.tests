@@ -1,6 +1,7 @@
 import test_tabs { BrowserTab, css, wait }
 
 import ./helpers { aim_at, start_race, totals }
+import ./rules/fixtures { careless_target }
 
 with test_tabs
 
@@ -10,14 +11,14 @@ fn column(tab: BrowserTab, number: Int) -> List<Int> {
 
 test "the table counts a stray under its own loft, and adds up to the totals" {
   set_time_limit(120s)
-  tab = start_race()
+  tab = start_race(flown: 200ms)
   expect tab.texts(css(".totals dt")) == ["Flying", "Home", "Wrong loft"]
   expect tab.texts(css("thead th")) == ["Birds of", "Flying", "Home", "Wrong loft"]
   expect tab.texts(css("tbody tr > :first-child"))
     == ["Poppy", "Marigold", "Fern", "Bluebell", "Thistle", "Foxglove"]
   expect column(tab, 2) == [34, 34, 33, 33, 33, 33]
   wait(2600ms)
-  aim_at(tab, 100.0, 990.0)
+  aim_at(tab, careless_target)
   wait(2s)
   expect tab.texts(css(".advice")) == ["Strangers are going down at Poppy!"]
   wait(6s)

@@ -1,15 +1,18 @@
 import test_tabs { css, wait }
 
-import ./helpers { choose_course, color_on, open_game, totals }
+import ./helpers {
+  choose_course, chosen_course, color_on, open_game, records_shown, release_birds, start_race,
+  totals,
+}
 import ./rules/course { the_four }
 
 with test_tabs
 
 test "choosing a course repaints the map, and that's the course that's raced" {
   tab = open_game()
-  tab.click(css(".courses strong", text: "The Village"))
-  expect tab.texts(css(".courses [aria-pressed=true] strong")) == ["The Village"]
-  tab.click("Release the birds")
+  choose_course(tab, "The Village")
+  expect chosen_course(tab) == ["The Village"]
+  release_birds(tab)
   wait(400ms)
   expect tab.texts(css("h2")) == ["The Village"]
   expect color_on(tab, "#land", 494.0, 350.0) == "#e5433d"
@@ -17,19 +20,14 @@ test "choosing a course repaints the map, and that's the course that's raced" {
 }
 
 test "the falcon is drawn over the moor, and nowhere else" {
-  tab = open_game()
-  title = each("Falcon Moor", "Four Corners")
-  tab.click(css(".courses strong", text: title))
-  tab.click("Release the birds")
+  course = each(Course.moor, Course.corners)
+  tab = start_race(course: course)
   wait(400ms)
-  expect color_on(tab, "#sky", 897.0, 679.0)
-    == (if title == "Falcon Moor" { "#4a3222" } else { "" })
+  expect color_on(tab, "#sky", 897.0, 679.0) == (if course == :moor { "#4a3222" } else { "" })
 }
 
 test "restarting, flying again and going back to the list all keep the course" {
-  tab = open_game()
-  choose_course(tab, :corners)
-  tab.click("Release the birds")
+  tab = start_race(course: :corners)
   tab.click("Restart")
   for next in ["Fly it again", "Courses"] {
     wait(3s)
@@ -39,17 +37,14 @@ test "restarting, flying again and going back to the list all keep the course" {
     tab.click(next)
   }
 
-  expect tab.texts(css(".courses [aria-pressed=true] strong")) == ["Four Corners"]
+  expect chosen_course(tab) == ["Four Corners"]
 }
 
 test "a player who releases the birds and touches nothing gets no rosette" {
   set_time_limit(600s)
-  tab = open_game()
-  choose_course(tab, each(the_four))
-  tab.click("Release the birds")
-  wait(93s)
+  tab = start_race(course: each(the_four), flown: 91200ms)
   expect totals(tab)[1] < 150
   expect tab.is_visible("Empty perches tonight") and tab.count(css(".rosette")) == 0
   tab.click("Courses")
-  expect tab.count(css(".record")) == 1 and tab.count(css(".rosette")) == 0
+  expect records_shown(tab).size == 1 and tab.count(css(".rosette")) == 0
 }

@@ -1,11 +1,10 @@
 import test_tabs { BrowserTab, becomes_true, css, wait }
 
 import ./helpers {
-  aim_at, choose_course, color_on, fly_round_valley, open_game, start_race, totals, whiteness_on,
+  Screen, aim_at, color_on, desk, fly_round_valley, start_race, totals, whiteness_on,
 }
 import ./rules/course { Course }
-import ./rules/fixtures { design_of, tight_valley_code }
-import ./rules/link { address_of }
+import ./rules/fixtures { careless_target, design_of, past_poppy, tight_valley_code }
 import ./rules/loft { Loft }
 import ./rules/race { Race }
 
@@ -17,7 +16,7 @@ fn across_last_leg(tab: BrowserTab) -> List<Text> {
 
 test "the final map shows the river where the flock flew, and goes when the next race starts" {
   set_time_limit(180s)
-  tab = start_race()
+  tab = start_race(flown: 200ms)
   fly_round_valley(tab)
   expect tab.count(css("#river")) == 1 and tab.count(css("#sky")) == 0
   expect totals(tab) == [0, 200, 0] and tab.is_visible("Every bird home")
@@ -39,8 +38,7 @@ test "the final map shows the river where the flock flew, and goes when the next
 
 test "the map can be saved as a picture, once it's finished" {
   set_time_limit(120s)
-  tab = start_race()
-  wait(1s)
+  tab = start_race(flown: 1200ms)
   tab.click("End")
   wait(1s)
   expect tab.is_disabled("Save the map")
@@ -82,13 +80,13 @@ fn end_and_read(tab: BrowserTab) -> Captions {
 
 test "the map's captions change with the birds that are home, and with no other count" {
   set_time_limit(180s)
-  tab = start_race()
+  tab = start_race(flown: 200ms)
   none_home = end_and_read(tab)
   expect totals(tab) == [200, 0, 0]
 
   tab.click("Fly it again")
   wait(2s)
-  aim_at(tab, 1300.0, 950.0)
+  aim_at(tab, past_poppy)
   wait(9s)
   careful = end_and_read(tab)
   expect totals(tab) == [166, 34, 0]
@@ -96,7 +94,7 @@ test "the map's captions change with the birds that are home, and with no other 
   // This turn comes late enough for all of Poppy's birds to get home too.
   tab.click("Fly it again")
   wait(5800ms)
-  aim_at(tab, 100.0, 990.0)
+  aim_at(tab, careless_target)
   wait(8s)
   careless = end_and_read(tab)
   expect totals(tab)[1] == 34 and totals(tab)[2] >= 20
@@ -108,10 +106,7 @@ test "the map's captions change with the birds that are home, and with no other 
 
 test "another course's map has its own lofts and file name, and a dot for each bird that's out" {
   set_time_limit(120s)
-  tab = open_game()
-  choose_course(tab, :village)
-  tab.click("Release the birds")
-  wait(4s)
+  tab = start_race(course: :village, flown: 2200ms)
   tab.click("End")
   wait(3s)
   for loft in Loft.all {
@@ -143,11 +138,7 @@ fn is_river_at(tab: BrowserTab, x: F64) -> Bool {
 // The saved picture is this canvas, pixel for pixel.
 test "the river is whole where the leader ran along an edge" {
   set_time_limit(240s)
-  tab = open_game()
-  tab.resize(1400, 860)
-  choose_course(tab, :corners)
-  tab.click("Release the birds")
-  wait(96s)
+  tab = start_race(course: :corners, screen: Screen { width: 1400, height: 860 }, flown: 94200ms)
   expect totals(tab)[1] == 142
   expect is_river_at(tab, 1045.0) and not is_river_at(tab, 1059.0)
   expect is_river_at(tab, 35.0) and not is_river_at(tab, 0.0)
@@ -158,11 +149,8 @@ test "the picture of a player's course is named after it, with nothing that a fi
   expect picture_name(course) == "pigeons-zoë-s-drop.png"
 }
 
-fn finish_own_course(name: Str, width: Int, height: Int) -> BrowserTab {
-  tab = open_game(address: address_of(design_of(name, tight_valley_code)), browser: name)
-  tab.resize(width, height)
-  tab.click("Release the birds")
-  wait(3s)
+fn finish_own_course(name: Str, screen: Screen) -> BrowserTab {
+  tab = start_race(course: :made(design_of(name, tight_valley_code)), screen: screen, flown: 1200ms)
   tab.click("End")
   wait(3s)
   tab
@@ -172,7 +160,7 @@ fn finish_own_course(name: Str, width: Int, height: Int) -> BrowserTab {
 test "the foot of a player's map bears the course's name" {
   set_time_limit(120s)
   feet = ["Mr Pim's drop?", "Home Run"].map(
-    name => lettering(finish_own_course(name, 1260, 520), 700.0, 984.0, 200)
+    name => lettering(finish_own_course(name, desk), 700.0, 984.0, 200)
   )
 
   // The foot is centered, so the longer name begins further to the left.
@@ -182,7 +170,7 @@ test "the foot of a player's map bears the course's name" {
 
 test "the widest name fits on a small phone, in the list and at the map's foot" {
   set_time_limit(120s)
-  tab = finish_own_course("W".repeat(24), 320, 568)
+  tab = finish_own_course("W".repeat(24), Screen { width: 320, height: 568 })
   lit = List.filled_by(320, x => tab.color_at(css("#river"), F64(x), 358.0).r > 90)
   expect lit[6..20].has(true) and not lit[..6].has(true) and not lit[314..].has(true)
 

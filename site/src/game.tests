@@ -1,6 +1,6 @@
 import test_tabs { BrowserTab, css, wait }
 
-import ./helpers { color_on, open_game, start_race, totals }
+import ./helpers { open_game, poppys_first_seat, release_birds, start_race, totals }
 import ./rules/fixtures { piloted_race }
 
 with test_tabs
@@ -11,7 +11,7 @@ test "a race starts afresh after a countdown, whatever the demonstration had don
   set_time_limit(120s)
   tab = open_game()
   wait(8s)
-  tab.click("Release the birds")
+  release_birds(tab)
   expect tab.texts(css(".banner")) == ["3"] and totals(tab) == [200, 0, 0]
   wait(1400ms)
   expect tab.texts(css(".banner")) == ["1"] and clock(tab) == ["90 s to dusk"]
@@ -21,8 +21,7 @@ test "a race starts afresh after a countdown, whatever the demonstration had don
 
 test "a pause stops the clock and the birds" {
   set_time_limit(120s)
-  tab = start_race()
-  wait(1400ms)
+  tab = start_race(flown: 1600ms)
   tab.click("Pause")
   wait(20s)
   expect tab.is_visible("Paused") and clock(tab) == ["89 s to dusk"] and totals(tab) == [200, 0, 0]
@@ -32,7 +31,7 @@ test "a pause stops the clock and the birds" {
 }
 
 test "going to another tab pauses the race" {
-  tab = start_race()
+  tab = start_race(flown: 200ms)
   tab.hide()
   tab.show()
   expect tab.is_visible("Paused")
@@ -40,8 +39,7 @@ test "going to another tab pauses the race" {
 
 test "a restart puts every bird back in the truck, even from a pause" {
   set_time_limit(120s)
-  tab = start_race()
-  wait(8s)
+  tab = start_race(flown: 8200ms)
   expect totals(tab)[1] > 0
   tab.click("Pause")
   tab.double_click("Restart")
@@ -53,16 +51,15 @@ test "the demonstration starts over when it's done, and sets no record" {
   tab = open_game()
   wait(Duration.from_ms(piloted_race(:valley).steps * 1000 / 30) - 1s)
 
-  // This is the first seat on Poppy's perches.
-  expect color_on(tab, "#sky", 423.0, 885.0) == "#e5433d"
+  expect poppys_first_seat(tab) == "#e5433d"
   wait(2s)
-  expect color_on(tab, "#sky", 423.0, 885.0) == ""
+  expect poppys_first_seat(tab) == ""
   expect tab.is_visible("Release the birds") and tab.stored(:local, "records") is none
 }
 
 test "a race runs at the same speed on a fast screen, and slows down on one that stalls" {
   set_time_limit(120s)
-  tab = start_race()
+  tab = start_race(flown: 200ms)
   (rate, expected) = each((60, "88 s to dusk"), (1, "89 s to dusk"))
   tab.set_frame_rate(rate)
   wait(if rate == 1 { 5s } else { 2400ms })

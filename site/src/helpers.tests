@@ -1,23 +1,46 @@
+// What the tests of the page share. The courses that they fly are in rules/fixtures.tests.
 import json
 import test_tabs { BrowserTab, TestColor, css, open_blank_tab, wait }
 import url
 
 import ./rules/course { Course }
-import ./rules/fixtures { open_code }
+import ./rules/fixtures { open_course }
+import ./rules/link { address_of }
+import ./rules/plane { Point, point }
 import ./sound { Speaker }
 
-// In this window the map is drawn at half size, with its corner 110 pixels across and 10 down.
+// Opening the game
+
+pub data Screen { width: Int, height: Int, pixel_ratio: F64 = 1.0 }
+
+pub const desk = Screen { width: 1260, height: 520 }
+pub const phone = Screen { width: 390, height: 800 }
+
 pub fn open_game(address: Str = "/", browser: Str = "tab") -> BrowserTab {
   tab = open_blank_tab(browser: browser)
-  tab.resize(1260, 520)
+  tab.resize(desk.width, desk.height)
   tab.set_frame_rate(5)
   tab.visit(address)
   wait(400ms)
   tab
 }
 
+// One of the four is chosen from the list, and any other is opened by its link.
+pub fn open_game_on(course: Course) -> BrowserTab {
+  if course is :made(design) { return open_game(address: address_of(design)) }
+  tab = open_game()
+  choose_course(tab, course.title())
+  tab
+}
+
+// Reading the map
+
+// On the desk, the map is drawn at half size, with its corner 110 pixels across and 10 down.
+pub fn on_desk(place: Point) -> Point { point(110.0, 10.0) + place / 2.0 }
+
 pub fn pixel_on(tab: BrowserTab, canvas: Str, x: F64, y: F64) -> TestColor {
-  tab.color_at(css(canvas), 110.0 + x / 2.0, 10.0 + y / 2.0)
+  pixel = on_desk(point(x, y))
+  tab.color_at(css(canvas), pixel.x, pixel.y)
 }
 
 // The color that a canvas has at a place on the map, as in "#e5433d", or "" where it's clear.
@@ -36,34 +59,63 @@ pub fn whiteness_on(tab: BrowserTab, canvas: Str, x: F64, y: F64) -> Int {
   min(color.r, min(color.g, color.b))
 }
 
-// Opens the game and starts a race, which is then 0.2 seconds past its countdown.
-pub fn start_race() -> BrowserTab {
-  tab = open_game()
+// The color of the bird that has the first seat at The Long Valley's Poppy, or "" if it's empty.
+pub fn poppys_first_seat(tab: BrowserTab) -> Text { color_on(tab, "#sky", 423.0, 885.0) }
+
+// Racing
+
+pub const countdown = 1800ms
+
+// With `flown`, this waits until the race has run for that long. Without it, the countdown has only
+// just begun.
+pub fn release_birds(tab: BrowserTab, flown: Duration? = none) {
   tab.click("Release the birds")
-  wait(2s)
+  if flown is some(time) { wait(countdown + time) }
+}
+
+// Opens the game and releases the birds.
+pub fn start_race(
+  course: Course = :valley,
+  screen: Screen = desk,
+  flown: Duration? = none,
+) -> BrowserTab {
+  tab = open_game_on(course)
+  tab.resize(screen.width, screen.height, pixel_ratio: screen.pixel_ratio)
+  release_birds(tab, flown: flown)
   tab
 }
 
-// Starts a race whose lofts are all far to the east. Its countdown has 1.8 seconds to run.
-pub fn release_in_open() -> BrowserTab {
-  tab = open_game(address: "/?course=Open&layout={open_code}")
-  tab.click("Release the birds")
-  tab
+pub fn aim_at(tab: BrowserTab, place: Point) {
+  pixel = on_desk(place)
+  tab.point_at(css(".canvases"), pixel.x, pixel.y)
 }
 
-// Waits, and then holds a hard left turn for 2 seconds.
-pub fn turn_hard(tab: BrowserTab, after: Duration) {
-  wait(after)
+// Holds a hard left turn for 2 seconds.
+pub fn turn_hard(tab: BrowserTab) {
   for key in ["left", "down"] { tab.key_down(key) }
   wait(2s)
   for key in ["left", "down"] { tab.key_up(key) }
 }
 
-// Flies the race in the open as far as 7 seconds: straight for 5, and then the hard turn.
+// Flies the open course as far as 7 seconds: straight for 5, and then the hard turn.
 pub fn scatter_in_open() -> BrowserTab {
-  tab = release_in_open()
-  turn_hard(tab, 1800ms + 5s)
+  tab = start_race(course: open_course(), flown: 5s)
+  turn_hard(tab)
   tab
+}
+
+// Points at each of the valley's lofts in turn, for about as long as it takes to get there.
+pub fn fly_round_valley(tab: BrowserTab) {
+  times = [3600ms, 5600ms, 4400ms, 6600ms, 6s, 12s]
+  for i, loft in Course.valley.layout().lofts {
+    aim_at(tab, loft)
+    wait(times[i])
+  }
+}
+
+// The birds that are flying, home and at the wrong loft, as the page shows them.
+pub fn totals(tab: BrowserTab) -> List<Int> {
+  tab.texts(css(".totals dd")).map(text => text.to_int() else panic("a total isn't a number"))
 }
 
 // The number of stragglers that the advice gives, which is 0 if it's about something else.
@@ -73,15 +125,19 @@ pub fn stragglers(tab: BrowserTab) -> Int {
   words.cut(' ').0.to_int() else panic("the advice has no count")
 }
 
-pub fn choose_course(tab: BrowserTab, course: Course) {
-  tab.click(css(".courses strong", text: course.title()))
+// A test reads the notes that were asked of this in `Speaker.play.calls` and `Speaker.slide.calls`.
+pub data SilentSpeaker {}
+
+pub SilentSpeaker is Speaker {
+  fn play(self, _frequency: F64, _loudness: F64, _seconds: F64) {}
+  fn slide(self, _from: F64, _to: F64, _loudness: F64, _seconds: F64) {}
 }
 
-// Puts a course in the browser's storage, as another tab's Save would.
-pub fn store_course(tab: BrowserTab, number: Int, name: Str, code: Str) {
-  saved = json.fill(`{"number":?,"name":?,"layout":?}`, number, name, code)
-  tab.store(:local, "course/{number}", saved)
-}
+// The list of courses
+
+pub fn choose_course(tab: BrowserTab, title: Str) { tab.click(css(".courses strong", text: title)) }
+
+pub fn chosen_course(tab: BrowserTab) -> List<Text> { tab.texts(css("[aria-pressed=true] strong")) }
 
 // The courses that are listed after the four.
 pub fn own_courses(tab: BrowserTab) -> List<Text> {
@@ -90,7 +146,13 @@ pub fn own_courses(tab: BrowserTab) -> List<Text> {
   titles[4..]
 }
 
-pub fn chosen_course(tab: BrowserTab) -> List<Text> { tab.texts(css("[aria-pressed=true] strong")) }
+pub fn records_shown(tab: BrowserTab) -> List<Text> { tab.texts(css(".record")) }
+
+// Puts a course in the browser's storage, as another tab's Save would.
+pub fn store_course(tab: BrowserTab, number: Int, name: Str, code: Str) {
+  saved = json.fill(`{"number":?,"name":?,"layout":?}`, number, name, code)
+  tab.store(:local, "course/{number}", saved)
+}
 
 // Copies the chosen course's link, and gives all of it that follows the site's name.
 pub fn copy_link(tab: BrowserTab) -> Text {
@@ -100,9 +162,10 @@ pub fn copy_link(tab: BrowserTab) -> Text {
   "{link.path}?{link.query else ""}"
 }
 
+// The maker
+
 pub fn open_maker(course: Course = :valley) -> BrowserTab {
-  tab = open_game()
-  choose_course(tab, course)
+  tab = open_game_on(course)
   tab.click("Make a course")
   wait(400ms)
   tab
@@ -116,45 +179,16 @@ pub fn spot_of(tab: BrowserTab, label: Str) -> Text {
 }
 
 pub fn drag_piece(tab: BrowserTab, from: (F64, F64), to: (F64, F64)) {
-  aim_at(tab, from.0, from.1)
+  aim_at(tab, point(from.0, from.1))
   tab.pointer_down()
-  aim_at(tab, to.0, to.1)
+  aim_at(tab, point(to.0, to.1))
   tab.pointer_up()
 }
 
-pub fn advice(tab: BrowserTab) -> Text { tab.texts(css(".advice[role=status]")).join("") }
+pub fn maker_says(tab: BrowserTab) -> Text { tab.texts(css(".advice[role=status]")).join("") }
 
 pub fn save_as(tab: BrowserTab, name: Str) {
   tab.type("Name", name)
   tab.click("Save")
   wait(1s)
-}
-
-pub fn aim_at(tab: BrowserTab, x: F64, y: F64) {
-  tab.point_at(css(".canvases"), 110.0 + x / 2.0, 10.0 + y / 2.0)
-}
-
-// The birds that are flying, home and at the wrong loft, as the page shows them.
-pub fn totals(tab: BrowserTab) -> List<Int> {
-  tab.texts(css(".totals dd")).map(text => text.to_int() else panic("a total isn't a number"))
-}
-
-// Points at each of the valley's lofts in turn, for about as long as it takes to get there.
-pub fn fly_round_valley(tab: BrowserTab) {
-  legs = [
-    (480.0, 850.0, 3600ms), (880.0, 660.0, 5600ms), (1260.0, 590.0, 4400ms),
-    (1020.0, 150.0, 6600ms), (620.0, 360.0, 6s), (230.0, 200.0, 12s),
-  ]
-  for (x, y, time) in legs {
-    aim_at(tab, x, y)
-    wait(time)
-  }
-}
-
-// A test reads the notes that were asked of this in `Speaker.play.calls` and `Speaker.slide.calls`.
-pub data SilentSpeaker {}
-
-pub SilentSpeaker is Speaker {
-  fn play(self, _frequency: F64, _loudness: F64, _seconds: F64) {}
-  fn slide(self, _from: F64, _to: F64, _loudness: F64, _seconds: F64) {}
 }

@@ -1,8 +1,8 @@
 import test_tabs { BrowserTab, css, wait }
 
 import ./helpers {
-  choose_course, chosen_course, color_on, copy_link, drag_piece, open_game, own_courses, save_as,
-  spot_of, store_course,
+  choose_course, chosen_course, color_on, copy_link, drag_piece, open_game, own_courses,
+  records_shown, release_birds, save_as, spot_of, store_course,
 }
 import ./rules/course { the_four }
 import ./rules/fixtures { awkward_codes, design_of, piloted_race, tight_valley_code }
@@ -23,8 +23,7 @@ test "saved courses are listed after the four, oldest first, and one that's dama
   tab.store(:local, "course/9", each("", `{"number":9,"name":"Old`, "null"))
   tab.reload()
   expect own_courses(tab) == ["Newer"] and tab.stored(:local, "records") == records
-  expect tab.texts(css(".record"))
-    == ["Your best: 190 home in 2.0 s", "Your best: 200 home in 3.0 s"]
+  expect records_shown(tab) == ["Your best: 190 home in 2.0 s", "Your best: 200 home in 3.0 s"]
 }
 
 test "a saved course that breaks a limit isn't listed" {
@@ -38,7 +37,7 @@ test "the demonstration flies a player's course" {
   set_time_limit(120s)
   tab = open_game()
   store_course(tab, 1, "Home Run", tight_valley_code)
-  tab.click(css(".courses strong", text: "Home Run"))
+  choose_course(tab, "Home Run")
 
   // Each loft's first seat is taken, a moment before the demonstration starts over.
   course = Course.made(design_of("Home Run", tight_valley_code))
@@ -52,7 +51,7 @@ test "the demonstration flies a player's course" {
 test "the chosen course follows another tab's edit, and gives way when it's removed there" {
   tab = open_game()
   store_course(tab, 1, "Home Run", tight_valley_code)
-  tab.click(css(".courses strong", text: "Home Run"))
+  choose_course(tab, "Home Run")
   store_course(tab, 1, "Away Day", tight_valley_code.replace("620.360", "700.200"))
   wait(400ms)
   expect chosen_course(tab) == ["Away Day"]
@@ -65,9 +64,8 @@ test "the chosen course follows another tab's edit, and gives way when it's remo
 test "a race counts toward the layout that it was flown on, though another tab edits the course" {
   tab = open_game()
   store_course(tab, 1, "Home Run", tight_valley_code)
-  tab.click(css(".courses strong", text: "Home Run"))
-  tab.click("Release the birds")
-  wait(2s)
+  choose_course(tab, "Home Run")
+  release_birds(tab, flown: 200ms)
   store_course(tab, 1, "Home Run", tight_valley_code.replace("620.360", "630.360"))
   wait(1s)
   tab.click("End")
@@ -75,10 +73,8 @@ test "a race counts toward the layout that it was flown on, though another tab e
     == `{"best":{"` + tight_valley_code + `":{"home":0,"steps":36}}}`
 
   tab.click("Courses")
-  expect chosen_course(tab) == ["Home Run"] and tab.count(css(".record")) == 0
+  expect chosen_course(tab) == ["Home Run"] and records_shown(tab).is_empty()
 }
-
-fn choose_own(tab: BrowserTab, name: Str) { tab.click(css(".courses strong", text: name)) }
 
 fn open_editor(tab: BrowserTab) {
   tab.click("Edit")
@@ -91,8 +87,6 @@ fn answer(tab: BrowserTab, button: Str) {
   wait(1s)
 }
 
-fn records_shown(tab: BrowserTab) -> List<Text> { tab.texts(css(".record")) }
-
 test "a record stays with its layout, through a new name, an edit, a removal and a link" {
   set_time_limit(180s)
   valley = "Your best: 190 home in 2.0 s"
@@ -100,9 +94,8 @@ test "a record stays with its layout, through a new name, an edit, a removal and
   tab = open_game()
   tab.store(:local, "records", `{"best":{"valley":{"home":190,"steps":60}}}`)
   store_course(tab, 1, "Mr Pim's drop?", tight_valley_code)
-  choose_own(tab, "Mr Pim's drop?")
-  tab.click("Release the birds")
-  wait(3s)
+  choose_course(tab, "Mr Pim's drop?")
+  release_birds(tab, flown: 1200ms)
   tab.click("End")
   wait(1s)
   tab.click("Courses")
@@ -133,7 +126,7 @@ test "a course is edited in its place, and can't take another's layout" {
   tab = open_game()
   store_course(tab, 1, "First", tight_valley_code)
   store_course(tab, 2, "Second", tight_valley_code.replace("620.360", "630.360"))
-  choose_own(tab, "First")
+  choose_course(tab, "First")
   open_editor(tab)
   drag_piece(tab, (620.0, 360.0), (630.0, 360.0))
   save_as(tab, "Changed")
@@ -158,7 +151,7 @@ test "an edit isn't lost when another tab has removed its course meanwhile" {
   tab = open_game()
   store_course(tab, 1, "First", tight_valley_code)
   store_course(tab, 2, "Second", awkward_codes[0])
-  choose_own(tab, "First")
+  choose_course(tab, "First")
   open_editor(tab)
   tab.store(:local, "course/1", none)
   save_as(tab, "Back")
@@ -184,7 +177,7 @@ test "removing a course asks first, and the four can't be edited or removed" {
   store_course(tab, 1, "First", tight_valley_code)
   store_course(tab, 2, "Its twin", tight_valley_code)
   store_course(tab, 3, "Other", awkward_codes[0])
-  choose_own(tab, "First")
+  choose_course(tab, "First")
   tab.click("Remove")
   expect tab.is_visible("Remove “First”?")
   answer(tab, "Cancel")
@@ -194,7 +187,7 @@ test "removing a course asks first, and the four can't be edited or removed" {
   answer(tab, "Remove")
   expect own_courses(tab) == ["Other"] and chosen_course(tab) == ["The Long Valley"]
   for course in the_four {
-    choose_course(tab, course)
+    choose_course(tab, course.title())
     expect not tab.is_visible("Edit") and not tab.is_visible("Remove")
   }
 }

@@ -1,7 +1,7 @@
 import test_tabs { BrowserTab, css, role, wait }
 
 import ./helpers {
-  advice, chosen_course, color_on, open_game, open_maker, own_courses, piece, save_as, spot_of,
+  chosen_course, color_on, maker_says, open_game, open_maker, own_courses, piece, save_as, spot_of,
 }
 import ./rules/loft { Loft }
 
@@ -36,9 +36,9 @@ test "Tab chooses a piece and the arrows move it, unless that would break a limi
   for _ in 0..4 { tab.press("tab") }
   tab.press("right")
   expect spot_of(tab, "Fern") == "1260, 590"
-  expect advice(tab) == "Fern was too near the edge, so it went back."
+  expect maker_says(tab) == "Fern was too near the edge, so it went back."
   for key in ["left", "left", "up", "up", "down"] { tab.press(key) }
-  expect spot_of(tab, "Fern") == "1240, 580" and advice(tab).starts_with("Drag a piece")
+  expect spot_of(tab, "Fern") == "1240, 580" and maker_says(tab).starts_with("Drag a piece")
 
   // In the name, the arrows are the field's.
   tab.press_in("Name", "left")

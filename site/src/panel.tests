@@ -1,10 +1,10 @@
 import test_tabs { BrowserTab, css, wait }
 
 import ./helpers {
-  aim_at, name_of, open_game, release_in_open, scatter_in_open, start_race, stragglers, totals,
-  turn_hard,
+  Screen, aim_at, countdown, name_of, open_game, phone, records_shown, release_birds,
+  scatter_in_open, start_race, stragglers, totals, turn_hard,
 }
-import ./rules/fixtures { open_code, open_race_at }
+import ./rules/fixtures { open_code, open_course, open_race_at, past_poppy }
 import ./rules/plane { direction, point }
 import ./viewport { Viewport }
 
@@ -42,13 +42,13 @@ test "the button whistles too, and leaves the stragglers that are out of earshot
 
 test "a whistle that no bird hears is spent, and a fresh race has a fresh one" {
   set_time_limit(120s)
-  tab = release_in_open()
-  wait(1800ms + 1s)
+  tab = start_race(course: open_course(), flown: 1s)
 
   // The keys have to steer still, though the button that had the focus is disabled.
   tab.click("Whistle")
   expect tab.is_disabled("Whistle")
-  turn_hard(tab, 4s)
+  wait(4s)
+  turn_hard(tab)
   wait(1s)
   tab.press("w")
   wait(6s)
@@ -68,10 +68,11 @@ fn resume(tab: BrowserTab) {
 
 test "a countdown or a pause spends no whistle, and a pause takes no time from the answer" {
   set_time_limit(120s)
-  tab = release_in_open()
+  tab = start_race(course: open_course())
   tab.press("w")
   tab.tap("Whistle")
-  turn_hard(tab, 1800ms + 5s)
+  wait(countdown + 5s)
+  turn_hard(tab)
   tab.press("p")
   tab.press("w")
   tab.click("Whistle")
@@ -93,10 +94,7 @@ test "a countdown or a pause spends no whistle, and a pause takes no time from t
 
 test "on a phone, a second finger whistles while the first goes on steering" {
   set_time_limit(120s)
-  tab = open_game(address: "/?course=Open&layout={open_code}")
-  tab.resize(390, 800, pixel_ratio: 2.0)
-  tab.click("Release the birds")
-  wait(1800ms + 2s)
+  tab = start_race(course: open_course(), screen: Screen { ..phone, pixel_ratio: 2.0 }, flown: 2s)
   (stage, button) = (tab.bounding_box(css(".stage")), tab.bounding_box("Whistle"))
   expect stage.y == 0.0 and stage.height <= button.y and button.y + button.height <= 800.0
   expect button.y == tab.bounding_box("Pause").y
@@ -122,23 +120,24 @@ test "on a phone, a second finger whistles while the first goes on steering" {
 test "the advice that mentions the whistle doesn't push its button away" {
   set_time_limit(120s)
   (width, height) = each((1260, 520), (390, 800))
-  tab = release_in_open()
+  tab = start_race(course: open_course())
   tab.resize(width, height)
   before = tab.bounding_box("Whistle")
-  turn_hard(tab, 1800ms + 5s)
+  wait(countdown + 5s)
+  turn_hard(tab)
   expect stragglers(tab) > 99 and tab.bounding_box("Whistle") == before
 }
 
 test "a race with a whistle sets a record" {
   set_time_limit(120s)
-  tab = start_race()
+  tab = start_race(flown: 200ms)
   tab.press("w")
-  aim_at(tab, 1300.0, 950.0)
+  aim_at(tab, past_poppy)
   wait(9s)
   expect tab.is_disabled("Whistle")
   tab.click("End")
   tab.reload()
-  expect tab.texts(css(".courses .record")) == ["Your best: 34 home in 9.2 s"]
+  expect records_shown(tab) == ["Your best: 34 home in 9.2 s"]
 }
 
 fn is_within(tab: BrowserTab, target: Str, height: Int) -> Bool {
@@ -158,7 +157,7 @@ test "on a short phone, a race shows its map, counts, Whistle and Pause, however
   tab.resize(width, height)
 
   // Reaching these buttons scrolls the page, or the panel if the phone is held sideways.
-  tab.click("Release the birds")
+  release_birds(tab)
   expect_race_in_view(tab, height)
   tab.click("End")
   tab.hover("Make a course")
@@ -169,7 +168,7 @@ test "on a short phone, a race shows its map, counts, Whistle and Pause, however
 test "a phone's map keeps its size, and the advice and the daylight show where there's room" {
   set_time_limit(120s)
   (width, height, map_height) = each((375, 553, 365), (390, 664, 438), (390, 800, 528))
-  tab = release_in_open()
+  tab = start_race(course: open_course())
   tab.resize(width, height)
   stage = tab.bounding_box(css(".stage"))
   expect (stage.width.round(), stage.height.round()) == (F64(width), F64(map_height))

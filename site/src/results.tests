@@ -1,23 +1,25 @@
 import test_tabs { BrowserTab, css, wait }
 
-import ./helpers { aim_at, choose_course, fly_round_valley, open_game, start_race, totals }
+import ./helpers {
+  aim_at, fly_round_valley, open_game, open_game_on, records_shown, release_birds, start_race,
+  totals,
+}
 import ./rules/course { Course, the_four }
+import ./rules/fixtures { past_poppy }
 import ./rules/race { Race }
 
 with test_tabs
 
 // Sheds Poppy's birds, and gives up.
 fn deliver_poppy(tab: BrowserTab) {
-  aim_at(tab, 1300.0, 950.0)
+  aim_at(tab, past_poppy)
   wait(9s)
   tab.click("End")
 }
 
-fn records_shown(tab: BrowserTab) -> List<Text> { tab.texts(css(".courses .record")) }
-
 test "a race that's ended early keeps its count, and a worse one leaves the record alone" {
   set_time_limit(120s)
-  tab = start_race()
+  tab = start_race(flown: 200ms)
   deliver_poppy(tab)
   wait(3s)
   expect totals(tab) == [166, 34, 0] and tab.is_visible("Empty perches tonight")
@@ -32,7 +34,7 @@ test "a race that's ended early keeps its count, and a worse one leaves the reco
 
 test "beating a saved record says so" {
   set_time_limit(120s)
-  tab = start_race()
+  tab = start_race(flown: 200ms)
   tab.store(
     :local,
     "records",
@@ -57,10 +59,7 @@ test "a record from Four Corners' earlier layout is still shown, with its rosett
 test "a race is saved under the course that it was flown on, and no other" {
   set_time_limit(120s)
   course = each(the_four)
-  tab = open_game()
-  choose_course(tab, course)
-  tab.click("Release the birds")
-  wait(3s)
+  tab = start_race(course: course, flown: 1200ms)
   tab.click("End")
   expect tab.stored(:local, "records") == `{"best":{"` + course.key() + `":{"home":0,"steps":36}}}`
 
@@ -71,9 +70,8 @@ test "a race is saved under the course that it was flown on, and no other" {
 
 test "tabs that race at the same time don't spoil each other's records" {
   set_time_limit(120s)
-  tabs = [open_game(), open_game(), open_game()]
-  choose_course(tabs[1], :moor)
-  for tab in tabs { tab.click("Release the birds") }
+  tabs = [open_game(), open_game_on(:moor), open_game()]
+  for tab in tabs { release_birds(tab) }
   wait(2s)
   for tab in tabs {
     wait(1s)
@@ -88,7 +86,7 @@ test "tabs that race at the same time don't spoil each other's records" {
 }
 
 test "a race still ends with its map when there's no room to save it" {
-  tab = start_race()
+  tab = start_race(flown: 200ms)
   tab.set_storage_full(true)
   wait(1s)
   tab.click("End")
@@ -97,8 +95,7 @@ test "a race still ends with its map when there's no room to save it" {
 }
 
 test "ending a race before it has begun goes back to the courses, with no record" {
-  tab = open_game()
-  tab.click("Release the birds")
+  tab = start_race()
   tab.click("End")
   expect tab.is_visible("Release the birds") and records_shown(tab).is_empty()
 }
@@ -118,8 +115,7 @@ test "one damaged record doesn't cost the player the others" {
   expect records_shown(tab) == ["Your best: 200 home in 50.0 s"]
 
   wait(400ms)
-  tab.click("Release the birds")
-  wait(3s)
+  release_birds(tab, flown: 1200ms)
   tab.click("End")
   tab.reload()
   expect records_shown(tab) == ["Your best: 0 home in 1.2 s", "Your best: 200 home in 50.0 s"]
@@ -138,7 +134,7 @@ test "every sound record outlasts a race, whichever other one is damaged, and ho
       + (if course == damaged { damage } else { `{"home":190,"steps":60}` })
   )
 
-  tab = start_race()
+  tab = start_race(flown: 200ms)
   tab.store(:local, "records", `{"best":{` + saved.join(",") + "}}")
   tab.click("End")
   tab.reload()
@@ -150,7 +146,7 @@ test "every sound record outlasts a race, whichever other one is damaged, and ho
 }
 
 test "a double click on End doesn't throw the map away" {
-  tab = start_race()
+  tab = start_race(flown: 200ms)
   tab.resize(each(390, 1260), 800)
   wait(1s)
   tab.double_click("End")
@@ -158,7 +154,7 @@ test "a double click on End doesn't throw the map away" {
 }
 
 test "a double press of Enter on End doesn't throw the map away" {
-  tab = start_race()
+  tab = start_race(flown: 200ms)
   tab.press_in("End", "enter")
   tab.press("enter")
   expect tab.count(css("#river")) == 1
@@ -168,7 +164,7 @@ test "a double press of Enter on End doesn't throw the map away" {
 
 test "however a race ends, no key that was meant for the race throws the map away" {
   set_time_limit(180s)
-  tab = start_race()
+  tab = start_race(flown: 200ms)
   tab.focus("Pause")
   if each(true, false) { tab.press_in("End", "space") } else { fly_round_valley(tab) }
   for key in ["space", "enter", "p", "left", "right", "down", "a", "d", "s", "m"] {
@@ -182,8 +178,7 @@ test "however a race ends, no key that was meant for the race throws the map awa
 
 test "at dusk the race ends by itself, and the birds that are out still count as flying" {
   set_time_limit(300s)
-  tab = open_game()
-  tab.click("Release the birds")
+  tab = start_race()
   tab.key_down("left")
   tab.key_down("down")
   wait(91200ms)

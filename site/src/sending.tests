@@ -1,7 +1,8 @@
 import test_tabs { css, wait }
 
 import ./helpers {
-  choose_course, chosen_course, color_on, copy_link, open_game, own_courses, store_course,
+  choose_course, chosen_course, color_on, copy_link, open_game, own_courses, records_shown,
+  release_birds, store_course,
 }
 import ./rules/fixtures { tight_valley_code }
 import ./rules/loft { Loft }
@@ -15,18 +16,17 @@ test "a friend who opens a link can fly its course, and it's listed only once th
   sender = open_game()
   sender.store(:local, "records", `{"best":{"` + tight_valley_code + `":{"home":200,"steps":90}}}`)
   store_course(sender, 1, "Home Run", tight_valley_code)
-  sender.click(css(".courses strong", text: "Home Run"))
+  choose_course(sender, "Home Run")
   link = copy_link(sender)
-  expect link == home_run and sender.count(css(".record")) == 1
+  expect link == home_run and records_shown(sender).size == 1
   sender.close()
 
   tab = open_game(address: link, browser: "friend")
-  expect chosen_course(tab) == ["Home Run"] and tab.count(css(".record")) == 0
+  expect chosen_course(tab) == ["Home Run"] and records_shown(tab).is_empty()
   expect color_on(tab, "#land", 714.0, 830.0) == Loft.marigold.color
   expect own_courses(tab) == [] and tab.stored_keys(:local) == []
 
-  tab.click("Release the birds")
-  wait(3s)
+  release_birds(tab, flown: 1200ms)
   expect tab.texts(css("h2")) == ["Home Run"]
   tab.click("End")
   wait(1s)
@@ -62,7 +62,7 @@ test "a link that's cut short or breaks a limit says so, shows The Long Valley a
   expect chosen_course(tab) == ["The Long Valley"] and tab.stored_keys(:local) == []
   expect color_on(tab, "#land", 874.0, 640.0) == Loft.marigold.color
 
-  choose_course(tab, :moor)
+  choose_course(tab, "Falcon Moor")
   expect tab.count(css(".panel [role=alert]")) == 0 and tab.address() == "/"
 }
 

@@ -1,6 +1,6 @@
 import test_tabs { wait }
 
-import ./helpers { SilentSpeaker, aim_at, open_game, start_race, totals }
+import ./helpers { SilentSpeaker, aim_at, open_game, release_birds, start_race, totals }
 import ./rules/fixtures { careless_target }
 import ./rules/race { Race }
 
@@ -32,10 +32,10 @@ test "a homecoming rings its loft's note and a stray thuds, unless the sound is 
     with test_tabs, Speaker = SilentSpeaker {} {
   set_time_limit(120s)
   is_muted = each(false, true)
-  tab = start_race()
+  tab = start_race(flown: 200ms)
   if is_muted { tab.press("m") }
   wait(2600ms)
-  aim_at(tab, 100.0, 990.0)
+  aim_at(tab, careless_target)
   wait(6s)
 
   // The flock has been near no loft but Poppy, whose note is 392 Hz.
@@ -62,8 +62,7 @@ test "the whistle is one rising note, when it's blown and the sound is on"
   }
 
   expect Speaker.slide.calls.is_empty()
-  tab.click("Release the birds")
-  wait(2s)
+  release_birds(tab, flown: 200ms)
   tab.tap("Whistle")
   tab.press("w")
   expect tab.is_disabled("Whistle") and Speaker.slide.calls.size == (if is_muted { 0 } else { 1 })

@@ -1,12 +1,12 @@
 import test_tabs { BrowserTab, css, wait }
 
 import ./helpers {
-  aim_at, choose_course, color_on, name_of, open_game, pixel_on, scatter_in_open, start_race,
-  totals, whiteness_on,
+  Screen, aim_at, color_on, countdown, name_of, open_game, open_game_on, pixel_on,
+  poppys_first_seat, release_birds, scatter_in_open, start_race, totals, whiteness_on,
 }
 import ./rules/bird { Bird }
 import ./rules/course { the_four }
-import ./rules/fixtures { open_code }
+import ./rules/fixtures { careless_target, open_course }
 import ./rules/loft { Loft }
 import ./rules/plane { Point, direction }
 import ./rules/race { Race }
@@ -16,7 +16,7 @@ with test_tabs
 
 test "the birds are drawn where they're flying, each in its loft's color" {
   set_time_limit(120s)
-  tab = start_race()
+  tab = start_race(flown: 200ms)
   tab.resize(1260, 520, pixel_ratio: 2.0)
   wait(3s)
   tab.click("Pause")
@@ -40,10 +40,9 @@ fn is_white(tab: BrowserTab, place: Point) -> Bool {
 
 test "the white leader is drawn where it's flying, all through a turn" {
   set_time_limit(120s)
-  tab = open_game()
-  tab.click("Release the birds")
+  tab = start_race()
   tab.key_down("left")
-  wait(1800ms)
+  wait(countdown)
 
   var leader = Race(:valley).leader
   for _ in 0..4 {
@@ -75,8 +74,7 @@ fn is_vivid(tab: BrowserTab, place: Point) -> Bool {
 test "each ring is drawn just where its loft's birds begin to peel away" {
   set_time_limit(120s)
   course = each(the_four)
-  tab = open_game()
-  choose_course(tab, course)
+  tab = open_game_on(course)
   wait(400ms)
   for loft in Loft.all {
     center = course.layout().place_of(loft)
@@ -100,7 +98,7 @@ fn line_above(tab: BrowserTab, canvas: Str, place: Point, height: F64) -> List<I
 // each name is matched against those. They're light on dark, where a race's are dark on light.
 test "during a race, each loft bears its own name" {
   set_time_limit(120s)
-  tab = start_race()
+  tab = start_race(flown: 200ms)
   places = Course.valley.layout().lofts
   by_day = places.map(place => line_above(tab, "#land", place, 68.0))
   tab.click("End")
@@ -126,9 +124,7 @@ fn opacity_south_of(tab: BrowserTab, loft: Point, radius: F64) -> Int {
 test "a lure's reach shows faintly round a loft while birds go down there, and at no other time" {
   set_time_limit(120s)
   (foxglove, poppy) = (point(740.0, 680.0), point(1220.0, 180.0))
-  tab = open_game()
-  choose_course(tab, :corners)
-  tab.click("Release the birds")
+  tab = start_race(course: :corners)
 
   // Foxglove's birds go down from 3.7 to 8.7 seconds after the countdown.
   wait(5s)
@@ -167,8 +163,8 @@ test "the whistle's reach shows round the place where it was blown, and fades wi
 test "W shows no ring in the demonstration, a countdown or a pause" {
   set_time_limit(120s)
   phase = each("demonstration", "countdown", "pause", "flight")
-  tab = open_game(address: "/?course=Open&layout={open_code}")
-  if phase != "demonstration" { tab.click("Release the birds") }
+  tab = open_game_on(open_course())
+  if phase != "demonstration" { release_birds(tab) }
   if phase is "pause" | "flight" { wait(2s) }
   if phase == "pause" { tab.press("p") }
   tab.press("w")
@@ -181,29 +177,28 @@ test "W shows no ring in the demonstration, a countdown or a pause" {
 
 test "a stranger perches after a loft's own birds, and keeps its own color" {
   set_time_limit(120s)
-  tab = start_race()
-  wait(2600ms)
-  aim_at(tab, 100.0, 990.0)
+  tab = start_race(flown: 2800ms)
+  aim_at(tab, careless_target)
   wait(8s)
 
-  // These are Poppy's first seat, and one that's further back than its own 34 birds sit.
-  expect color_on(tab, "#sky", 423.0, 885.0) == Loft.poppy.color
+  expect poppys_first_seat(tab) == Loft.poppy.color
+
+  // This seat is further back than Poppy's own 34 birds sit.
   stranger = color_on(tab, "#sky", 423.0, 924.0)
   expect Loft.all.any(loft => loft != :poppy and loft.color == stranger)
 }
 
 test "the perches don't run off the screen when most of the flock goes down at one loft" {
   set_time_limit(120s)
-  tab = start_race()
-  wait(2600ms)
+  tab = start_race(flown: 2800ms)
   tab.key_down("right")
   tab.key_down("down")
   wait(9s)
   expect totals(tab)[2] > 120
+  expect poppys_first_seat(tab) == Loft.poppy.color
 
   // This is the foot of the screen, below the middle of Poppy's perches. Further to either side,
   // the lure's ring crosses it.
-  expect color_on(tab, "#sky", 423.0, 885.0) == Loft.poppy.color
   for y in 1006..1020 by 2 {
     for x in 470..490 by 2 { expect color_on(tab, "#sky", F64(x), F64(y)) == "" }
   }
@@ -230,9 +225,7 @@ fn color_on_phone(tab: BrowserTab, canvas: Str, pixel: Point) -> Text {
 }
 
 test "on a phone, the lofts, the leader and the steering all turn with the map" {
-  tab = open_game()
-  tab.resize(520, 1200, pixel_ratio: 3.0)
-  tab.click("Release the birds")
+  tab = start_race(screen: Screen { width: 520, height: 1200, pixel_ratio: 3.0 })
   wait(400ms)
   for loft in Loft.all {
     // A loft stays upright, so its roof is up the screen.

@@ -1,29 +1,20 @@
 import test_tabs { BrowserTab, css, wait }
 
-import ./helpers { SilentSpeaker, name_of, open_game }
-import ./rules/fixtures { open_code, open_race_at }
+import ./helpers { Screen, SilentSpeaker, countdown, desk, name_of, phone, start_race }
+import ./rules/fixtures { open_course, open_race_at }
 import ./rules/plane { direction, point }
 import ./sound { Speaker }
 import ./viewport { Viewport }
 
 with test_tabs
 
-// A race that's 0.2 seconds past its countdown.
-fn flying(width: Int, height: Int) -> BrowserTab {
-  tab = open_game()
-  tab.resize(width, height)
-  tab.click("Release the birds")
-  wait(2s)
-  tab
-}
-
 // Puts a finger at a place in the window, without scrolling to it.
 fn touch_at(tab: BrowserTab, x: F64, y: F64) { tab.finger_down(css("html"), x, y) }
 
 test "a finger that lifts doesn't press a button that has come under it" {
   set_time_limit(180s)
-  (width, height) = each((1260, 520), (390, 800))
-  tab = flying(width, height)
+  screen = each(desk, phone)
+  tab = start_race(screen: screen, flown: 200ms)
   buttons = tab.bounding_boxes(css(".racing button"))
   for button in buttons {
     wait(1s)
@@ -42,9 +33,9 @@ test "a finger that lifts doesn't press a button that has come under it" {
 
 test "a finger that's down as the race ends doesn't throw the final map away" {
   set_time_limit(180s)
-  (width, height) = each((1260, 520), (390, 800))
+  screen = each(desk, phone)
   label = each("Fly it again", "Courses")
-  tab = flying(width, height)
+  tab = start_race(screen: screen, flown: 200ms)
   tab.click("End")
   button = tab.bounding_box(label)
   tab.press("r")
@@ -65,7 +56,7 @@ test "a finger that came down on Whistle in a countdown or a pause doesn't blow 
     with Speaker = SilentSpeaker {} {
   set_time_limit(120s)
   is_paused = each(false, true)
-  tab = flying(390, 800)
+  tab = start_race(screen: phone, flown: 200ms)
   tab.press(if is_paused { "p" } else { "r" })
   wait(1600ms)
   expect tab.texts(css(".banner")) == [if is_paused { "Paused" } else { "1" }]
@@ -124,7 +115,7 @@ test "a finger acts as it comes down and never as it lifts, whatever the race do
     ("Restart", true),
     ("End", true),
   )
-  tab = flying(390, 800)
+  tab = start_race(screen: phone, flown: 200ms)
   button = tab.bounding_box(label)
   if is_steering { tab.finger_down(css(".canvases"), 195.0, 100.0, finger: 2) }
   for touched in RacePhase.all {
@@ -143,7 +134,7 @@ test "a finger acts as it comes down and never as it lifts, whatever the race do
 
 test "a finger that came down on a spent whistle doesn't blow the next race's" {
   set_time_limit(120s)
-  tab = flying(390, 800)
+  tab = start_race(screen: phone, flown: 200ms)
   tab.press("w")
   button = tab.bounding_box("Whistle")
   touch_at(tab, button.x + 20.0, button.y + 20.0)
@@ -160,10 +151,7 @@ fn tap_with_second_finger(tab: BrowserTab, label: Str) {
 
 test "a second finger pauses and resumes, but can't restart or end, and the first still steers" {
   set_time_limit(120s)
-  tab = open_game(address: "/?course=Open&layout={open_code}")
-  tab.resize(390, 800, pixel_ratio: 2.0)
-  tab.click("Release the birds")
-  wait(1800ms + 2s)
+  tab = start_race(course: open_course(), screen: Screen { ..phone, pixel_ratio: 2.0 }, flown: 2s)
   stage = tab.bounding_box(css(".stage"))
   viewport = Viewport { width: stage.width, height: stage.height }
   target = point(600.0, 300.0)
@@ -181,7 +169,7 @@ test "a second finger pauses and resumes, but can't restart or end, and the firs
   expect look(tab) == Seen { phase: :pause } and tab.is_visible("88 s to dusk")
 
   tap_with_second_finger(tab, "Resume")
-  wait(1800ms + 2s)
+  wait(countdown + 2s)
   var leader = open_race_at(2).leader
   for _ in 0..60 { leader.step(:toward(target)) }
   pixel = viewport.to_screen(leader.position + direction(leader.heading).perpendicular() * 4.0)
@@ -200,7 +188,7 @@ fn press_by(tab: BrowserTab, means: Str, label: Str) {
 test "a lone finger, the mouse and Enter each press every button once, even just after a touch" {
   set_time_limit(180s)
   means = each("finger", "mouse", "enter")
-  tab = flying(390, 800)
+  tab = start_race(screen: phone, flown: 200ms)
   tab.tap(css(".totals"))
   press_by(tab, means, "Pause")
   expect look(tab) == Seen { phase: :pause }
@@ -218,7 +206,7 @@ test "a lone finger, the mouse and Enter each press every button once, even just
 
 test "a double tap that starts a race doesn't go on to pause it" {
   set_time_limit(120s)
-  tab = flying(1260, 520)
+  tab = start_race(flown: 200ms)
   pause = tab.bounding_box("Pause")
   tab.click("End")
   wait(1s)
