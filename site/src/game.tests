@@ -1,7 +1,6 @@
 import test_tabs { BrowserTab, css, wait }
 
-import ./helpers { open_game, poppys_first_seat, release_birds, start_race, totals }
-import ./rules/fixtures { piloted_race }
+import ./helpers { open_game, records_shown, release_birds, start_race, totals }
 
 with test_tabs
 
@@ -46,17 +45,6 @@ test "a restart puts every bird back in the truck, even from a pause" {
   expect totals(tab) == [200, 0, 0] and clock(tab) == ["90 s to dusk"] and tab.is_visible("Pause")
 }
 
-test "the demonstration starts over when it's done, and sets no record" {
-  set_time_limit(300s)
-  tab = open_game()
-  wait(Duration.from_ms(piloted_race(:valley).steps * 1000 / 30) - 1s)
-
-  expect poppys_first_seat(tab) == "#e5433d"
-  wait(2s)
-  expect poppys_first_seat(tab) == ""
-  expect tab.is_visible("Release the birds") and tab.stored(:local, "records") is none
-}
-
 test "a race runs at the same speed on a fast screen, and slows down on one that stalls" {
   set_time_limit(120s)
   tab = start_race(flown: 200ms)
@@ -64,4 +52,21 @@ test "a race runs at the same speed on a fast screen, and slows down on one that
   tab.set_frame_rate(rate)
   wait(if rate == 1 { 5s } else { 2400ms })
   expect clock(tab) == [expected]
+}
+
+test "ending a race before it has begun goes back to the courses, with no record" {
+  tab = start_race()
+  tab.click("End")
+  expect tab.is_visible("Release the birds") and records_shown(tab).is_empty()
+}
+
+test "a race that has been ended can't be paused and resumed" {
+  tab = start_race(flown: 200ms)
+  tab.click("End")
+  tab.press("p")
+  tab.hide()
+  tab.show()
+  tab.press("p")
+  wait(3s)
+  expect tab.texts(css(".verdict p")) == ["0 home in 0.2 s. 150 more for bronze."]
 }

@@ -162,6 +162,13 @@ pub fn copy_link(tab: BrowserTab) -> Text {
   "{link.path}?{link.query else ""}"
 }
 
+// Presses a button of the dialog that asks before a course is removed.
+pub fn answer_dialog(tab: BrowserTab, button: Str) {
+  wait(1s)
+  tab.click(css("dialog button", text: button))
+  wait(1s)
+}
+
 // The maker
 
 pub fn open_maker(course: Course = :valley) -> BrowserTab {
@@ -191,4 +198,9 @@ pub fn save_as(tab: BrowserTab, name: Str) {
   tab.type("Name", name)
   tab.click("Save")
   wait(1s)
+}
+
+pub fn open_editor(tab: BrowserTab) {
+  tab.click("Edit")
+  wait(400ms)
 }

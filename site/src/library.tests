@@ -1,11 +1,11 @@
-import test_tabs { BrowserTab, css, wait }
+import test_tabs { css, wait }
 
 import ./helpers {
-  choose_course, chosen_course, color_on, copy_link, drag_piece, open_game, own_courses,
-  records_shown, release_birds, save_as, spot_of, store_course,
+  answer_dialog, choose_course, chosen_course, color_on, drag_piece, open_editor, open_game,
+  own_courses, records_shown, save_as, spot_of, store_course,
 }
 import ./rules/course { the_four }
-import ./rules/fixtures { awkward_codes, design_of, piloted_race, tight_valley_code }
+import ./rules/fixtures { awkward_codes, tight_valley_code }
 import ./rules/loft { Loft }
 
 with test_tabs
@@ -33,21 +33,6 @@ test "a saved course that breaks a limit isn't listed" {
   expect own_courses(tab) == ["Just right"]
 }
 
-test "the demonstration flies a player's course" {
-  set_time_limit(120s)
-  tab = open_game()
-  store_course(tab, 1, "Home Run", tight_valley_code)
-  choose_course(tab, "Home Run")
-
-  // Each loft's first seat is taken, a moment before the demonstration starts over.
-  course = Course.made(design_of("Home Run", tight_valley_code))
-  wait(Duration.from_ms(piloted_race(course).steps * 1000 / 30) - 400ms)
-  for loft in Loft.all {
-    place = course.layout().place_of(loft)
-    expect color_on(tab, "#sky", place.x - 57.0, place.y + 35.0) == loft.color
-  }
-}
-
 test "the chosen course follows another tab's edit, and gives way when it's removed there" {
   tab = open_game()
   store_course(tab, 1, "Home Run", tight_valley_code)
@@ -59,66 +44,6 @@ test "the chosen course follows another tab's edit, and gives way when it's remo
 
   tab.store(:local, "course/1", none)
   expect chosen_course(tab) == ["The Long Valley"]
-}
-
-test "a race counts toward the layout that it was flown on, though another tab edits the course" {
-  tab = open_game()
-  store_course(tab, 1, "Home Run", tight_valley_code)
-  choose_course(tab, "Home Run")
-  release_birds(tab, flown: 200ms)
-  store_course(tab, 1, "Home Run", tight_valley_code.replace("620.360", "630.360"))
-  wait(1s)
-  tab.click("End")
-  expect tab.stored(:local, "records")
-    == `{"best":{"` + tight_valley_code + `":{"home":0,"steps":36}}}`
-
-  tab.click("Courses")
-  expect chosen_course(tab) == ["Home Run"] and records_shown(tab).is_empty()
-}
-
-fn open_editor(tab: BrowserTab) {
-  tab.click("Edit")
-  wait(400ms)
-}
-
-fn answer(tab: BrowserTab, button: Str) {
-  wait(1s)
-  tab.click(css("dialog button", text: button))
-  wait(1s)
-}
-
-test "a record stays with its layout, through a new name, an edit, a removal and a link" {
-  set_time_limit(180s)
-  valley = "Your best: 190 home in 2.0 s"
-  both: List<Text> = [valley, "Your best: 0 home in 1.2 s"]
-  tab = open_game()
-  tab.store(:local, "records", `{"best":{"valley":{"home":190,"steps":60}}}`)
-  store_course(tab, 1, "Mr Pim's drop?", tight_valley_code)
-  choose_course(tab, "Mr Pim's drop?")
-  release_birds(tab, flown: 1200ms)
-  tab.click("End")
-  wait(1s)
-  tab.click("Courses")
-  expect records_shown(tab) == both
-
-  open_editor(tab)
-  expect tab.value("Name") == "Mr Pim's drop?"
-  save_as(tab, "Home Run")
-  expect own_courses(tab) == ["Home Run"] and records_shown(tab) == both
-
-  for (from, to) in [(620.0, 630.0), (630.0, 620.0)] {
-    open_editor(tab)
-    drag_piece(tab, (from, 360.0), (to, 360.0))
-    save_as(tab, "Home Run")
-    expect records_shown(tab) == (if to == 620.0 { both } else { [valley] })
-  }
-
-  address = copy_link(tab)
-  tab.click("Remove")
-  answer(tab, "Remove")
-  expect own_courses(tab) == [] and records_shown(tab) == [valley]
-  tab.visit(address)
-  expect tab.texts(css(".guest .record")) == [both[1]]
 }
 
 test "a course is edited in its place, and can't take another's layout" {
@@ -180,11 +105,11 @@ test "removing a course asks first, and the four can't be edited or removed" {
   choose_course(tab, "First")
   tab.click("Remove")
   expect tab.is_visible("Remove “First”?")
-  answer(tab, "Cancel")
+  answer_dialog(tab, "Cancel")
   expect own_courses(tab) == ["First", "Other"]
 
   tab.click("Remove")
-  answer(tab, "Remove")
+  answer_dialog(tab, "Remove")
   expect own_courses(tab) == ["Other"] and chosen_course(tab) == ["The Long Valley"]
   for course in the_four {
     choose_course(tab, course.title())

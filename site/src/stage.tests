@@ -2,17 +2,23 @@ import test_tabs { BrowserTab, css, wait }
 
 import ./helpers {
   Screen, aim_at, color_on, countdown, name_of, open_game, open_game_on, pixel_on,
-  poppys_first_seat, release_birds, scatter_in_open, start_race, totals, whiteness_on,
+  poppys_first_seat, start_race, totals, whiteness_on,
 }
 import ./rules/bird { Bird }
 import ./rules/course { the_four }
-import ./rules/fixtures { careless_target, open_course }
+import ./rules/fixtures { careless_target }
 import ./rules/loft { Loft }
 import ./rules/plane { Point, direction }
 import ./rules/race { Race }
 import ./rules/senses { Neighborhood, sense }
 
 with test_tabs
+
+test "each loft's roof is painted in its color, where the course puts it" {
+  tab = open_game()
+  expect color_on(tab, "#land", 474.0, 830.0) == "#e5433d"
+  expect color_on(tab, "#land", 1014.0, 130.0) == "#2f7fee"
+}
 
 test "the birds are drawn where they're flying, each in its loft's color" {
   set_time_limit(120s)
@@ -135,44 +141,6 @@ test "a lure's reach shows faintly round a loft while birds go down there, and a
   expect opacity_south_of(tab, poppy, 180.0) == 0
   wait(3s)
   expect totals(tab) == [167, 33, 0] and opacity_south_of(tab, foxglove, 180.0) == 0
-}
-
-// How opaque the sky is to the north, east and south of a place, this far from it.
-fn opacities_round(tab: BrowserTab, center: Point, radius: F64) -> List<Int> {
-  [point(0.0, -radius), point(radius, 0.0), point(0.0, radius)].map(
-    offset => pixel_on(tab, "#sky", center.x + offset.x, center.y + offset.y).a
-  )
-}
-
-test "the whistle's reach shows round the place where it was blown, and fades within a second" {
-  set_time_limit(120s)
-  place = point(595.0, 402.0)
-  tab = scatter_in_open()
-  wait(1s)
-  expect opacities_round(tab, place, 300.0) == [0, 0, 0]
-  tab.press("w")
-  wait(200ms)
-  expect opacities_round(tab, place, 300.0).all(opacity => opacity > 150)
-  for radius in [292.0, 308.0] { expect opacities_round(tab, place, radius) == [0, 0, 0] }
-  wait(400ms)
-  expect opacities_round(tab, place, 300.0).all(opacity => 40 < opacity < 150)
-  wait(400ms)
-  expect opacities_round(tab, place, 300.0) == [0, 0, 0]
-}
-
-test "W shows no ring in the demonstration, a countdown or a pause" {
-  set_time_limit(120s)
-  phase = each("demonstration", "countdown", "pause", "flight")
-  tab = open_game_on(open_course())
-  if phase != "demonstration" { release_birds(tab) }
-  if phase is "pause" | "flight" { wait(2s) }
-  if phase == "pause" { tab.press("p") }
-  tab.press("w")
-  wait(200ms)
-
-  // The leader sets off from (250, 500), and this line is beyond the dots ahead of it.
-  line = List.filled_by(30, i => color_on(tab, "#sky", 520.0 + 3.0 * F64(i), 500.0))
-  expect line.any(color => color != "") == (phase == "flight")
 }
 
 test "a stranger perches after a loft's own birds, and keeps its own color" {

@@ -144,37 +144,71 @@ test "a finger that came down on a spent whistle doesn't blow the next race's" {
   expect look(tab) == Seen { phase: :flight }
 }
 
+const steering_target = point(600.0, 300.0)
+
+fn viewport_of(tab: BrowserTab) -> Viewport {
+  stage = tab.bounding_box(css(".stage"))
+  Viewport { width: stage.width, height: stage.height }
+}
+
+// A race that's 2 seconds old, on a phone, where the first finger has just begun to steer.
+fn steer_by_first_finger() -> BrowserTab {
+  tab = start_race(course: open_course(), screen: Screen { ..phone, pixel_ratio: 2.0 }, flown: 2s)
+  pixel = viewport_of(tab).to_screen(steering_target)
+  tab.finger_down(css(".canvases"), pixel.x, pixel.y)
+  tab
+}
+
+// Expects the leader to be where 2 seconds of that steering take it, well off its straight line.
+fn expect_first_finger_steered(tab: BrowserTab) {
+  var leader = open_race_at(2).leader
+  for _ in 0..60 { leader.step(:toward(steering_target)) }
+  wing = leader.position + direction(leader.heading).perpendicular() * 4.0
+  pixel = viewport_of(tab).to_screen(wing)
+  expect leader.position.y < 470.0
+  expect name_of(tab.color_at(css("#sky"), pixel.x, pixel.y)) == "#ffffff"
+}
+
+// A finger that slips mustn't set the browser scrolling or zooming, which would cancel the first.
+fn slip_second_finger_off(tab: BrowserTab, x: F64) {
+  tab.finger_move(css(".racing"), x, -30.0, finger: 2)
+  tab.finger_up(finger: 2)
+}
+
 fn tap_with_second_finger(tab: BrowserTab, label: Str) {
   tab.finger_down(label, 20.0, 20.0, finger: 2)
   tab.finger_up(finger: 2)
 }
 
+test "a second finger whistles, and the first still steers" {
+  set_time_limit(120s)
+  tab = steer_by_first_finger()
+  (stage, button) = (tab.bounding_box(css(".stage")), tab.bounding_box("Whistle"))
+  expect stage.y == 0.0 and stage.height <= button.y and button.y + button.height <= 800.0
+  expect button.y == tab.bounding_box("Pause").y
+
+  tab.finger_down("Whistle", 20.0, 20.0, finger: 2)
+  slip_second_finger_off(tab, 20.0)
+  expect tab.is_disabled("Whistle")
+  wait(2s)
+  expect_first_finger_steered(tab)
+}
+
 test "a second finger pauses and resumes, but can't restart or end, and the first still steers" {
   set_time_limit(120s)
-  tab = start_race(course: open_course(), screen: Screen { ..phone, pixel_ratio: 2.0 }, flown: 2s)
-  stage = tab.bounding_box(css(".stage"))
-  viewport = Viewport { width: stage.width, height: stage.height }
-  target = point(600.0, 300.0)
-  tab.finger_down(css(".canvases"), viewport.to_screen(target).x, viewport.to_screen(target).y)
+  tab = steer_by_first_finger()
   for label in ["Restart", "End"] { tap_with_second_finger(tab, label) }
   expect look(tab) == Seen { phase: :flight }
 
   tab.finger_down("Pause", 20.0, 20.0, finger: 2)
   expect look(tab) == Seen { phase: :pause }
-
-  // A finger that slips mustn't set the browser scrolling or zooming, which would cancel the first.
-  tab.finger_move(css(".racing"), 120.0, -30.0, finger: 2)
-  tab.finger_up(finger: 2)
+  slip_second_finger_off(tab, 120.0)
   wait(1s)
   expect look(tab) == Seen { phase: :pause } and tab.is_visible("88 s to dusk")
 
   tap_with_second_finger(tab, "Resume")
   wait(countdown + 2s)
-  var leader = open_race_at(2).leader
-  for _ in 0..60 { leader.step(:toward(target)) }
-  pixel = viewport.to_screen(leader.position + direction(leader.heading).perpendicular() * 4.0)
-  expect leader.position.y < 470.0
-  expect name_of(tab.color_at(css("#sky"), pixel.x, pixel.y)) == "#ffffff"
+  expect_first_finger_steered(tab)
 }
 
 fn press_by(tab: BrowserTab, means: Str, label: Str) {

@@ -95,7 +95,7 @@ test "a hard turn short of Poppy loses the strangers near it, and leaves the res
 }
 
 // Any change to a course, or to how birds fly, would make the records that players hold unfair.
-test "the four courses fly as they always have, with the pilot and with no steering" {
+test "each of the four has a fixed time for the pilot, and a fixed count with no steering" {
   set_time_limit(120s)
   (course, piloted_steps, home_untouched) = each(
     (Course.valley, 1260, 137),

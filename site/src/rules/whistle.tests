@@ -5,7 +5,7 @@ import ./race { Race }
 
 fn answering(race: Race) -> Int { race.flock.birds.count(bird => bird.is_answering()) }
 
-test "without a whistle, a hard turn leaves as many circling as it always has" {
+test "without a whistle, a hard turn leaves 127 circling, and 100 of them 6 seconds later" {
   var race = open_race_at(8)
   expect race.tally().stragglers == 127 and answering(race) == 0
   scatter_until(edit race, 14)
