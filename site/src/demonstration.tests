@@ -57,18 +57,6 @@ test "with reduced motion, nothing flies until the player starts" {
   expect poppys_first_seat(tab) == "#e5433d"
 }
 
-test "with reduced motion, giving up during the countdown sets nothing flying" {
-  set_time_limit(120s)
-  tab = open_game()
-  tab.set_reduced_motion(true)
-  tab.reload()
-  release_birds(tab)
-  wait(1s)
-  tab.click("End")
-  wait(10s)
-  expect poppys_first_seat(tab) == ""
-}
-
 test "with reduced motion, the first screen is still, whichever way the player comes to it" {
   set_time_limit(120s)
   route = each(
@@ -87,7 +75,8 @@ test "with reduced motion, the first screen is still, whichever way the player c
     wait(1s)
   }
 
-  wait(1s)
+  wait(10s)
   start = Race(:valley).leader.position
   expect tab.is_visible("Release the birds") and whiteness_on(tab, "#sky", start.x, start.y) >= 250
+  expect poppys_first_seat(tab) == ""
 }

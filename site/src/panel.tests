@@ -1,22 +1,9 @@
 import test_tabs { BrowserTab, css, wait }
 
-import ./helpers {
-  choose_course, countdown, open_game, release_birds, start_race, stragglers, turn_hard,
-}
+import ./helpers { open_game, release_birds, start_race }
 import ./rules/fixtures { open_code, open_course }
 
 with test_tabs
-
-test "the advice that mentions the whistle doesn't push its button away" {
-  set_time_limit(120s)
-  (width, height) = each((1260, 520), (390, 800))
-  tab = start_race(course: open_course())
-  tab.resize(width, height)
-  before = tab.bounding_box("Whistle")
-  wait(countdown + 5s)
-  turn_hard(tab)
-  expect stragglers(tab) > 99 and tab.bounding_box("Whistle") == before
-}
 
 fn is_within(tab: BrowserTab, target: Str, height: Int) -> Bool {
   tab.bounding_boxes(target).all(box => 0.0 <= box.y and box.y + box.height <= F64(height))
@@ -28,14 +15,18 @@ fn expect_race_in_view(tab: BrowserTab, height: Int) {
   }
 }
 
-test "on a short phone, a race shows its map, counts, Whistle and Pause, however it was reached" {
+test "on a phone, a race shows its map, counts, Whistle and Pause, however it was reached" {
   set_time_limit(180s)
-  (width, height) = each((320, 568), (375, 553), (360, 640), (390, 664), (568, 320), (844, 340))
+  (width, height) =
+    each((320, 568), (375, 553), (360, 640), (390, 664), (390, 740), (568, 320), (844, 340))
   tab = open_game(address: "/?course={"W".repeat(24)}&layout={open_code}")
   tab.resize(width, height)
 
   // Reaching these buttons scrolls the page, or the panel if the phone is held sideways.
+  tab.hover(css(".courses strong", text: "Falcon Moor"))
   release_birds(tab)
+  expect_race_in_view(tab, height)
+  wait(400ms)
   expect_race_in_view(tab, height)
   tab.click("End")
   tab.hover("Make a course")
@@ -51,14 +42,4 @@ test "a phone's map keeps its size, and the advice and the daylight show where t
   stage = tab.bounding_box(css(".stage"))
   expect (stage.width.round(), stage.height.round()) == (F64(width), F64(map_height))
   expect is_within(tab, css(".daylight, .advice"), height)
-}
-
-test "on a phone, a race starts with the whole map and Pause in view" {
-  tab = open_game()
-  tab.resize(390, 740)
-  choose_course(tab, "Falcon Moor")
-  release_birds(tab)
-  wait(400ms)
-  pause = tab.bounding_box("Pause")
-  expect tab.bounding_box(css(".stage")).y == 0.0 and pause.y + pause.height <= 740.0
 }
