@@ -36,6 +36,32 @@ test "a piece snaps to the grid, and goes back from too near another, with a war
   expect tab.stored(:local, tab.stored_keys(:local)[0])?.contains(tight_valley_code) == true
 }
 
+test "a loft goes back from too near the truck" {
+  tab = open_maker()
+  drag_piece(tab, (480.0, 850.0), (340.0, 800.0))
+  expect maker_says(tab) == "Poppy was too near the truck, so it went back."
+  expect spot_of(tab, "Poppy") == "480, 850"
+}
+
+// Whether the board is shaded 70, 130 and 150 units in from the map's top edge.
+fn shading_by_edge(tab: BrowserTab) -> List<Bool> {
+  [70.0, 130.0, 150.0].map(y => pixel_on(tab, "#board", 700.0, y).a > 0)
+}
+
+test "a band along the edges is shaded while a loft is held too near them" {
+  tab = open_maker()
+  aim_at(tab, point(1260.0, 590.0))
+  tab.pointer_down()
+  aim_at(tab, point(1270.0, 590.0))
+  wait(400ms)
+  expect maker_says(tab) == "Fern is too near the edge."
+  expect shading_by_edge(tab) == [true, true, false]
+
+  tab.pointer_up()
+  wait(400ms)
+  expect shading_by_edge(tab) == [false, false, false]
+}
+
 test "a piece that's taken by its ring doesn't jump, and one that's dropped off the map goes back" {
   tab = open_maker()
   drag_piece(tab, (620.0, 460.0), (630.0, 460.0))

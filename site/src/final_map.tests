@@ -1,10 +1,11 @@
 import test_tabs { BrowserTab, becomes_true, css, wait }
 
 import ./helpers {
-  Screen, aim_at, color_on, desk, fly_round_valley, start_race, totals, whiteness_on,
+  Screen, aim_at, color_on, desk, fly_round_valley, open_game_on, release_birds, start_race, totals,
+  whiteness_on,
 }
 import ./rules/course { Course }
-import ./rules/fixtures { careless_target, design_of, past_poppy, tight_valley_code }
+import ./rules/fixtures { careless_target, design_of, open_course, past_poppy, tight_valley_code }
 import ./rules/loft { Loft }
 import ./rules/race { Race }
 
@@ -58,6 +59,25 @@ test "the map can be saved as a picture, once it's finished" {
   tab.click("Save the map")
   expect becomes_true(10s, () => tab.downloads().size == 2)
   expect tab.downloads()[1].body != picture.body
+}
+
+// The colors along a column of the map near the end of a straight flight on the open course.
+fn across_far_end(tab: BrowserTab) -> List<Text> {
+  List.filled_by(40, i => color_on(tab, "#river", 1130.0, 460.0 + F64(i) * 2.0))
+}
+
+test "with reduced motion, the river is whole at once, and can be saved" {
+  set_time_limit(120s)
+  is_reduced = each(true, false)
+  tab = open_game_on(open_course())
+  tab.set_reduced_motion(is_reduced)
+  release_birds(tab, flown: 14s)
+  tab.click("End")
+  wait(1s)
+  expect tab.is_enabled("Save the map") == is_reduced
+  after_a_second = across_far_end(tab)
+  wait(3s)
+  expect (across_far_end(tab) == after_a_second) == is_reduced
 }
 
 // Which pixels are lit along a line through a caption. In any font, the same words light the same

@@ -45,12 +45,28 @@ test "Tab chooses a piece and the arrows move it, unless that would break a limi
   expect spot_of(tab, "Fern") == "1240, 580"
 }
 
+test "an arrow moves a piece with Shift held, but not with Ctrl" {
+  tab = open_maker()
+  tab.press("ctrl+up")
+  expect spot_of(tab, "Truck") == "110, 800"
+  tab.press("shift+up")
+  expect spot_of(tab, "Truck") == "110, 790"
+}
+
 test "the truck turns in steps of 15°, all the way round" {
   tab = open_maker()
   tab.click("Turn the truck right")
   expect tab.is_visible("The truck faces east.")
   for _ in 0..7 { tab.click("Turn the truck left") }
   expect tab.is_visible("The truck faces 75° north of west.")
+}
+
+test "the truck's direction is given by the compass" {
+  tab = open_maker()
+  for (presses, facing) in [(2, "15° south of east"), (5, "south"), (6, "west"), (6, "north")] {
+    for _ in 0..presses { tab.click("Turn the truck right") }
+    expect tab.is_visible("The truck faces {facing}.")
+  }
 }
 
 test "the falcon comes back where it was, and a surprise leaves it alone" {

@@ -1,9 +1,34 @@
-import test_tabs { css, wait }
+import test_tabs { BrowserTab, css, wait }
 
-import ./helpers { fly_round_valley, start_race, totals }
+import ./helpers { fly_round_valley, open_game, release_birds, start_race, totals }
 import ./rules/race { Race }
 
 with test_tabs
+
+// A flock that's left alone passes most of these lofts.
+const round_link =
+  "/?course=Round&layout=1300.100_195_1020.860_380.860_140.860_380.140_140.620_1260.620_1150.250"
+
+fn verdict_shown(tab: BrowserTab) -> List<Text> { tab.texts(css(".verdict :is(h2, p)")) }
+
+test "a race that's ended with 180 home wins bronze" {
+  set_time_limit(300s)
+  tab = open_game(address: round_link)
+  release_birds(tab, flown: 54s)
+  tab.click("End")
+  expect verdict_shown(tab)
+    == ["Most of them made it", "Bronze 180 home in 54.0 s. 5 more for silver."]
+  expect tab.texts(css(".rosette-bronze")) == ["Bronze"]
+}
+
+// This is the first race that README.md shows.
+test "a race that reaches dusk with 196 home wins silver" {
+  set_time_limit(300s)
+  tab = open_game(address: round_link)
+  release_birds(tab, flown: 91s)
+  expect verdict_shown(tab) == ["Very nearly all", "Silver 196 home in 90.0 s. 4 more for gold."]
+  expect tab.texts(css(".rosette-silver")) == ["Silver"]
+}
 
 test "a double click on End doesn't throw the map away" {
   tab = start_race(flown: 200ms)

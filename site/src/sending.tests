@@ -4,7 +4,7 @@ import ./helpers {
   choose_course, chosen_course, color_on, copy_link, open_game, own_courses, records_shown,
   release_birds, store_course,
 }
-import ./rules/fixtures { tight_valley_code }
+import ./rules/fixtures { open_code, tight_valley_code }
 import ./rules/loft { Loft }
 
 with test_tabs
@@ -83,4 +83,14 @@ test "a link that's open in two tabs is kept once" {
     expect own_courses(tab) == ["Home Run"] and chosen_course(tab) == ["Home Run"]
     expect not tab.is_visible("Keep this course")
   }
+}
+
+test "a course that was sent goes when another is chosen, and a reload doesn't bring it back" {
+  tab = open_game(address: "/?course=Open&layout={open_code}")
+  expect chosen_course(tab) == ["Open"] and tab.count(css(".guest")) == 1
+  choose_course(tab, "The Village")
+  expect chosen_course(tab) == ["The Village"] and own_courses(tab) == []
+  expect tab.count(css(".guest")) == 0 and tab.address() == "/"
+  tab.reload()
+  expect chosen_course(tab) == ["The Long Valley"] and tab.count(css(".guest")) == 0
 }

@@ -172,6 +172,21 @@ test "the perches don't run off the screen when most of the flock goes down at o
   }
 }
 
+test "the land has no tint for the first half of the day, and then turns gold and violet" {
+  set_time_limit(300s)
+
+  // No bird flies this far west of the map, so the sky here has only the light.
+  (x, y) = (-200.0, 500.0)
+  tab = start_race(flown: 44s)
+  expect pixel_on(tab, "#sky", x, y).a == 0
+  wait(16s)
+  gold = pixel_on(tab, "#sky", x, y)
+  expect gold.r > gold.g > gold.b
+  wait(29s)
+  violet = pixel_on(tab, "#sky", x, y)
+  expect violet.b > violet.r > violet.g
+}
+
 test "the canvases are painted afresh when the window moves to a finer or a coarser screen" {
   tab = open_game()
   for (pixel_ratio, width) in [(2.0, "1840"), (1.5, "1380"), (3.0, "1840"), (1.0, "920")] {

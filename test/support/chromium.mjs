@@ -92,6 +92,14 @@ class Tab {
 
   key(type, code) { return this.send("Input.dispatchKeyEvent", { type, code, key: code }) }
 
+  // Drags the mouse between two points of the window, with its "left" or its "right" button held.
+  async drag(from, to, button) {
+    const steps = [["mousePressed", from], ["mouseMoved", to], ["mouseReleased", to]]
+    for (const [type, place] of steps) {
+      await this.send("Input.dispatchMouseEvent", { type, ...place, button, clickCount: 1 })
+    }
+  }
+
   // Scrolls to the element if it has to, and taps it that share of the way down.
   async tap(selector, share = 0.5) {
     await this.run(
