@@ -1,5 +1,5 @@
 import ./choice { Status }
-import ./course { Course }
+import ./course { Course, sight_range }
 import ./falcon { Falcon }
 import ./leader { Leader, Steering, gentle_bank }
 import ./tally { Tally }

@@ -1,15 +1,15 @@
 // One race, from the truck until the last bird lands or the light goes.
 import ./bird { Bird }
-import ./course { Course, are_laid_out_alike, sight_range }
+import ./course { Course, are_laid_out_alike }
 import ./falcon { Falcon }
 import ./flock { Flock }
 import ./leader { Leader, Steering, step_seconds, steps_a_second }
 import ./logbook { Entry, steps_between_entries }
 import ./plane { direction, distance }
+import ./promises { counts_each_bird_once, keeps_promises }
 import ./river { Thread, river_of }
 import ./scene { Scene }
 import ./score { Records, Score }
-import ./senses { landing_range, look_around, sense }
 import ./tally { Tally }
 import ./whistle { Whistle }
 
@@ -58,13 +58,7 @@ pub fn Race.new(course: Course) -> Race {
 }
 
 pub fn Race.tally(self) -> Tally {
-  // Every bird is counted exactly once, and under the right heading.
-  claim result.flying + result.home + result.wrong_loft == 200
-  claim result.flying == @flock.birds.count(bird => bird.status is not :landed(_))
-  claim result.home == @flock.birds.count(bird => bird.status == :landed(bird.home))
-  claim result.wrong_loft
-    == @flock.birds.count(bird => bird.status is :landed(loft) and loft != bird.home)
-  claim result.stragglers == @flock.birds.count(bird => bird.status == :straggling)
+  claim counts_each_bird_once(result, @flock.birds) and @flock.birds.size == 200
 
   Tally.of(@flock.birds)
 }
@@ -131,90 +125,10 @@ pub fn Race.blow_whistle(edit self) -> Bool {
   true
 }
 
-// This is what the page calls, so the flock's rules are claimed again here, for any steering.
 pub fn Race.step(edit self, steering: Steering) {
-  // A bird leaves the flock exactly when home pulls harder than its neighbors do. The leader moves
-  // first, so the birds go by where it is now.
-  claim every i, bird in old @flock.birds {
-    senses = sense(bird, look_around(bird, old @flock.birds, @leader), @course.layout())
-    if bird.status == :following and not old @is_over() {
-      (@flock.birds[i].status != :following) == (senses.home_pull > senses.neighbor_pull)
-    }
-  }
-
-  // A bird peels away to its loft exactly when it's in the ring, unless its pull is NaN.
-  claim every i, bird in old @flock.birds {
-    senses = sense(bird, look_around(bird, old @flock.birds, @leader), @course.layout())
-    is_in_ring = distance(bird.position, @course.layout().place_of(bird.home)) <= sight_range
-    is_free = bird.status is :following | :straggling and not senses.neighbor_pull.is_nan()
-    if is_free and not old @is_over() {
-      (@flock.birds[i].status == :descending(bird.home)) == is_in_ring
-    }
-  }
-
-  // A bird that has landed stays just as it is, whether it's home or at the wrong loft.
-  claim every i, bird in old @flock.birds {
-    if bird.status is :landed(_) { identical(@flock.birds[i], bird) }
-  }
-
-  // A bird that has begun to go down to a loft keeps on, and lands once it's there.
-  claim every i, bird in old @flock.birds {
-    if bird.status is :descending(loft) and not old @is_over() {
-      is_there = distance(bird.position, @course.layout().place_of(loft)) <= landing_range
-      @flock.birds[i].status == (if is_there { :landed(loft) } else { bird.status })
-    }
-  }
-
-  // No bird lands at a loft that it hasn't flown to.
-  claim every i, bird in old @flock.birds {
-    if @flock.birds[i].status is :landed(loft) and bird.status is not :landed(_) {
-      distance(bird.position, @course.layout().place_of(loft)) <= landing_range
-    }
-  }
-
-  // A bird in the flock is safe: its next step can't take it down to a strange loft.
-  claim every i, bird in old @flock.birds {
-    after = @flock.birds[i].status
-    if bird.status == :following {
-      after is :following | :straggling or after == :descending(bird.home)
-    }
-  }
-
-  // A straggler leaves the air for a strange loft only by a lure that pulls harder than home.
-  claim every i, bird in old @flock.birds {
-    senses = sense(bird, look_around(bird, old @flock.birds, @leader), @course.layout())
-    if bird.status == :straggling {
-      match @flock.birds[i].status {
-        :descending(loft) if loft != bird.home =>
-          senses.lure is some(lure) and lure.loft == loft and lure.pull > senses.home_pull
-        :landed(_) => false
-        else => true
-      }
-    }
-  }
-
-  // No bird goes down to a strange loft unless one was already on its way down there.
-  claim every i, bird in old @flock.birds {
-    if @flock.birds[i].status is :descending(loft) and loft != bird.home {
-      any other in old @flock.birds { other.status == :descending(loft) }
-    }
-  }
-
-  // No bird starts down to a strange loft from more than 180 units away from it.
-  claim every i, bird in old @flock.birds {
-    after = @flock.birds[i].status
-    if after is :descending(loft) and loft != bird.home and after != bird.status {
-      distance(bird.position, @course.layout().place_of(loft)) <= 180.0
-    }
-  }
-
-  // Outside its ring, a straggler is gathered exactly when the flock pulls clearly harder than
-  // home.
-  claim every i, bird in old @flock.birds {
-    senses = sense(bird, look_around(bird, old @flock.birds, @leader), @course.layout())
-    if bird.status == :straggling and not senses.sees_home and not old @is_over() {
-      (@flock.birds[i].status == :following) == (senses.neighbor_pull > senses.home_pull + 0.2)
-    }
+  // The leader moves first, so the birds go by where it is now.
+  claim if not old @is_over() {
+    keeps_promises(old @flock.birds, @flock.birds, @leader, @course.layout())
   }
 
   // No bird begins to answer after the whistle, and one that's answering goes on until it stops
@@ -226,12 +140,8 @@ pub fn Race.step(edit self, steering: Steering) {
     }
   }
 
-  // A step neither blows the whistle nor gives it back.
-  claim identical(@whistle, old @whistle)
-
-  // No bird changes its home, and no race its course.
-  claim every i, bird in old @flock.birds { @flock.birds[i].home == bird.home }
-  claim @course == old @course
+  // A step neither blows the whistle nor gives it back, and the course stays as it is.
+  claim identical(@whistle, old @whistle) and @course == old @course
 
   // A result can't change, and until there is one, every step brings dusk nearer.
   claim if old @is_over() { identical(self, old self) } else { @steps == old @steps + 1 }

@@ -3,6 +3,7 @@ import random
 import ./course { nearest_on_map, the_four, scenery_of }
 import ./fixtures { awkward_courses, piloted_race }
 import ./plane { distance, point }
+import ./senses { look_around, sense }
 
 test "every bird can be brought home before dusk" {
   set_time_limit(120s)

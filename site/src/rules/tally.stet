@@ -1,17 +1,13 @@
 // Counting the birds. Every count that the page shows comes from here.
 import ./bird { Bird }
 import ./loft { Loft }
+import ./promises { counts_each_bird_once }
 
 // The stragglers are some of those that are flying.
 pub data Tally { flying: Int = 0, home: Int = 0, wrong_loft: Int = 0, stragglers: Int = 0 }
 
 pub fn Tally.of(birds: [Bird]) -> Tally {
-  // Every bird is counted exactly once, and under the right heading.
-  claim result.flying + result.home + result.wrong_loft == birds.size
-  claim result.flying == birds.count(bird => bird.status is not :landed(_))
-  claim result.home == birds.count(bird => bird.status == :landed(bird.home))
-  claim result.wrong_loft == birds.count(bird => bird.status is :landed(loft) and loft != bird.home)
-  claim result.stragglers == birds.count(bird => bird.status == :straggling)
+  claim counts_each_bird_once(result, birds)
 
   var tally = Tally {}
   for bird in birds {
