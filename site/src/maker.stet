@@ -3,10 +3,11 @@ import random
 
 import ./game
 import ./library
-import ./rules/course { map_center }
+import ./rules/course { copy_of }
 import ./rules/design { Design, Name, longest_name }
 import ./rules/grip { piece_at }
-import ./rules/plan { Piece, Plan, Spot, copy_of, grid_step }
+import ./rules/map { map_center }
+import ./rules/plan { Piece, Plan, Spot, grid_step }
 import ./rules/plane { Point, point }
 import ./rules/shelf { Entry }
 import ./rules/surprise { surprise }

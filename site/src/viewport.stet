@@ -1,5 +1,5 @@
 // How the map is fitted to the screen. On a tall screen it's turned, so that east is up.
-import ./rules/course { map_center, map_height, map_width }
+import ./rules/map { map_center, map_height, map_width }
 import ./rules/plane { Point, point }
 
 // A little country shows beyond the map's edge, since birds swing out past it in a turn.

@@ -2,11 +2,12 @@
 import browser
 
 import ../rules/bird { Bird }
-import ../rules/course { Layout, sight_range }
 import ../rules/falcon { Falcon, beat_radius, fear_range }
+import ../rules/layout { Layout }
 import ../rules/leader { Leader }
 import ../rules/loft { Loft }
 import ../rules/plane { Point, distance, point }
+import ../rules/senses { sight_range }
 import ../viewport { Viewport }
 import ./pen { Pen, fill_disc, ink, paper, set_frame, shadow, stand_at, stroke_ring, use_map }
 import ./perch { seats_for }

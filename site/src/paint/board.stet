@@ -1,8 +1,8 @@
 // The pieces of a course that's being made.
 import browser
 
-import ../rules/course { map_height, map_width }
 import ../rules/falcon { Falcon, beat_radius }
+import ../rules/map { map_height, map_width }
 import ../rules/plan { Obstacle, Piece, Sketch, edge_gap, least_gap }
 import ../rules/plane { Point, direction, point }
 import ../viewport { Viewport }

@@ -2,8 +2,10 @@
 import browser
 import random { Rng }
 
-import ../rules/course { Course, map_height, map_width, players_scenery, scenery_of, sight_range }
+import ../rules/course { Course, players_scenery, scenery_of }
+import ../rules/map { map_height, map_width }
 import ../rules/plane { Point, distance, point }
+import ../rules/senses { sight_range }
 import ../viewport { Viewport }
 import ./pen { Pen, fill_disc, fill_shape, shadow, stroke_line, use_map }
 

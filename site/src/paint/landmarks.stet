@@ -1,9 +1,10 @@
 // The truck and the lofts.
 import browser
 
-import ../rules/course { Layout, sight_range }
+import ../rules/layout { Layout }
 import ../rules/loft { Loft }
 import ../rules/plane { direction, point }
+import ../rules/senses { sight_range }
 import ../viewport { Viewport }
 import ./pen {
   Pen, caption, fill_box, fill_disc, fill_shape, ink, paper, set_frame, shadow, stand_at,

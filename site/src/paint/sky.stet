@@ -2,7 +2,7 @@
 import browser
 
 import ../rules/bird { Bird }
-import ../rules/course { Layout }
+import ../rules/layout { Layout }
 import ../rules/leader { Leader, Steering, gentle_bank, step_seconds }
 import ../rules/loft { Loft }
 import ../rules/race { Race, daylight_seconds }

@@ -1,15 +1,9 @@
 // The country that a race is flown over.
 import ./design { Design }
-import ./loft { Loft }
+import ./layout { Layout }
+import ./plan { Plan, Sketch }
 import ./plan_code { code_of, codes_differ }
 import ./plane { Point, point }
-
-pub const map_width = 1400.0
-pub const map_height = 1000.0
-pub const map_center = point(map_width / 2.0, map_height / 2.0)
-
-// A bird sees its loft from this far away. The page draws it as a ring.
-pub const sight_range = 120.0
 
 pub type Course = valley | village | corners | moor | made(Design)
 
@@ -68,12 +62,6 @@ pub table scenery_of(course: Course) -> Int {
 
 pub const players_scenery = 4
 
-// `heading` is the way that the birds leave the truck, and `lofts` is in the order of `Loft.all`.
-// `falcon` is the center of the falcon's circle, on a course that has one.
-pub data Layout { truck: Point, heading: F64, lofts: [Point; 6], falcon: Point? = none }
-
-pub fn Layout.place_of(self, loft: Loft) -> Point { @lofts[Int(loft)] }
-
 pub fn Course.layout(self) -> Layout {
   match self {
     :valley => valley
@@ -105,14 +93,6 @@ pub fn Course.marks(self) -> List<Point> {
     ]
     :made(_) => []
   }
-}
-
-pub fn is_on_map(place: Point) -> Bool {
-  0.0 <= place.x <= map_width and 0.0 <= place.y <= map_height
-}
-
-pub fn nearest_on_map(place: Point) -> Point {
-  point(place.x.clamp(0.0, map_width), place.y.clamp(0.0, map_height))
 }
 
 const valley = Layout {
@@ -152,4 +132,10 @@ const moor = Layout {
     point(340.0, 190.0), point(1230.0, 490.0),
   ],
   falcon: point(720.0, 500.0),
+}
+
+// The plan that the maker starts from.
+pub fn copy_of(course: Course) -> Plan {
+  if course is :made(design) { return design.plan }
+  Plan.of(Sketch.of_layout(course.layout())) else panic("one of the four breaks the limits")
 }

@@ -1,6 +1,7 @@
 // The courses and the flights that several files' tests share. None of them needs the page.
-import ./course { Course, Layout }
+import ./course { Course }
 import ./design { Design, Name }
+import ./layout { Layout }
 import ./pilot { Pilot }
 import ./plan_code { read_code }
 import ./plane { Point, distance, point }

@@ -1,8 +1,8 @@
 // Where a bird wants to fly, given what it's doing and what it has noticed.
 import ./bird { Bird }
 import ./choice { Senses }
-import ./course { nearest_on_map }
 import ./leader { Leader, cruising_speed }
+import ./map { nearest_on_map }
 import ./plane { Point, distance, point, toward }
 import ./scene { Scene }
 import ./senses { Neighborhood }

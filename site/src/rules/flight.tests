@@ -1,7 +1,8 @@
 import math { tau }
 
 import ../viewport { Viewport }
-import ./course { Course, map_center, nearest_on_map, the_four }
+import ./course { Course, the_four }
+import ./map { map_center }
 import ./plane { direction }
 import ./race { Race }
 

@@ -3,8 +3,8 @@ import random
 
 import ./bird { Bird }
 import ./choice { Senses, choose }
-import ./course { Layout }
 import ./flight { wanted_velocity }
+import ./layout { Layout }
 import ./leader { cruising_speed }
 import ./loft { Loft, flock_size }
 import ./plane { Point, direction, distance, point }

@@ -1,7 +1,8 @@
 import ./choice { Status }
-import ./course { Course, sight_range }
+import ./course { Course }
 import ./falcon { Falcon }
 import ./leader { Leader, Steering, gentle_bank }
+import ./senses { sight_range }
 import ./tally { Tally }
 
 // The lofts are out of the way, so only the steering can break up the flock.

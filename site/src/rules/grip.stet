@@ -1,8 +1,8 @@
 // Which piece a pointer takes hold of.
-import ./course { sight_range }
 import ./falcon { beat_radius }
 import ./plan { Piece, Sketch, ground_pieces }
 import ./plane { Point, distance }
+import ./senses { sight_range }
 
 // A loft or the truck can be taken anywhere in a ring's width of it, and the falcon by its circle
 // or its center. `reach` is how far a pointer may miss by. A loft that stands on the center keeps

@@ -1,4 +1,5 @@
-import ./plan { Spot, copy_of }
+import ./course { copy_of }
+import ./plan { Spot }
 import ./plane { point }
 
 test "a loft comes before the falcon, and the falcon before a loft's ring" {

@@ -1,5 +1,5 @@
 // The bird that the player steers. It flies at one speed, and can only bank left or right.
-import ./course { is_on_map, map_center, nearest_on_map }
+import ./map { is_on_map, map_center, nearest_on_map }
 import ./plane { Point, angle_of, direction, distance, turn_between }
 
 // The world moves in equal steps, so that a race is the same on every screen.

@@ -1,6 +1,6 @@
 import math { tau }
 
-import ./course { map_height, map_width }
+import ./map { map_height, map_width }
 import ./plane { point }
 
 const eastbound = Leader { position: point(700.0, 500.0), heading: 0.0 }

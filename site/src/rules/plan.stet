@@ -1,20 +1,16 @@
 // A layout that a player has made, and the limits that it keeps to.
 import math { pi }
 
-import ./course { Course, Layout, map_height, map_width }
+import ./layout { Layout }
 import ./loft { Loft, by_loft }
+import ./map { units_across, units_down }
 import ./plane { Point, point }
-
-const width = 1400
-const height = 1000
-
-expect F64(width) == map_width and F64(height) == map_height
 
 pub const grid_step = 10
 pub const turning_step = 15
 pub const least_gap = 240
 
-pub type Coordinate = Int where 0 <= it <= width and it % grid_step == 0
+pub type Coordinate = Int where 0 <= it <= units_across and it % grid_step == 0
 
 // Degrees clockwise from east.
 pub type Bearing = Int where 0 <= it < 360 and it % turning_step == 0
@@ -25,8 +21,8 @@ pub data Spot { x: Coordinate, y: Coordinate }
 // A pointer can be dragged off the map, and the nearest spot is then on its edge.
 pub fn Spot.nearest(place: Point) -> Spot {
   Spot {
-    x: (place.x / F64(grid_step)).round().to_int_clamped(0, width / grid_step) * grid_step,
-    y: (place.y / F64(grid_step)).round().to_int_clamped(0, height / grid_step) * grid_step,
+    x: (place.x / F64(grid_step)).round().to_int_clamped(0, units_across / grid_step) * grid_step,
+    y: (place.y / F64(grid_step)).round().to_int_clamped(0, units_down / grid_step) * grid_step,
   }
 }
 
@@ -62,7 +58,7 @@ pub data Sketch { truck: Spot, bearing: Bearing, lofts: [Spot; 6], falcon: Spot?
 pub type Plan { pub readonly sketch: Sketch }
   claim keeps_limits(@sketch)
 
-// The ticket's limits, written out apart from the code that tests them.
+// The limits of a layout. Their numbers are written out again here, since this checks the code.
 pub spec fn keeps_limits(sketch: Sketch) -> Bool {
   is_inside(sketch.truck, 100)
     and (every loft in sketch.lofts { is_inside(loft, 140) and is_clear(loft, sketch.truck) })
@@ -129,7 +125,10 @@ pub fn Sketch.obstacle_to(self, piece: Piece) -> Obstacle? {
   }
 
   (spot, gap) = (try @spot_of(piece), edge_gap(piece))
-  if not (gap <= spot.x <= width - gap and gap <= spot.y <= height - gap) { return :edge }
+  if not (gap <= spot.x <= units_across - gap and gap <= spot.y <= units_down - gap) {
+    return :edge
+  }
+
   if piece == :falcon { return none }
 
   var nearest: Obstacle? = none, least = least_gap * least_gap
@@ -161,11 +160,6 @@ pub fn Plan.turn_truck(edit self, steps: i8) {
 
 pub fn Plan.switch_falcon_off(edit self) { @sketch.falcon = none }
 
-pub fn copy_of(course: Course) -> Plan {
-  if course is :made(design) { return design.plan }
-  Plan.of(Sketch.of_layout(course.layout())) else panic("one of the four breaks the limits")
-}
-
 pub fn Sketch.layout(self) -> Layout {
   Layout {
     truck: @truck.place(),
@@ -176,7 +170,7 @@ pub fn Sketch.layout(self) -> Layout {
 }
 
 // The nearest sketch to a layout, whose truck may face any way.
-fn Sketch.of_layout(layout: Layout) -> Sketch {
+pub fn Sketch.of_layout(layout: Layout) -> Sketch {
   Sketch {
     truck: Spot.nearest(layout.truck),
     bearing: nearest_bearing(layout.heading),

@@ -1,3 +1,4 @@
+import ./course { Course, copy_of }
 import ./fixtures { is_fit_to_fly }
 
 test "a copy of one of the four keeps every place, and its truck takes the nearest direction" {

@@ -1,4 +1,4 @@
-import ./plan { copy_of }
+import ./course { copy_of }
 
 const moor = "110.520_15_720.500_1060.170_1090.820_370.810_340.190_1230.490_720.500"
 

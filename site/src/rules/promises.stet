@@ -3,11 +3,11 @@
 // The whistle's rules are claimed in race.stet, since they need the race's clock.
 import ./bird { Bird }
 import ./choice { Senses }
-import ./course { Layout, sight_range }
+import ./layout { Layout }
 import ./leader { Leader }
 import ./loft { Loft }
 import ./plane { distance }
-import ./senses { landing_range, look_around, sense }
+import ./senses { landing_range, look_around, sense, sight_range }
 import ./tally { Tally }
 
 // One step of one bird, with what it sensed and the flock that it saw beforehand.

@@ -1,7 +1,8 @@
 import random
 
-import ./course { nearest_on_map, the_four, scenery_of }
+import ./course { the_four, scenery_of }
 import ./fixtures { awkward_courses, piloted_race }
+import ./map { nearest_on_map }
 import ./plane { distance, point }
 import ./senses { look_around, sense }
 

@@ -1,7 +1,7 @@
 // Turns a race into a river, with a thread for each bird. While a bird is in the flock, its thread
 // runs in a lane along the leader's path, beside those of its own loft. So the river's width is the
 // number of birds that were following. Once a bird has left, its thread goes where it really flew.
-import ./course { Layout }
+import ./layout { Layout }
 import ./loft { Loft }
 import ./logbook { Entry }
 import ./plane { Point, direction, distance }

@@ -11,7 +11,7 @@ import ./race { Race }
 // The leader flies east along y = 500. Poppy is to the south, and the other lofts are to the north.
 const north = point(900.0, 300.0)
 
-const layout = Layout {
+const north_and_south = Layout {
   truck: point(0.0, 500.0),
   heading: 0.0,
   lofts: [point(900.0, 700.0), north, north, north, north, north],
@@ -34,7 +34,7 @@ fn offsets(threads: [Thread], entry: Int) -> List<F64> {
 }
 
 test "followers run side by side, by color, on the side that their loft is on" {
-  threads = river_of([:poppy, :fern, :poppy], eastward(3, (_, _) => :following), layout)
+  threads = river_of([:poppy, :fern, :poppy], eastward(3, (_, _) => :following), north_and_south)
   expect threads.map(thread => thread.home) == [:fern, :poppy, :poppy]
   expect offsets(threads, 60) == [-0.44, 0.0, 0.44]
 }
@@ -46,7 +46,7 @@ test "a straggler leaves the river, which narrows, and comes back to it when it'
     :following
   })
 
-  threads = river_of([:poppy, :fern], logbook, layout)
+  threads = river_of([:poppy, :fern], logbook, north_and_south)
   expect offsets(threads, 55) == [0.0, 30.0]
   expect offsets(threads, 105) == [-0.22, 0.22]
 }

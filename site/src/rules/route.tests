@@ -1,8 +1,8 @@
 import random
 
+import ./course { copy_of }
 import ./design { Design, Name }
 import ./fixtures { awkward_courses, piloted_race }
-import ./plan { copy_of }
 import ./surprise { surprise }
 
 test "the demonstration brings 185 or more home on average, over 20 surprises" {

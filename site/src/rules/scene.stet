@@ -1,5 +1,5 @@
-import ./course { Layout }
 import ./falcon { Falcon }
+import ./layout { Layout }
 import ./leader { Leader }
 
 // Everything outside the flock that its birds respond to, at one moment.

@@ -1,10 +1,13 @@
 // What a bird notices: who is around it, and how hard they and its home each pull.
 import ./bird { Bird }
 import ./choice { Lure, Senses }
-import ./course { Layout, sight_range }
+import ./layout { Layout }
 import ./leader { Leader, cruising_speed }
 import ./loft { Loft }
 import ./plane { Point, direction, distance, nearness, point }
+
+// A bird sees its loft from this far away. The page draws it as a ring.
+pub const sight_range = 120.0
 
 const neighbor_range = 70.0
 const crowding_range = 23.0

@@ -3,7 +3,7 @@ import math { pi }
 import ./choice { Status }
 import ./course { Course }
 
-const layout = Course.valley.layout()
+const valley = Course.valley.layout()
 const far_leader = Leader { position: point(500.0, 500.0), heading: 0.0 }
 
 fn eastbound(x: F64, y: F64, status: Status = :following) -> Bird {
@@ -15,8 +15,8 @@ fn eastbound(x: F64, y: F64, status: Status = :following) -> Bird {
 fn among(others: [Bird], leader: Leader = far_leader) -> Senses {
   bird = eastbound(100.0, 500.0)
   var lofts = [point(100.0, 650.0); 6]
-  lofts[Int(bird.home)] = layout.place_of(bird.home)
-  sense(bird, look_around(bird, others, leader), Layout { ..layout, lofts })
+  lofts[Int(bird.home)] = valley.place_of(bird.home)
+  sense(bird, look_around(bird, others, leader), Layout { ..valley, lofts })
 }
 
 test "a bird alone feels only its home" {
@@ -45,11 +45,11 @@ test "a bird that's going down loosens the flock, and lures toward its loft" {
 }
 
 test "inside its ring, home outpulls the tightest flock" {
-  home = layout.place_of(:fern)
+  home = valley.place_of(:fern)
   crowd = List.filled(199, eastbound(home.x - 120.0, home.y))
   gap = each(119.0, 121.0)
   bird = eastbound(home.x - gap, home.y)
-  senses = sense(bird, look_around(bird, crowd, far_leader), layout)
+  senses = sense(bird, look_around(bird, crowd, far_leader), valley)
   expect (senses.home_pull > senses.neighbor_pull) == (gap == 119.0)
 }
 
@@ -57,13 +57,13 @@ test "a bird has reached the loft that it's going down to when it's within 14 un
   (loft, gap) = (each(Loft.fern, Loft.poppy), each(13.9, 14.1))
   poppy = point(480.0, 850.0)
   bird = eastbound(poppy.x, poppy.y - gap, status: :descending(loft))
-  expect sense(bird, Neighborhood {}, layout).is_at_landing == (loft == :poppy and gap == 13.9)
+  expect sense(bird, Neighborhood {}, valley).is_at_landing == (loft == :poppy and gap == 13.9)
 }
 
 test "home pulls harder over the last 150 units before its ring" {
-  home = layout.place_of(:fern)
+  home = valley.place_of(:fern)
   pulls = [400.0, 270.0, 195.0, 120.0].map(
-    gap => sense(eastbound(home.x - gap, home.y), Neighborhood {}, layout).home_pull.round_to(3)
+    gap => sense(eastbound(home.x - gap, home.y), Neighborhood {}, valley).home_pull.round_to(3)
   )
   expect pulls == [0.3, 0.3, 0.4, 1.0]
 }

@@ -1,7 +1,7 @@
 import random
 
+import ./course { copy_of }
 import ./fixtures { is_fit_to_fly }
-import ./plan { copy_of }
 
 test "surprises are all allowed and all different, and leave the falcon alone" {
   before = copy_of(each(:valley, :moor))

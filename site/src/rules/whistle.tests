@@ -1,5 +1,6 @@
-import ./course { nearest_on_map, the_four }
+import ./course { the_four }
 import ./fixtures { awkward_courses, open_race_at, scatter_until }
+import ./map { nearest_on_map }
 import ./plane { distance, point }
 import ./race { Race }
 
