@@ -6,11 +6,12 @@ import ./library
 import ./maker
 import ./results { RosetteBadge }
 import ./rules/course { Course, the_four }
+import ./rules/record_key { key_of }
 import ./sending { CopyLink }
 
 pub view Courses() {
   <div class="courses" role="group" aria-label="Courses">
-    for course in the_four key course.key() { <Choice course={course}/> }
+    for course in the_four key key_of(course) { <Choice course={course}/> }
     for entry in library.shelf.entries key entry.key {
       <Choice course={:made(entry.design)}/>
       if entry == library.chosen {

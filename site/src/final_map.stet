@@ -6,6 +6,7 @@ import ./game
 import ./paint/pen { Pen, fit }
 import ./paint/river_map { paint_legend, paint_night, paint_stretch }
 import ./rules/course { Course }
+import ./rules/record_key { key_of }
 import ./viewport { Viewport }
 
 // How long the river takes to flow from the truck to its end.
@@ -15,7 +16,7 @@ const flowing_milliseconds = 2400.0
 pub var is_painted = false
 
 fn picture_name(course: Course) -> Text {
-  :made(design) = course else return "pigeons-{course.key()}.png"
+  :made(design) = course else return "pigeons-{key_of(course)}.png"
   name = unicode.lower(design.name.text)
   words = unicode.split_where(name, c => not unicode.is_word_char(c))
   "pigeons-{words.filter(word => not word.is_empty()).join("-")}.png"

@@ -8,6 +8,7 @@ import ./helpers {
 }
 import ./rules/course { Course, the_four }
 import ./rules/fixtures { past_poppy, tight_valley_code }
+import ./rules/record_key { key_of }
 
 with test_tabs
 
@@ -62,7 +63,8 @@ test "a race is saved under the course that it was flown on, and no other" {
   course = each(the_four)
   tab = start_race(course: course, flown: 1200ms)
   tab.click("End")
-  expect tab.stored(:local, "records") == `{"best":{"` + course.key() + `":{"home":0,"steps":36}}}`
+  expect tab.stored(:local, "records")
+    == `{"best":{"` + key_of(course) + `":{"home":0,"steps":36}}}`
 
   tab.reload()
   expect tab.texts(css(".courses button:has(.record) strong")) == [course.title()]
@@ -174,7 +176,7 @@ test "every sound record outlasts a race, whichever other one is damaged, and ho
     (Course.moor, "null"),
   )
   saved = the_four.map(
-    course => "\"{course.key()}\":"
+    course => "\"{key_of(course)}\":"
       + (if course == damaged { damage } else { `{"home":190,"steps":60}` })
   )
 

@@ -2,7 +2,7 @@
 import browser
 import random { Rng }
 
-import ../rules/course { Course, players_scenery, scenery_of }
+import ../rules/course { Course, players_scenery }
 import ../rules/map { map_height, map_width }
 import ../rules/plane { Point, distance, point }
 import ../rules/senses { sight_range }
@@ -27,8 +27,8 @@ fn Field.at(self, across: F64, down: F64) -> Point {
 
 pub fn paint_land(pen: Pen, viewport: Viewport, course: Course) {
   use_map(pen, viewport)
-  var rng = random.new(scenery_of(course))
-  fields = lay_out_fields(scenery_of(course))
+  var rng = random.new(course.scenery())
+  fields = lay_out_fields(course.scenery())
   for field in fields { paint_field(pen, field, edit rng) }
 
   layout = course.layout()

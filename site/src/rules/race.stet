@@ -1,12 +1,13 @@
 // One race, from the truck until the last bird lands or the light goes.
 import ./bird { Bird }
-import ./course { Course, are_laid_out_alike }
+import ./course { Course }
 import ./falcon { Falcon }
 import ./flock { Flock }
 import ./leader { Leader, Steering, step_seconds, steps_a_second }
 import ./logbook { Entry, steps_between_entries }
 import ./plane { direction, distance }
 import ./promises { counts_each_bird_once, keeps_promises }
+import ./record_key { are_laid_out_alike }
 import ./river { Thread, river_of }
 import ./scene { Scene }
 import ./score { Records, Score }

@@ -1,6 +1,6 @@
 import random
 
-import ./course { the_four, scenery_of }
+import ./course { the_four }
 import ./fixtures { awkward_courses, piloted_race }
 import ./map { nearest_on_map }
 import ./plane { distance, point }
@@ -47,7 +47,7 @@ test "under wild steering, no bird jumps, hangs in the air or has a pull that's 
   set_time_limit(120s)
   course = each(the_four + awkward_courses())
   layout = course.layout()
-  var race = Race(course), rng = random.new(scenery_of(course)), steering = Steering.straight
+  var race = Race(course), rng = random.new(course.scenery()), steering = Steering.straight
   var steps_descending = List.filled(200, 0)
   while not race.is_over() {
     if rng.chance(0.02) {

@@ -1,8 +1,9 @@
 // How races are ranked.
 import json { Json }
 
-import ./course { Course, are_laid_out_alike, keys_go_by_layout }
+import ./course { Course }
 import ./leader { steps_a_second }
+import ./record_key { are_laid_out_alike, key_of, keys_go_by_layout }
 
 pub table Rosette | label: Str | birds_home: Int {
   gold            | "Gold"     | 200
@@ -51,7 +52,7 @@ fn salvage(text: Str) -> Records? {
   records
 }
 
-pub fn Records.best_on(self, course: Course) -> Score? { @best.get(course.key()) }
+pub fn Records.best_on(self, course: Course) -> Score? { @best.get(key_of(course)) }
 
 // Returns true if the score is better than one that was there before.
 pub fn Records.enter(edit self, course: Course, score: Score) -> Bool {
@@ -80,13 +81,13 @@ pub fn Records.enter(edit self, course: Course, score: Score) -> Bool {
   }
 
   prove every other: Course {
-    (other.key() == course.key()) == are_laid_out_alike(other, course)
+    (key_of(other) == key_of(course)) == are_laid_out_alike(other, course)
   } by {
     keys_go_by_layout(other, course)
   }
 
-  had_record = @best.has(course.key())
+  had_record = @best.has(key_of(course))
   if @best_on(course) is some(record) and not score.beats(record) { return false }
-  @best[course.key()] = score
+  @best[key_of(course)] = score
   had_record
 }

@@ -32,7 +32,7 @@ test "just the sound scores are read back, in any mix" (scores: Map<Text, (u8, i
 expect read_records(each("", "[]", `{"best":7}`, `{"best":{"valley"`)) is none
 
 // A course that was renamed would lose the records that players have already saved.
-expect the_four.map(course => course.key()) == ["valley", "village", "corners", "moor"]
+expect the_four.map(course => key_of(course)) == ["valley", "village", "corners", "moor"]
 
 test "a record follows a layout through a new name, and no change to the layout shares it" {
   var records = Records {}
