@@ -4,7 +4,7 @@ import unicode
 
 import ./game
 import ./paint/pen { Pen, fit }
-import ./paint/river_map { paint_legend, paint_night, paint_stretch }
+import ./paint/river_map { paint_night, paint_over_river, paint_stretch }
 import ./rules/course { Course }
 import ./rules/record_key { key_of }
 import ./viewport { Viewport }
@@ -50,7 +50,7 @@ pub view FinalMap(viewport: Viewport) {
     fit(pen, @whole)
     paint_night(pen, @whole, game.race)
     await flow(pen)
-    paint_legend(pen, @whole, game.race)
+    paint_over_river(pen, @whole, game.race)
     @is_painted = true
   }
 

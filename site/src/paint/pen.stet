@@ -10,6 +10,7 @@ pub type Pen = CanvasRenderingContext2D
 pub const ink = "#2b2a3d"
 pub const alarm = "#c81e1e"
 pub const paper = "#fffaf0"
+pub const night = "#10142b"
 pub const shadow = "rgb(52 66 40 / 0.2)"
 pub const serif = "'Iowan Old Style', 'Palatino Linotype', Georgia, serif"
 const caption_font = "bold 19px {serif}"

@@ -7,16 +7,12 @@ import ../rules/race { Race }
 import ../rules/river { Thread }
 import ../rules/tally { Tally }
 import ../viewport { Viewport }
+import ./foot { paint_foot }
 import ./land { paint_land }
 import ./landmarks { paint_loft, paint_truck }
-import ./pen {
-  Pen, caption, caption_width, fill_disc, paper, set_frame, stand_at, stroke_line, stroke_ring,
-  use_map,
-}
+import ./pen { Pen, caption, fill_disc, night, paper, set_frame, stand_at, stroke_line, stroke_ring, use_map }
 
-const night = "#10142b"
 const moonlight = "#1b2150"
-const mist = "#b4b9d9"
 
 // This is in CSS pixels, since a thinner thread would fade on a small screen.
 const thread_pixels = 1.1
@@ -50,7 +46,7 @@ pub fn paint_stretch(pen: Pen, viewport: Viewport, threads: [Thread], from: Size
 }
 
 // Paints what stands on top of the river, with enough words for the map to be shown by itself.
-pub fn paint_legend(pen: Pen, viewport: Viewport, race: Race) {
+pub fn paint_over_river(pen: Pen, viewport: Viewport, race: Race) {
   (birds, layout) = (race.flock.birds, race.course.layout())
   for bird in birds {
     if bird.has_landed() { continue }
@@ -61,7 +57,7 @@ pub fn paint_legend(pen: Pen, viewport: Viewport, race: Race) {
 
   paint_truck(pen, viewport, layout)
   for loft in Loft.all { paint_counted_loft(pen, viewport, race, loft) }
-  paint_title(pen, viewport, race)
+  paint_foot(pen, viewport, race)
 }
 
 fn paint_counted_loft(pen: Pen, viewport: Viewport, race: Race, loft: Loft) {
@@ -77,40 +73,3 @@ fn paint_counted_loft(pen: Pen, viewport: Viewport, race: Race, loft: Loft) {
   pen.scale(0.7, 0.7)
   paint_loft(pen, loft)
 }
-
-fn paint_title(pen: Pen, viewport: Viewport, race: Race) {
-  // The map's foot names the course, and counts the birds that are at their own lofts. A canvas
-  // orders a caption's letters all together, so the count has a caption with none of the name's.
-  spec home = race.flock.birds.count(bird => bird.status == :landed(bird.home))
-  claim caption(words: in_own_direction(race.course.title())) called
-  claim caption(words: " · {home} of 200 home") called
-  claim caption.calls.size == 2
-
-  name = in_own_direction(race.course.title())
-  count = " · {race.tally().home} of {race.flock.birds.size} home"
-  (name_width, count_width) = (caption_width(pen, name), caption_width(pen, count))
-
-  // A name that's too wide for the screen is made smaller, and the count keeps its size.
-  room = 0.95 * viewport.width
-  count_scale = min(viewport.figure_scale(), room / 2.0 / count_width)
-  name_scale = min(count_scale, (room - count_scale * count_width) / name_width)
-  name_half = point(name_scale * name_width / 2.0, 0.0)
-  count_half = point(count_scale * count_width / 2.0, 0.0)
-  seam = point(viewport.width / 2.0, viewport.height - 14.0) + name_half - count_half
-
-  // A letter's marks can reach past its end, so the name is cut off in the space after it.
-  pen.save()
-  set_frame(pen, viewport, seam, point(count_scale, 0.0))
-  pen.begin_path()
-  pen.rect(3, -5000, -10000, 10000)
-  pen.clip()
-  set_frame(pen, viewport, seam - name_half, point(name_scale, 0.0))
-  caption(pen, name, 0.0, mist, night)
-  pen.restore()
-
-  set_frame(pen, viewport, seam + count_half, point(count_scale, 0.0))
-  caption(pen, count, 0.0, mist, night)
-}
-
-// Between these two marks, words run the way that their first letter does.
-fn in_own_direction(words: Str) -> Text { "\u{2068}{words}\u{2069}" }
