@@ -33,7 +33,10 @@ h2 { font-family: var(--font-heading) }
   background: rgb(23 27 51 / 0.85); pointer-events: none;
 }
 
-.panel { display: flex; flex-direction: column; gap: 18px; padding: 24px; overflow-y: auto; background: var(--night) }
+/* --roomy is 1, or 0 where the rules at the end of this file find that room is short. So a size
+   that's written max(8px, 18px * var(--roomy)) is 18px, and 8px on a small screen. */
+.panel { --roomy: 1 }
+.panel { display: flex; flex-direction: column; gap: max(8px, 18px * var(--roomy)); padding: 24px; overflow-y: auto; background: var(--night) }
 .panel > * { flex: none; margin: 0 }
 .panel header { display: flex; align-items: center }
 .panel header button { flex: none; color: var(--mist); background: none }
@@ -52,9 +55,12 @@ h2 { font-family: var(--font-heading) }
 .start:hover, .buttons button:hover { filter: brightness(1.12) }
 
 .totals { display: grid; grid-template-columns: repeat(3, 1fr); gap: 6px; text-align: center }
-.totals div { display: block; padding: 10px 0 8px; border-radius: var(--radius); background: var(--dusk) }
+.totals div {
+  display: block; border-radius: var(--radius); background: var(--dusk);
+  padding: max(3px, 10px * var(--roomy)) 0 max(3px, 8px * var(--roomy));
+}
 .totals dt { font-size: 0.8rem; color: var(--mist) }
-.totals dd { margin: 0; font: 600 2rem / 1.15 var(--font-heading); font-variant-numeric: lining-nums tabular-nums }
+.totals dd { margin: 0; font: 600 max(1.4rem, 2rem * var(--roomy)) / 1.15 var(--font-heading); font-variant-numeric: lining-nums tabular-nums }
 .totals .home dd { color: var(--gold) }
 .totals .astray dd { color: #ff9a8f }
 
@@ -62,8 +68,13 @@ h2 { font-family: var(--font-heading) }
 .daylight progress { flex: 1; min-width: 0 }
 .daylight span { color: var(--mist); white-space: nowrap; font-variant-numeric: tabular-nums }
 
-.advice { min-height: 2.8em; padding-left: 12px; border-left: 3px solid var(--line); font: italic 1.1rem / 1.4 var(--font-heading) }
-.advice.urgent { border-color: #ff9a8f; color: #ffc4bd }
+/* A remark is any sentence that the game addresses to the player. Some keep room for two lines. */
+.remark {
+  margin: 0; padding-left: 12px; border-left: 3px solid var(--line);
+  font: italic max(0.95rem, 1.1rem * var(--roomy)) / 1.4 var(--font-heading);
+}
+.remark.urgent { border-color: #ff9a8f; color: #ffc4bd }
+.advice, .placing-status, .broken-link { min-height: 2.8em }
 
 /* Words that change in a race keep the room that their longest would take, so that nothing moves. */
 [data-longest]::before { content: attr(data-longest); visibility: hidden }
@@ -98,7 +109,7 @@ button.choice[aria-pressed="true"] { border-color: var(--gold); background: var(
 .buttons label { flex: 1; align-self: center }
 .keeping { display: grid; gap: 12px }
 .keeping input { background: var(--dusk) }
-.keeping .advice { margin: 0; min-height: 0; overflow-wrap: anywhere }
+.not-saved { overflow-wrap: anywhere }
 .keeping .start { background: var(--gold) }
 
 .verdict { outline: none }
@@ -114,26 +125,20 @@ button.choice[aria-pressed="true"] { border-color: var(--gold); background: var(
 .help p { color: var(--mist) }
 .help strong { color: var(--gold) }
 
+/* On an upright phone, the panel goes below the map, and is always short of room. */
 @media (max-width: 900px) and (orientation: portrait) {
   .game { grid-template: min(138vw, 66svh) auto / minmax(0, 1fr) }
-  .panel { gap: 8px; padding: 6px 16px 24px; overflow: visible }
+  .panel { --roomy: 0; padding: 6px 16px 24px; overflow: visible }
   .panel h1, .panel h2 { font-size: 1.35rem }
   .course-title { display: none }
-  .totals div { padding: 3px 0 }
-  .totals dd { font-size: 1.4rem }
-  .advice { font-size: 0.95rem }
   .racing button { flex-basis: 0; padding-inline: 4px }
 
   /* The room that's kept for "Resume" comes out of the margins, and not out of the other buttons. */
   .in-race { padding-inline: calc(16px - 0.45rem) }
 }
 
-/* Where room is short, a race's counts and buttons come first, and its titles follow the advice. */
+/* There, and in any low window, what's needed to fly a race comes first, so that it needs no scroll. */
 @media (max-width: 900px) and (orientation: portrait), (max-height: 32rem) {
-  .in-race { gap: 8px; padding-top: 6px }
-  .in-race :is(header, .course-title) { order: 1 }
-  .in-race .lofts { order: 2 }
-  .in-race .totals div { padding: 3px 0 }
-  .in-race .totals dd { font-size: 1.4rem }
-  .in-race .advice { font-size: 0.95rem }
+  .in-race { --roomy: 0; padding-top: 6px }
+  .in-race :is(.totals, .racing, .daylight, .advice) { order: -1 }
 }

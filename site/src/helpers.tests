@@ -192,7 +192,9 @@ pub fn drag_piece(tab: BrowserTab, from: (F64, F64), to: (F64, F64)) {
   tab.pointer_up()
 }
 
-pub fn maker_says(tab: BrowserTab) -> Text { tab.texts(css(".advice[role=status]")).join("") }
+pub fn maker_says(tab: BrowserTab) -> Text {
+  tab.texts(css(".placing-status[role=status]")).join("")
+}
 
 pub fn save_as(tab: BrowserTab, name: Str) {
   tab.type("Name", name)

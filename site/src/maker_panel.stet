@@ -7,7 +7,7 @@ import ./rules/wording { compass_words, label_of }
 
 pub view MakerPanel() {
   <h2 class="maker-title" tabindex="-1" autofocus>"Your course"</h2>
-  <p class="advice" class.urgent={maker.complaint is not none} role="status">
+  <p class="remark placing-status" class.urgent={maker.complaint is not none} role="status">
     if maker.complaint is some(complaint) {
       {complaint}
     } else if maker.sketch.falcon is none {
@@ -55,7 +55,9 @@ pub view MakerPanel() {
     <label>
       "Name" <input autocomplete="off" value={maker.name} on.input={maker.rename(value)}/>
     </label>
-    if maker.refusal is some(reason) { <p class="advice urgent" role="alert">{reason}</p> }
+    if maker.refusal is some(reason) {
+      <p class="remark urgent not-saved" role="alert">{reason}</p>
+    }
     <div class="buttons">
       <button class="primary start">"Save"</button>
       <button type="button" on.click={maker.cancel()}>"Cancel"</button>

@@ -96,7 +96,7 @@ view InFlight() {
     ></progress>
     <span>"{game.race.seconds_left()} s to dusk"</span>
   </div>
-  <p class="advice" class.urgent={@advice.is_warning} data-longest={longest_advice}>
+  <p class="remark advice" class.urgent={@advice.is_warning} data-longest={longest_advice}>
     {@advice.words}
   </p>
   <LoftTable/>

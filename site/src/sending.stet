@@ -40,7 +40,7 @@ pub view Arrival() {
   }
 
   if library.link == :broken {
-    <p class="advice urgent" role="alert">
+    <p class="remark urgent broken-link" role="alert">
       "That link can't be opened. It's been cut short or changed, or its course isn't allowed."
     </p>
   }

@@ -10,7 +10,9 @@ import ../viewport { Viewport }
 import ./foot { paint_foot }
 import ./land { paint_land }
 import ./landmarks { paint_loft, paint_truck }
-import ./pen { Pen, caption, fill_disc, night, paper, set_frame, stand_at, stroke_line, stroke_ring, use_map }
+import ./pen {
+  Pen, caption, fill_disc, night, paper, set_frame, stand_at, stroke_line, stroke_ring, use_map,
+}
 
 const moonlight = "#1b2150"
 
