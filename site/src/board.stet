@@ -11,7 +11,6 @@ pub view Board(viewport: Viewport) {
   task paint_land {
     restart on viewport
 
-    maker.lay_on(viewport)
     await next_draw()
     pen = document.element("canvas#bare-land").get_context("2d") else return
     fit(pen, viewport)

@@ -1,8 +1,8 @@
 import test_tabs { BrowserTab, css, wait }
 
 import ./helpers {
-  aim_at, color_on, drag_piece, maker_says, open_game, open_maker, piece, pixel_on, release_birds,
-  save_as, spot_of,
+  aim_at, color_on, desk, drag_piece, maker_says, open_game, open_maker, phone, piece, pixel_on,
+  release_birds, save_as, spot_of,
 }
 import ./paint/perch { seats_for }
 import ./rules/fixtures { tight_valley_code }
@@ -165,4 +165,19 @@ test "on a tall phone, ↑ goes east, a finger drags without scrolling, and the 
   scale = screen.loft_scale(point(140.0, 200.0))
   expect has_lettering(tab, to.x, to.y - 51.0 * scale)
   expect seats_for(200).all(seat => to.y + (seat.place.y + seat.radius) * scale <= stage.height)
+}
+
+test "the arrows and the pointer follow the map when the screen is turned in the maker" {
+  tab = open_maker()
+  tab.press("up")
+  expect spot_of(tab, "Truck") == "110, 790"
+  tab.resize(phone.width, phone.height)
+  wait(400ms)
+  tab.press("up")
+  expect spot_of(tab, "Truck") == "120, 790"
+
+  tab.resize(desk.width, desk.height)
+  wait(400ms)
+  drag_piece(tab, (620.0, 360.0), (660.0, 360.0))
+  expect spot_of(tab, "Thistle") == "660, 360"
 }

@@ -1,6 +1,7 @@
 // What the player is asking of the leader. The keys steer while any are held, and else the pointer.
 import ./rules/leader { Steering, gentle_bank }
 import ./rules/plane { Point }
+import ./stage_size
 
 type Control = left | right | tighten
 
@@ -47,9 +48,11 @@ pub fn press(event: KeyEvent) {
 
 pub fn release(event: KeyEvent) { @held_codes.swap_remove(event.code) }
 
-pub fn point_at(id: Int, place: Point) {
-  lift(id)
-  @pointers.push(Pointer { id, place })
+// A pointer counts outside a race too, since it may be resting on the map when one starts.
+pub fn aim(event: PointerEvent) {
+  place = stage_size.place_of(event) else return
+  lift(event.id)
+  @pointers.push(Pointer { id: event.id, place })
 }
 
 pub fn lift(id: Int) { @pointers.retain(pointer => pointer.id != id) }

@@ -12,7 +12,7 @@ import ./rules/plane { Point, point }
 import ./rules/shelf { Entry }
 import ./rules/surprise { surprise }
 import ./rules/wording { is_too_near, went_back }
-import ./viewport { Viewport }
+import ./stage_size
 
 // How many pixels a finger may miss a piece by.
 const finger_reach = 22.0
@@ -53,9 +53,6 @@ pub live complaint = if @obstacle is some(obstacle) {
 // Where the falcon's circle goes when it's switched on.
 var falcon_spot = Spot.nearest(map_center)
 
-// The arrows and the pointer go by the way that the map lies on the screen.
-var viewport = Viewport { width: 1.0, height: 1.0 }
-
 pub fn open() {
   (@plan, @name, @replacing) = (copy_of(game.race.course), "", none)
   (@chosen, @falcon_spot) = (:truck, Spot.nearest(map_center))
@@ -87,8 +84,6 @@ pub fn choose(piece: Piece) {
   if @drag is none { @chosen = piece }
 }
 
-pub fn lay_on(screen: Viewport) { @viewport = screen }
-
 pub fn turn_truck(steps: i8) {
   @plan.turn_truck(steps)
   settle()
@@ -116,20 +111,22 @@ table arrow_of(key: Str) -> Point? {
   else         => none
 }
 
+// The arrows go by the way that the map lies on the screen.
 pub fn press(event: KeyEvent) {
   if event.in_text_field or event.ctrl or event.alt or event.meta { return }
   arrow = arrow_of(event.key) else return
+  viewport = stage_size.viewport else return
   from = @plan.sketch.spot_of(@chosen) else panic("a falcon that's off is never chosen")
   event.prevent_default()
-  move(@chosen, Spot.nearest(from.place() + @viewport.turn_back(arrow) * F64(grid_step)))
+  move(@chosen, Spot.nearest(from.place() + viewport.turn_back(arrow) * F64(grid_step)))
 }
 
-fn place_of(event: PointerEvent) -> Point { @viewport.to_map(point(event.x, event.y)) }
-
+// The stage passes on the pointer in every phase. Only this begins a drag, so only this has to ask
+// whether the maker is open. The three after it do nothing without a drag.
 pub fn pick_up(event: PointerEvent) {
-  if event.button != 0 or @drag is not none { return }
-  place = place_of(event)
-  piece = piece_at(@plan.sketch, place, finger_reach / @viewport.scale()) else return
+  if game.phase != :making or event.button != 0 or @drag is not none { return }
+  (some(viewport), some(place)) = (stage_size.viewport, stage_size.place_of(event)) else return
+  piece = piece_at(@plan.sketch, place, finger_reach / viewport.scale()) else return
   spot = @plan.sketch.spot_of(piece) else panic("a falcon that's off is never picked up")
   settle()
   @chosen = piece
@@ -137,7 +134,7 @@ pub fn pick_up(event: PointerEvent) {
 }
 
 pub fn carry(event: PointerEvent) {
-  place = place_of(event)
+  place = stage_size.place_of(event) else return
   if edit @drag is some(drag) and drag.pointer == event.id {
     drag.spot = Spot.nearest(place + drag.offset)
   }

@@ -11,71 +11,50 @@ import ./paint/landmarks { paint_landmarks }
 import ./paint/pen { Pen, fit }
 import ./paint/sky { paint_sky }
 import ./rules/course { Course }
-import ./rules/plane { point }
+import ./stage_size
 import ./viewport { Viewport }
-
-// A finer screen than this costs more to paint than it gains.
-const finest_pixel_ratio = 2.0
 
 pub view Stage() {
   <section class="stage" aria-label="The race">
-    <Canvases/>
+    <PointerSurface>
+      if stage_size.viewport is some(viewport) { <Canvases viewport={viewport}/> }
+    </PointerSurface>
     if game.phase == :countdown { <p class="banner">"{game.count}"</p> }
     if game.phase == :paused { <p class="banner">"Paused"</p> }
   </section>
 }
 
-view Canvases() {
-  var viewport: Viewport? = none
-
-  fn measure(element: HTMLElement) {
-    box = element.get_bounding_client_rect()
-    pixel_ratio = min(window.device_pixel_ratio, finest_pixel_ratio)
-    @viewport = Viewport { width: max(box.width, 1.0), height: max(box.height, 1.0), pixel_ratio }
-  }
-
-  fn watch_size(element: HTMLElement) {
-    measure(element)
-    ResizeObserver(_ => measure(element)).observe(element)
-
-    // A window that's moved to another screen can keep its size, and have a new pixel ratio.
-    loop {
-      _ = await window.match_media("(resolution: {window.device_pixel_ratio}dppx)").next_change()
-      measure(element)
-    }
-  }
-
-  fn aim(event: PointerEvent) {
-    place = @viewport?.to_map(point(event.x, event.y)) else return
-    controls.point_at(event.id, place)
-  }
-
+// Passes the pointer on to the steering and to the maker, which each decide what it means. They
+// have to share one element, since only one can follow a pointer that's held down.
+view PointerSurface(children: view()) {
   <div
     class="canvases"
     class.steering={game.is_steering}
     class.making={game.phase == :making}
-    on.mount={await watch_size(element)}
+    on.mount={await stage_size.watch(element)}
     on.pointerdown={
-      aim(event)
-      if game.phase == :making { maker.pick_up(event) }
+      controls.aim(event)
+      maker.pick_up(event)
     }
     on.pointermove={
-      aim(event)
+      controls.aim(event)
       maker.carry(event)
     }
     on.pointerup={maker.put_down(event)}
     on.pointercancel={maker.put_back(event)}
     on.pointerleave={controls.lift(event.id)}
   >
-    if @viewport is some(viewport) {
-      if game.phase != :making { <Land viewport={viewport} course={game.race.course}/> }
-      match game.phase {
-        :making => <Board viewport={viewport}/>
-        :finished => <FinalMap viewport={viewport}/>
-        else => <Sky viewport={viewport}/>
-      }
-    }
+    children()
   </div>
+}
+
+view Canvases(viewport: Viewport) {
+  if game.phase != :making { <Land viewport={viewport} course={game.race.course}/> }
+  match game.phase {
+    :making => <Board viewport={viewport}/>
+    :finished => <FinalMap viewport={viewport}/>
+    else => <Sky viewport={viewport}/>
+  }
 }
 
 view Land(viewport: Viewport, course: Course) {

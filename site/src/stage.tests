@@ -8,7 +8,7 @@ import ./rules/bird { Bird }
 import ./rules/course { the_four }
 import ./rules/fixtures { careless_target }
 import ./rules/loft { Loft }
-import ./rules/plane { Point, direction }
+import ./rules/plane { Point, direction, point }
 import ./rules/race { Race }
 import ./rules/senses { Neighborhood, sense }
 
