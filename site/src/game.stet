@@ -35,7 +35,9 @@ var pilot = Pilot()
 live saved = storage.slot("records", Records {}, from_text: read_records)
 pub live records = @saved.value
 
-pub live count = @beats_left.ceil()
+// The 3, 2 or 1 that shows before the birds fly.
+pub live countdown_number = @beats_left.ceil()
+
 pub live tally = @race.tally()
 pub live is_steering = @phase is :countdown | :flying
 

@@ -10,7 +10,7 @@ import ./game
 import ./rules/course { Course }
 import ./rules/design { Design }
 import ./rules/link { read_link }
-import ./rules/shelf { AlreadyListed, Entry, Shelf }
+import ./rules/shelf { AlreadyListed, Shelf, ShelfEntry }
 
 const prefix = "course/"
 
@@ -32,9 +32,9 @@ pub live link = read_link(router.url)
 
 live other_tabs = storage.watch(prefix, on.outside_change: read_again())
 
-fn stored_entries() -> List<Entry> {
+fn stored_entries() -> List<ShelfEntry> {
   keys = Storage.keys(:local).filter(key => key.starts_with(prefix))
-  keys.filter_map(key => Entry.from_saved(key, try Storage.get(:local, key)))
+  keys.filter_map(key => ShelfEntry.from_saved(key, try Storage.get(:local, key)))
 }
 
 fn read_again() { @shelf = Shelf.of(stored_entries()) }
@@ -90,7 +90,7 @@ task follow_chosen {
   }
 }
 
-pub action ask_to_remove(entry: Entry) {
+pub action ask_to_remove(entry: ShelfEntry) {
   skip if running
 
   is_sure = await dialog.confirm(

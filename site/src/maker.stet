@@ -9,9 +9,9 @@ import ./rules/grip { piece_at }
 import ./rules/map { map_center }
 import ./rules/plan { Piece, Plan, Spot, grid_step }
 import ./rules/plane { Point, point }
-import ./rules/shelf { Entry }
+import ./rules/shelf { ShelfEntry }
 import ./rules/surprise { surprise }
-import ./rules/wording { is_too_near, went_back }
+import ./rules/wording { too_near_words, went_back_words }
 import ./stage_size
 
 // How many pixels a finger may miss a piece by.
@@ -29,9 +29,9 @@ var replacing: Text? = none
 // The piece that the arrows move.
 pub var chosen = Piece.truck
 
-// Why the latest move was refused, and why the latest Save was.
-var refused_move: Text? = none
-pub var refusal: Text? = none
+// These are about the latest move and the latest Save, in words for the player.
+var why_piece_went_back: Text? = none
+pub var why_not_saved: Text? = none
 
 var drag: Drag? = none
 
@@ -44,10 +44,11 @@ pub live sketch = if @drag is some(drag) {
 
 pub live obstacle = @sketch.obstacle_to(@chosen)
 
-pub live complaint = if @obstacle is some(obstacle) {
-  some(is_too_near(@chosen, obstacle))
+// What the piece that's being dragged is too near, or else why the latest one went back.
+pub live placing_warning = if @obstacle is some(obstacle) {
+  some(too_near_words(@chosen, obstacle))
 } else {
-  @refused_move
+  @why_piece_went_back
 }
 
 // Where the falcon's circle goes when it's switched on.
@@ -60,7 +61,7 @@ pub fn open() {
   game.open_maker()
 }
 
-pub fn open_to_edit(entry: Entry) {
+pub fn open_to_edit(entry: ShelfEntry) {
   open()
   (@plan, @name, @replacing) = (entry.design.plan, entry.design.name.text, entry.key)
 }
@@ -69,16 +70,16 @@ pub fn cancel() { game.show(game.race.course) }
 
 pub fn save() {
   trimmed = Name.of(@name) else {
-    @refusal = "Not saved: a course needs a name of 1 to {longest_name} characters."
+    @why_not_saved = "Not saved: a course needs a name of 1 to {longest_name} characters."
     return
   }
 
   library.save(Design { name: trimmed, plan: @plan }, replacing: @replacing) catch failure {
-    @refusal = failure.reason
+    @why_not_saved = failure.reason
   }
 }
 
-pub fn rename(typed: Str) { (@name, @refusal) = (typed, none) }
+pub fn rename(typed: Str) { (@name, @why_not_saved) = (typed, none) }
 
 pub fn choose(piece: Piece) {
   if @drag is none { @chosen = piece }
@@ -150,8 +151,10 @@ pub fn put_back(event: PointerEvent) {
 
 fn move(piece: Piece, to: Spot) {
   settle()
-  if @plan.move(piece, to) is some(near) { @refused_move = went_back(piece, near) }
+  if @plan.move(piece, to) is some(near) { @why_piece_went_back = went_back_words(piece, near) }
 }
 
 // A change to the layout ends any drag, and what was said of the layout no longer holds.
-fn settle() { (@drag, @refused_move, @refusal) = (none, none, none) }
+fn settle() {
+  (@drag, @why_piece_went_back, @why_not_saved) = (none, none, none)
+}

@@ -9,7 +9,7 @@ with test_tabs
 
 fn pieces(tab: BrowserTab) -> List<Text> { tab.texts(css(".pieces button")) }
 
-fn why_not_saved(tab: BrowserTab) -> Text { tab.texts(css(".keeping [role=alert]")).join("") }
+fn save_alert(tab: BrowserTab) -> Text { tab.texts(css(".keeping [role=alert]")).join("") }
 
 test "the maker opens with a copy of the chosen course and no name, and Cancel changes nothing" {
   tab = open_maker()
@@ -109,14 +109,14 @@ test "a saved course is chosen and listed, and an unchanged copy of it is refuse
   tab = open_maker()
   for bad_name in ["   ", "x".repeat(25)] {
     save_as(tab, bad_name)
-    expect why_not_saved(tab) == "Not saved: a course needs a name of 1 to 24 characters."
+    expect save_alert(tab) == "Not saved: a course needs a name of 1 to 24 characters."
   }
 
   save_as(tab, " Mr Pim's drop? ")
   expect chosen_course(tab) == ["Mr Pim's drop?"]
   tab.click("Make a course")
   save_as(tab, "Copy")
-  expect why_not_saved(tab) == "Not saved: this layout is already listed, as “Mr Pim's drop?”."
+  expect save_alert(tab) == "Not saved: this layout is already listed, as “Mr Pim's drop?”."
   tab.reload()
   expect own_courses(tab) == ["Mr Pim's drop?"]
 }
@@ -127,7 +127,7 @@ test "tabs that make courses side by side list each other's, and can't both save
   save_as(tabs[1], "Moor")
   save_as(tabs[0], "Valley")
   save_as(tabs[2], "Twin")
-  expect why_not_saved(tabs[2]).contains("“Valley”")
+  expect save_alert(tabs[2]).contains("“Valley”")
   tabs[2].click("Cancel")
   for tab in tabs { expect own_courses(tab) == ["Moor", "Valley"] }
 }
@@ -137,7 +137,7 @@ test "with the storage full, Save says that it failed, and the maker keeps the l
   tab.press("up")
   tab.set_storage_full(true)
   save_as(tab, "Home Run")
-  expect why_not_saved(tab).starts_with("Saving failed")
+  expect save_alert(tab).starts_with("Saving failed")
   expect tab.value("Name") == "Home Run" and spot_of(tab, "Truck") == "110, 790"
   expect own_courses(open_game()) == []
 

@@ -7,9 +7,9 @@ import ./rules/wording { compass_words, label_of }
 
 pub view MakerPanel() {
   <h2 class="maker-title" tabindex="-1" autofocus>"Your course"</h2>
-  <p class="remark placing-status" class.urgent={maker.complaint is not none} role="status">
-    if maker.complaint is some(complaint) {
-      {complaint}
+  <p class="remark placing-status" class.urgent={maker.placing_warning is not none} role="status">
+    if maker.placing_warning is some(warning) {
+      {warning}
     } else if maker.sketch.falcon is none {
       "Drag a piece, or choose one and move it with the arrow keys."
     } else {
@@ -55,7 +55,7 @@ pub view MakerPanel() {
     <label>
       "Name" <input autocomplete="off" value={maker.name} on.input={maker.rename(value)}/>
     </label>
-    if maker.refusal is some(reason) {
+    if maker.why_not_saved is some(reason) {
       <p class="remark urgent not-saved" role="alert">{reason}</p>
     }
     <div class="buttons">

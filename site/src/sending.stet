@@ -36,7 +36,7 @@ pub view CopyLink(design: Design) {
 // What came of the link that the page was opened by.
 pub view Arrival() {
   fn keep(design: Design) {
-    library.save(design) catch refusal { toasts.show(refusal.reason, kind: :error) }
+    library.save(design) catch failure { toasts.show(failure.reason, kind: :error) }
   }
 
   if library.link == :broken {

@@ -19,7 +19,7 @@ pub view Stage() {
     <PointerSurface>
       if stage_size.viewport is some(viewport) { <Canvases viewport={viewport}/> }
     </PointerSurface>
-    if game.phase == :countdown { <p class="banner">"{game.count}"</p> }
+    if game.phase == :countdown { <p class="banner">"{game.countdown_number}"</p> }
     if game.phase == :paused { <p class="banner">"Paused"</p> }
   </section>
 }

@@ -9,10 +9,10 @@ pub const steps_between_entries = 4
 pub data Sighting { position: Point, status: Status }
 
 // The sightings are in the order of the flock's birds.
-pub data Entry { leader: Leader, sightings: List<Sighting> }
+pub data LogEntry { leader: Leader, sightings: List<Sighting> }
 
-pub fn Entry.of(leader: Leader, birds: [Bird]) -> Entry {
-  Entry {
+pub fn LogEntry.of(leader: Leader, birds: [Bird]) -> LogEntry {
+  LogEntry {
     leader,
     sightings: birds.map(bird => Sighting { position: bird.position, status: bird.status }),
   }

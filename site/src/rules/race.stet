@@ -4,7 +4,7 @@ import ./course { Course }
 import ./falcon { Falcon }
 import ./flock { Flock }
 import ./leader { Leader, Steering, step_seconds, steps_a_second }
-import ./logbook { Entry, steps_between_entries }
+import ./logbook { LogEntry, steps_between_entries }
 import ./plane { direction, distance }
 import ./promises { counts_each_bird_once, keeps_promises }
 import ./record_key { are_laid_out_alike }
@@ -26,7 +26,7 @@ pub type Race {
   pub readonly steps: Int = 0,
   // It's none until it has been blown.
   pub readonly whistle: Whistle? = none,
-  logbook: List<Entry>,
+  logbook: List<LogEntry>,
 }
   claim 0 <= @steps <= daylight_steps
   // A bird that the logbook has ever seen at a loft is there still. This binds any method that's
@@ -55,7 +55,7 @@ pub fn Race.new(course: Course) -> Race {
   flock = Flock(layout)
   position = layout.truck + direction(layout.heading) * head_start
   leader = Leader { position, heading: layout.heading }
-  Race { course, leader, logbook: [Entry.of(leader, flock.birds)], flock }
+  Race { course, leader, logbook: [LogEntry.of(leader, flock.birds)], flock }
 }
 
 pub fn Race.tally(self) -> Tally {
@@ -151,13 +151,13 @@ pub fn Race.step(edit self, steering: Steering) {
   @leader.step(steering)
   @flock.step(Scene { layout: @course.layout(), leader: @leader, falcon: @falcon() })
   @steps += 1
-  if @steps % steps_between_entries == 0 { @logbook.push(Entry.of(@leader, @flock.birds)) }
+  if @steps % steps_between_entries == 0 { @logbook.push(LogEntry.of(@leader, @flock.birds)) }
 }
 
 pub fn Race.river(self) -> List<Thread> {
   river_of(
     @flock.birds.map(bird => bird.home),
-    @logbook + [Entry.of(@leader, @flock.birds)],
+    @logbook + [LogEntry.of(@leader, @flock.birds)],
     @course.layout(),
   )
 }

@@ -3,7 +3,7 @@
 // number of birds that were following. Once a bird has left, its thread goes where it really flew.
 import ./layout { Layout }
 import ./loft { Loft }
-import ./logbook { Entry }
+import ./logbook { LogEntry }
 import ./plane { Point, direction, distance }
 
 const lane_width = 0.44
@@ -22,7 +22,7 @@ type Waypoint = abreast(entry: Int) | alone(Point)
 data Journey { home: Loft, waypoints: List<Waypoint> = [], parting: Int = 0 }
 
 // The threads run from the river's left bank to its right.
-pub fn river_of(homes: [Loft], logbook: [Entry], layout: Layout) -> List<Thread> {
+pub fn river_of(homes: [Loft], logbook: [LogEntry], layout: Layout) -> List<Thread> {
   journeys = List.filled_by(homes.size, bird => journey_of(bird, homes[bird], logbook, layout))
   widths = count_lanes(journeys, logbook.size)
   var lanes_taken = List.filled(logbook.size, 0), threads = List<Thread>()
@@ -44,7 +44,7 @@ pub fn river_of(homes: [Loft], logbook: [Entry], layout: Layout) -> List<Thread>
   threads
 }
 
-fn journey_of(bird: Int, home: Loft, logbook: [Entry], layout: Layout) -> Journey {
+fn journey_of(bird: Int, home: Loft, logbook: [LogEntry], layout: Layout) -> Journey {
   var journey = Journey { home }
   for now, entry in logbook {
     sighting = entry.sightings[bird]
@@ -62,7 +62,7 @@ fn journey_of(bird: Int, home: Loft, logbook: [Entry], layout: Layout) -> Journe
 }
 
 // Takes the journey along the leader's path, as far as the point that's nearest the bird.
-fn Journey.follow(edit self, place: Point, so_far: [Entry]) {
+fn Journey.follow(edit self, place: Point, so_far: [LogEntry]) {
   var nearest = max(@parting, so_far.size - longest_lag)
   for entry in nearest + 1..so_far.size {
     gap = distance(so_far[entry].leader.position, place)
@@ -86,7 +86,7 @@ fn count_lanes(journeys: [Journey], entries: Size) -> List<Int> {
 }
 
 // The birds that leave first are nearest the bank that they leave by, so that branches don't cross.
-fn from_left_to_right(journeys: [Journey], logbook: [Entry], layout: Layout) -> List<Journey> {
+fn from_left_to_right(journeys: [Journey], logbook: [LogEntry], layout: Layout) -> List<Journey> {
   bands =
     Loft.all.map(loft => journeys.filter(one => one.home == loft).sorted_by(one => one.parting))
   var left = List<Journey>(), right = List<Journey>()
@@ -102,7 +102,7 @@ fn from_left_to_right(journeys: [Journey], logbook: [Entry], layout: Layout) -> 
   left + right.reversed()
 }
 
-fn in_lane(entry: Entry, lane: Int, lanes: Int) -> Point {
+fn in_lane(entry: LogEntry, lane: Int, lanes: Int) -> Point {
   offset = (F64(lane) - F64(lanes - 1) / 2.0) * lane_width
   entry.leader.position + direction(entry.leader.heading).perpendicular() * offset
 }

@@ -18,8 +18,8 @@ const north_and_south = Layout {
 }
 
 // Every bird flies 30 units south of the leader, and does what `status` says at each entry.
-fn eastward(birds: Size, status: fn(Int, Int) -> Status) -> List<Entry> {
-  List.filled_by(120, entry => Entry {
+fn eastward(birds: Size, status: fn(Int, Int) -> Status) -> List<LogEntry> {
+  List.filled_by(120, entry => LogEntry {
     leader: Leader { position: point(F64(entry) * 10.0, 500.0), heading: 0.0 },
     sightings: List.filled_by(birds, bird => Sighting {
       position: point(F64(entry) * 10.0, 530.0),

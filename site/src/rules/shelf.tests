@@ -2,20 +2,20 @@ import ./fixtures { awkward_codes, design_of, tight_valley_code }
 
 fn names_on(shelf: Shelf) -> List<Text> { shelf.entries.map(entry => copy entry.design.name.text) }
 
-fn entry(key: Str, number: Int, name: Str, code: Str) -> Entry {
-  Entry { key, number, design: design_of(name, code) }
+fn entry(key: Str, number: Int, name: Str, code: Str) -> ShelfEntry {
+  ShelfEntry { key, number, design: design_of(name, code) }
 }
 
 test "a saved course reads back, whatever its name" {
   saved = entry("a", 3, each("Home Run", `"}\`, "鳩 🕊"), tight_valley_code)
-  expect Entry.from_saved("a", saved.saved_text()) == saved
+  expect ShelfEntry.from_saved("a", saved.saved_text()) == saved
 }
 
 test "a saved course is dropped if it's damaged, or breaks a limit" {
   text = entry("a", 3, "Home Run", tight_valley_code).saved_text()
-  for end in 0..text.size { expect Entry.from_saved("a", text[..end]) is none }
-  expect Entry.from_saved("a", text.replace("720.850", "710.850")) is none
-  expect Entry.from_saved("a", text.replace("Home Run", each(" ", "x".repeat(25)))) is none
+  for end in 0..text.size { expect ShelfEntry.from_saved("a", text[..end]) is none }
+  expect ShelfEntry.from_saved("a", text.replace("720.850", "710.850")) is none
+  expect ShelfEntry.from_saved("a", text.replace("Home Run", each(" ", "x".repeat(25)))) is none
 }
 
 test "the oldest is first, and a layout that was saved twice is listed once" {

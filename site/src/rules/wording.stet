@@ -25,11 +25,11 @@ fn object_of(obstacle: Obstacle) -> Str {
   }
 }
 
-pub fn is_too_near(piece: Piece, obstacle: Obstacle) -> Text {
+pub fn too_near_words(piece: Piece, obstacle: Obstacle) -> Text {
   "{subject_of(piece)} is too near {object_of(obstacle)}."
 }
 
-pub fn went_back(piece: Piece, obstacle: Obstacle) -> Text {
+pub fn went_back_words(piece: Piece, obstacle: Obstacle) -> Text {
   "{subject_of(piece)} was too near {object_of(obstacle)}, so it went back."
 }
 
