@@ -1,209 +1,237 @@
 # Leading the Pigeons Home
 
-A game on a 2D canvas. Two hundred racing pigeons leave one truck, bound for six lofts, and you
-steer the white bird in front of them. Pass through a loft's ring, and its birds peel away. Turn too
-hard, and birds come loose: in open country they circle until you gather them, and near a loft they
-follow strangers down. That lure reaches 180 units from the loft, half as far again as its ring,
-and is drawn faintly while birds are going down there. When the last bird lands, or dusk falls after
-90 seconds, the race is drawn as a branching river of colors, which you can save as a picture. You
-can lay out courses of your own, and send them to friends.
+This is a game that's played in a web page. Two hundred racing pigeons leave one truck, bound for
+six lofts, and you steer the white bird in front of them. Pass through a loft's ring, and its birds
+peel away. Turn too hard, and birds come loose, or follow strangers down to the wrong loft. At the
+end, the race is drawn as a branching river of colors. You can also lay out courses of your own, and
+send them to friends.
 
-    stet run --watch
+It's written in Stet, whose pages are experimental, and has been tried only in Chromium.
 
-Then open the address that it prints. It's written in Stet, whose pages are experimental, and has
-been tried only in Chromium.
+## Your first race
 
-## How to play
+1. Run `stet run --watch` in this folder.
+2. Open this link in Chromium. If the command printed another address, begin the link with that.
+
+   <http://127.0.0.1:8080/?course=Round&layout=1300.100_195_1020.860_380.860_140.860_380.140_140.620_1260.620_1150.250>
+
+3. Press **Release the birds**. Keep the pointer off the map, stay in that window, and touch nothing.
+4. After 90 seconds the river appears. The panel says "Very nearly all", with a Silver rosette and
+   "196 home in 90.0 s. 4 more for gold."
+
+That course nearly flies itself. Next, press **Courses**, choose The Long Valley, and release the
+birds again. Keep your pointer well ahead of the white bird, and lead it through each ring.
+
+## What is proved, and what is only tested
+
+A rule that's marked **(proved)** below holds on every course that can be made, however it's
+steered. That includes the three rules of SPEC.md: a bird leaves the flock only when home pulls
+harder, each is counted exactly once, and one that's home never takes off again.
+
+Any other rule is at most tested. The proofs are about what the game decides, so these are only
+tested too, wherever they come up:
+
+- Distances in a race are measured rightly, and its seconds keep pace with real ones.
+- Keys, buttons and fingers reach the right rule, and the page knows when a race is in flight or the
+  maker is open.
+- The panel shows what was worked out, and everything is drawn true to the map.
+- What's saved or sent comes back unchanged.
+
+A note under each subject says where else its proofs stop. The tests emulate fingers, and check
+which notes are asked for without hearing them. The scenery has only been looked at.
+
+## The rules
+
+### Steering and keys
 
 - The leader flies toward your pointer or finger. The dots ahead of it go red in a hard turn.
-- Or turn gently with ← and →, and add ↓ to turn hard. A, D and S do the same, or the keys in
-  their places on another layout. While you fly, those keys do nothing else.
-- W or the Whistle button calls the stragglers back, once in a race.
-- P pauses, R starts afresh, M turns the sound on or off, and ? opens the help. The owner has
-  decided that W, P, R and M go by their letters, and not by their places on the keyboard.
-- There are four courses, one of them with a falcon. Bronze takes 150 birds home, silver 185 and
-  gold all 200. The browser keeps your best race on each, by birds home and then by time.
+- You can also turn gently with ← and →, and add ↓ to turn hard. A, D and S do the same, or the keys
+  in their places on another keyboard layout.
+- P pauses, R starts afresh, M turns the sound on or off, and ? opens the help. A shortcut goes by
+  its letter, and not by its place.
+- A key that's steering is never a shortcut too. No shortcut starts a race from the maker, and none
+  works in a text field. **(proved)**
+- The leader isn't one of the two hundred. It turns back by itself at the map's edge.
 
-## Screens and fingers
+### The flock
 
-- **What shows.** Throughout a race, the whole map, the three counts, Whistle and Pause show without
-  scrolling. That holds in any window from 320 by 550 upright, or from 568 by 320 sideways, at the
-  browser's font sizes from 16 to 20. The daylight and the advice show too where there's room.
-- **Nothing moves.** Whistle, Pause, Restart and End stay where they are, whatever the advice says.
-- **One touch, one press.** A touch presses one button at most, once, and only the button that it
-  came down on.
-- **Whistle and Pause** act as a finger touches them, and lifting it does nothing. A second finger
-  can press them while the first steers. Restart and End ignore a second finger, so that a stray
-  touch can't cost a race.
-- **The final map's foot** has the course's name and then its score, as in "Open · 41 of 200 home",
-  on the screen and in the picture. The name keeps its own reading order, and no name changes how
-  the score reads.
+Each bird weighs the pull of its neighbors against the pull of its home.
 
-## The whistle
+- There are always 200 birds, each loft has its 33 or 34, and no bird changes its home. Each is
+  counted exactly once, as flying, home or at the wrong loft. **(proved)**
+- A bird leaves the flock when home pulls harder than its neighbors do, and at no other time.
+  **(proved)**
+- The flock follows a gentle turn. A hard turn or the falcon shakes birds loose, and birds that are
+  going down loosen it wherever they are. A loose bird is a *straggler*, and circles until you
+  gather it by flying close.
+- A loft's ring has a radius of 120 units. A follower or a straggler peels away to its loft when
+  it's inside that ring, and nowhere else. **(proved, but for the radius)**
+- Outside its ring, a straggler rejoins just when its neighbors pull harder than home by more than
+  0.2, where the sight of home pulls 1. **(proved)**
+- Birds that are going down to a loft lure the stragglers near them, and a lure can pass from bird
+  to bird. It can catch a straggler that wheels into its reach, which a faint ring shows meanwhile.
+- No bird goes straight from the flock down to a strange loft, so the rule for leaving has no
+  exception. It has to come loose first, and then feel a lure that's stronger than home, to a loft
+  that another bird is already going down to. **(proved)**
+- A lure reaches 180 units from its loft, and no bird starts down to a strange loft from further
+  away. Of the lures in reach, a bird feels the strongest. **(proved)**
+- A bird that has begun to go down can't be turned by anything, even the sight of home. It lands
+  when it has reached that loft, which means within 14 units, and no sooner. **(proved, but for the
+  distance)**
+- A bird that has landed, at home or at the wrong loft, never moves again in that race. **(proved)**
+- No bird jumps, and one that's carried past the map's edge turns back.
+- A homecoming rings its loft's note, and a stray lands with a thud, unless the sound is off.
 
-- **Blowing it.** Each race has one. It can be blown only in flight, so in a countdown or a pause
-  nothing happens and nothing is spent. Once it's blown, the button is disabled, even if no bird
-  heard it.
-- **Who hears it.** Every straggler that's no more than 300 units from the leader at that moment. A
-  ring shows that reach and fades within a second, and a short note rises, unless the sound is off.
-- **Answering.** A bird that hears it makes for the leader at 140 units a second. It turns as
-  quickly as ever, still shies from the falcon, and is gathered as any straggler is. It stops
-  answering when it rejoins the flock or starts down to a loft, or after 4 seconds of the race's time.
-- **What it can't do.** Only stragglers answer, so it never calls back a bird that's going down. One
-  that's answering can still peel away or be lured. The owner has decided both, because choosing
-  where to whistle is the player's skill.
-- **Records.** A race with a whistle counts like any other, and one without flies just as it did
-  before there was a whistle. The demonstration never whistles.
+The strength of each pull and lure is only tested. So is the fact that a bird follows a lure that's
+stronger than home, and flies to the loft that it chose. The proof about rings assumes that the
+neighbors' pull works out to a number.
 
-## Your own courses
+### The whistle
 
-- **Making.** "Make a course" opens the maker, with a copy of the chosen course. Drag the truck and
-  the lofts, or choose one with Tab and move it with the arrows, 10 units a press. The truck turns
-  in steps of 15°. The falcon can be switched on, and dragged by its circle. "Surprise me" deals a
-  layout at random, and leaves the falcon alone. Cancel changes nothing.
-- **What's allowed.** The map is 1400 units by 1000, and every place snaps to the nearest 10. A loft
-  is at least 140 from each edge, the truck 100, and the center of the falcon's circle 250. Any two
-  of the lofts and the truck are at least 240 apart. A piece that's moved anywhere else goes back,
-  and the maker says what it was too near.
-- **Keeping.** A course needs a name of 1 to 24 characters. It's listed after the four, oldest
-  first, and can be edited or removed. The list holds a layout once.
-- **Records.** A record belongs to a layout: where the truck and each loft stand, the truck's
-  direction, and the falcon's circle if it's on. Renaming or removing a course leaves the record
-  alone. A changed layout has its own, and changing it back shows the old one again.
-- **Sending.** "Copy link" gives an address with the course's name and layout, and no record.
-  Whoever opens it can fly the course at once, and it joins their list on "Keep this course". A link
-  that can't be read, or breaks a limit, says so and shows The Long Valley.
-- **Flying.** Your course is raced like any other, and the demonstration flies it too. That all 200
-  can get home, and that touching nothing wins no rosette, is promised only of the four.
+- W or the Whistle button calls the stragglers back, and the advice mentions it until it's spent.
+- A race has one whistle. It can be blown only in flight, so never in a countdown, a pause or the
+  demonstration, and it's spent even if no bird hears it. **(proved)**
+- The button is disabled once it's spent, and at no other time.
+- Every straggler within 300 units of the leader answers, and no other bird does. Each answers until
+  it stops straggling or 4 seconds of the race's time are up, and never again. **(proved)**
+- A bird that's answering makes for the leader at 140 units a second, and is otherwise a straggler
+  like any other. It's counted as one, turns as quickly, and keeps clear of other birds, the edge and
+  the falcon. It can be gathered, peel away or be lured, because choosing where to whistle is the
+  player's skill.
+- A ring shows the whistle's reach, and fades within a second of the race's time, so a pause holds
+  it. A short note rises, unless the sound is off.
+- A race with a whistle counts toward a record like any other.
 
-## The rules that it keeps
+How a bird flies while it's answering is only tested, and so is the fact that the rest fly on as
+they were.
 
-These are **proved**, for the four courses, any that a player can make, and any steering. The rules
-about birds are claimed in rules/race.stet, on the calls that the page makes, and what a bird feels
-in rules/senses.stet. The limits of a layout are in rules/plan.stet.
+### Results and records
 
-Three things are only tested, wherever they come up below: how a distance in a race is measured,
-that the race's seconds keep pace with real ones, and that places and rings are drawn true to the map.
+- A race ends by itself just when every bird has landed or dusk falls at 90 seconds, and then
+  nothing in it changes. **(proved)**
+- You can stop sooner with End. Birds that are in the air then, or at dusk, stay counted as flying.
+- Bronze takes 150 birds home, silver 185 and gold all 200.
+- R, Restart, "Fly it again", Courses and a reload don't ask first, because a race is short, and
+  trying again should be instant. A race that's restarted before its end sets no record, and nor
+  does the demonstration on the first screen.
+- A score becomes the record just when it's the first or the best, by birds home and then by time.
+  No record gets worse. **(proved)**
+- A record belongs to a layout: where the truck and each loft stand, the truck's direction, and the
+  falcon's circle if it's on. Players' courses with one layout share a record whatever they're
+  called, and a race changes no other layout's. **(proved)**
+- So a record outlasts a new name or a removal, and shows again if a layout is changed back.
+- The browser keeps the records, and tabs that race side by side keep each other's.
+- A saved score is checked whenever it's read, and is dropped alone unless it has 0 to 200 birds home
+  and a time that isn't negative. But the records are saved as one text, and if that can't be read
+  at all, none of them shows.
 
-| What's proved | Where the proof stops, and only tests go on |
-|-|-|
-| A bird leaves the flock when home pulls harder than its neighbors do, and at no other time. | How strong each pull is. |
-| A follower or a straggler peels away to its loft when it's inside that loft's ring, and nowhere else. | That a ring's radius is 120 units, and that the neighbors' pull always works out to a number, which the proof assumes. |
-| There are always 200 birds, and each loft has its 33 or 34. Each is counted exactly once, and under the right heading: flying, home or at the wrong loft. | That the panel shows those counts. |
-| A bird that has landed, at home or at the wrong loft, never takes off again in that race, or moves at all. | That it's drawn on its perch. |
-| No bird goes straight from the flock down to a strange loft. It has to come loose first, and then feel a lure that's stronger than home, to a loft that another bird is already going down to. | How strong a lure is, and that the other bird is near. |
-| No bird starts down to a strange loft from more than 180 units away from it. Of the strange lofts within that reach, a bird feels the one whose lure is strongest. | That a straggler does follow a lure that's stronger than home. |
-| Outside its ring, a straggler rejoins the flock just when its neighbors pull clearly harder than home: by more than 0.2, where the sight of home pulls 1. | That flying close gives such a pull. |
-| A bird that has begun to go down can't be called back, or turned to another loft. It lands when it has reached that loft, and no sooner. No bird changes its home. | That it does fly there, and that reaching a loft means coming within 14 units. |
-| A race starts with one whistle, and never gets another. It's spent the first time that it's blown, whether or not a bird hears it. The page blows it only in flight, so never in the demonstration. | That W and the button blow it, that the button is then disabled, and that the page knows when a race is in flight. |
-| The stragglers within 300 units of the leader answer the whistle, and no other bird ever does. Each answers until it stops straggling or 4 seconds are up, and never again. | What answering does: that those birds make for the leader, that the rest fly on as before, and that a race without a whistle is unchanged. |
-| A race is over just when every bird has landed or it has run for 90 seconds, and then nothing in it changes. | Pausing, and stopping early with End. |
-| When a race ends, its score becomes the record of its layout just when it's the first or the best. No record gets worse, and no other layout's changes. Players' courses with one layout share a record, whatever they're called. | That the page enters the score when the race is over or you press End, saves the records, and reads them back. That a copy of one of the four never has exactly its layout. |
-| Every player's course that the page holds keeps the limits on its layout and its name, wherever it came from. The check of those limits refuses nothing that keeps them. | That it's flown at those places, that it comes back unchanged from storage or a link, and how characters are counted. |
-| A piece's move is refused just when it would break a limit, and then nothing moves. Otherwise that piece moves, and no other. | Which piece the pointer takes, where a drag or an arrow asks to put it, and what it's said to be too near. |
-| The list holds a layout once. A save is refused as a copy just when another listed course has that layout. | That the list is read from storage and shown, that an edit keeps its place, and that a new course goes last. |
-| Remove goes ahead only after the player has said yes. | That it removes the right course, and that nothing else removes one. |
-| During a race, each loft's name is written once, and at that loft's place on the map. | That the page paints the course that's being flown, and that the names show on the screen, above their lofts. |
-| The final map's captions are worded with the number of birds that are home, for each loft and in all. The total is a caption of its own, with none of the course's name in it. | That those words are painted, and in the right places, with the name to the left of the total and in its own order. |
-| On any keyboard layout, a key that's steering the leader isn't taken for a shortcut too. | Which keys steer, and when. |
-| In the maker no key is taken for the shortcut that starts a race, and in a text field none is taken for any shortcut. | That the page knows when the maker is open. |
+That the page enters the score when a race ends is only tested.
 
-These are **only tested**:
+### The maps
 
-- A pass over a loft lands its own birds, and a hard turn there sends strangers down.
-- The flock follows gentle turns. A hard turn or the falcon scatters it, and stragglers can be
-  gathered again.
-- A whistle soon after a hard turn gathers the birds that hear it, and the race still sets a record.
-  The advice mentions the whistle until it's spent.
-- The leader turns back at the map's edge, and no bird jumps. On the four courses, none stays out of
-  view for over 2 seconds.
-- On each of the four, all 200 birds can be brought home, a player who touches nothing gets no
-  rosette, and the pilot's time and an untouched race's count are what they were.
-- "Surprise me" gives a new layout each time, and without the falcon the demonstration brings home
-  185 or more on average.
-- A link or a saved course is refused if it's cut short, can't be read or breaks a limit. One that's
-  been changed into another allowed course opens as that course.
-- A loft's name and perches stay on the screen, and the final map shows the whole river.
-- The river has a thread for each bird, from the truck, along the way that it flew, to the loft that
-  it landed at.
-- The leader, the birds, the lofts, the falcon, and a lure's or a whistle's reach are drawn where
-  they are. On a phone, the leader, the lofts, the steering and the maker's arrows turn with the
-  map.
-- The controls, the table, the rosettes and saving the map.
-- What shows in a race, and that nothing in its panel moves, in 16 windows at font sizes 16, 18 and
-  20, with two serif fonts.
-- What a finger presses, alone or beside one that's steering, and when the screen changes under it.
-  The fingers are emulated.
-- The demonstration sets no record, and tabs that race side by side keep each other's records.
-  Tabs that save courses list each other's.
-- Which notes are asked for as birds land and for the whistle, and that none are while the sound is
-  off.
+- During a race, each loft's name is written once, at that loft's place. **(proved)**
+- On a phone, the map is turned, and the steering and the maker's arrows turn with it. On a very
+  small screen, a loft near the edge is drawn smaller, so that its name and perches show.
+- The final map has a thread for each bird, from the truck to the loft that it landed at. In the
+  flock, a thread keeps to a lane along the leader's path, so that the colors run in bands. Outside
+  it, the thread is the bird's own path, smoothed.
+- If the river would run off the screen, the whole map is drawn a little smaller. You can save it as
+  a picture.
+- The final map's captions count the birds that are home, for each loft and in all. The total is a
+  caption of its own, with none of the course's name in it. **(proved)**
+- The foot reads as in "Open · 41 of 200 home", on the screen and in the picture. The name keeps its
+  own reading order, and can't change how the score reads. A name that's too wide is made smaller,
+  and the score keeps its size.
 
-These are **checked at run time**: a saved score must have from 0 to 200 birds home, and a time
-that isn't negative. One that doesn't is dropped, and the other courses keep their records. But
-the records are saved as one text, and if that can't be read at all, none of them shows.
+The proofs give these words, and only tests show that they're painted where they can be read.
 
-No test hears what the browser makes of a note, or has it refuse to copy a link. The scenery has only
-been looked at.
+### Courses
 
-## Where the brief was silent
+There are four courses to begin with, and one has a falcon. On each of them, tests show that all 200
+birds can get home, that touching nothing wins no rosette, and that no bird stays out of view for
+over 2 seconds. Your own courses are raced and demonstrated like the four, without those promises.
 
-- The leader is not one of the two hundred. It turns back by itself at the map's edge, and so does
-  a bird that's carried past it.
-- A stranger goes down in two stages, so that the first rule has no exception. First its neighbors'
-  pull falls below its home's, and it comes loose. Then the birds that are diving nearby lure it down.
-- A lure may pass from bird to bird, but only to one that's within 180 units of that loft as it
-  makes up its mind. So a straggler that wheels into reach can be lured there. Birds that are going
-  down loosen the flock wherever they are.
-- A bird that has begun to go down is never called back, so the sight of home doesn't turn one
-  that's been lured. One at the wrong loft stays there.
-- A bird that's answering the whistle is still counted as a straggler, and still keeps clear of
-  other birds and the map's edge. The whistle's ring fades by the race's time, so a pause holds it.
-- The Whistle button is disabled only once the whistle is spent, and not in a countdown or a pause.
+- "Make a course" opens the maker on a copy of the chosen course, and Cancel changes nothing. The
+  four's trucks face between the maker's steps, so even an unchanged copy is a new layout.
+- Drag the truck and the lofts, or choose one with Tab and move it with the arrows, 10 units a
+  press. The truck turns in steps of 15°.
+- The falcon can be switched on, and dragged by its circle. If a loft stands on the circle's center,
+  a press there takes the loft.
+- "Surprise me" deals a new layout at random, with the truck facing roughly toward the middle, and
+  leaves the falcon alone. Without a falcon, the demonstration brings 185 or more home on average.
+- The map is 1400 units by 1000, and a piece snaps to the nearest 10.
+- A loft is at least 140 from each edge, the truck 100, and the center of the falcon's circle 250.
+  Any two of the lofts and the truck are at least 240 apart. A name has 1 to 24 characters. Every
+  player's course keeps these limits, wherever it came from, and the check refuses nothing that
+  keeps them. **(proved)**
+- A move is refused just when it would break a limit, and then nothing moves. Otherwise that piece
+  moves, and no other. **(proved)**
+- A refused piece goes back to where it was picked up, and the maker says what it was too near.
+- A character is what a reader would count as one, such as a flag. Two courses may share a name.
+- Saved courses are listed after the four, oldest first. You can remove one, or edit it in its
+  place. One that's damaged or breaks a limit isn't listed.
+- The list holds a layout once, and a save is refused as a copy just when another listed course has
+  that layout. Remove goes ahead only after you've said yes. **(proved)**
+- Tabs list each other's courses. When one edits or removes the chosen course, the others follow,
+  but not during a race. If two edit one course, the later save wins, and an edit of a removed
+  course is saved as a new one.
+
+Only tests show which piece a pointer takes and where it asks to put it, how characters are counted,
+that a course is flown as it was laid out, and that Remove takes the right course and nothing else
+removes one.
+
+### Links
+
+- "Copy link" gives an address with a course's name and layout, and no record. If the browser won't
+  copy it, it's shown to be copied by hand. The four have no link, since everyone has them.
+- Whoever opens a link can fly its course at once, and it joins their list on "Keep this course".
+  Until then it outlasts a reload, but goes when another course is chosen.
+- A link that's cut short, can't be read or breaks a limit says so, and shows The Long Valley. A
+  place that's off the grid is refused, and not snapped. A link that's been changed into another
+  allowed course opens as that course.
+
+### Screens and fingers
+
+- Throughout a race, the whole map, the three counts, Whistle and Pause show without scrolling, in
+  any window from 320 by 550 upright or 568 by 320 sideways, at font sizes from 16 to 20. The
+  daylight and the advice show too where there's room.
 - On a phone, or in a window no more than 32 times as tall as the font size, a race's panel begins
   with its counts and buttons. The title, Sound and the help follow the advice, and may need a
-  scroll, as Restart and End may. Each countdown scrolls back to the top. In a race, a course's name
-  is cut off after four lines.
-- A name that's too wide for the final map's foot is made smaller, and the score keeps its size.
-- Birds that are in the air at dusk, or when you press End, stay counted as flying.
-- R, Restart, "Fly it again", Courses and a reload don't ask first, because a race is short, and
-  trying again should be instant. A race that's restarted before its end sets no record.
-- On the final map, a bird in the flock is drawn in a lane along the leader's path, so that the
-  colors run in bands. Outside the flock, its thread is its own path, smoothed. If the river
-  runs off the screen, the whole map is drawn a little smaller. On a very small screen, so is a loft
-  that's near the edge.
-- A piece that's dropped where it can't stand goes back to where that drag picked it up. A loft on
-  the center of the falcon's circle is what a press there takes, and the circle is taken by its rim.
-- A surprise's truck faces roughly toward the middle of the map.
-- The four's trucks face between the maker's steps, so even an unchanged copy is a new layout, with
-  a record of its own. The four have no "Copy link", since everyone has them.
-- A character in a name is what a reader would count as one, such as a flag. Two courses may have
-  the same name.
-- A link with a place that's off the grid is refused, and not snapped. A course that hasn't been
-  kept outlasts a reload, but goes when another is chosen. If the browser won't copy a link, it's
-  shown to be copied by hand.
-- When another tab edits or removes the chosen course, this one follows, but not during a race. If
-  two tabs edit one course, the later save wins, and an edit of one that has been removed is saved
-  as a new course.
+  scroll, as Restart and End may. Each countdown scrolls back to the top.
+- A race's panel cuts the course's name off after four lines, and on an upright phone leaves it out.
+- A race's buttons stay where they are, whatever the advice says.
+- A touch presses one button at most, once, and only the button that it came down on.
+- Whistle and Pause act as a finger touches them, and lifting it does nothing. A second finger can
+  press them while the first steers. Restart and End ignore a second finger, so that a stray touch
+  can't cost a race.
+
+The panel is tested in 16 windows, at font sizes 16, 18 and 20, with two serif fonts.
 
 ## The code
 
-The page is all in site/src.
+The page is in site/src, and its styles are in site/style.css.
 
-| Where | What |
-|-|-|
-| rules/ | The race, with no vars or views. Start at choice.stet, and then senses.stet and flock.stet |
-| paint/ | The drawings |
-| game.stet, controls.stet | The state, the clock and the steering |
-| touch.stet | Which button a finger presses, and when |
-| maker.stet, library.stet | The course that's being made, and those that are saved |
-| the rest | The views, the shortcuts and the sound |
+- **rules/** is the game itself, with no vars or views. Start with promises.stet, which states the
+  flock's rules. A bird notices in senses.stet, decides in choice.stet and moves in flight.stet, and
+  flock.stet and race.stet put those together.
+- **rules/presets.stet** describes the four courses, and plan.stet beside it keeps a player's layout
+  within the limits. course.stet lets the rest of the game treat both kinds alike.
+- **game.stet** holds the race and its clock, maker.stet the course that's being made, library.stet
+  the saved courses, and stage_size.stet the map's size on the screen.
+- **controls.stet** steers, commands.stet has the shortcuts, and touch.stet decides which button a
+  finger presses.
+- **paint/** does the drawing, and sound.stet plays the notes. The other files are mostly views,
+  starting from app.stet.
 
-`stet prove --thorough` checks the proofs, and `stet test --thorough --scripts` runs the tests, which
-need Chromium. The scripts in test/ drive it from node, since a page test can't change the browser's
-fonts or read a saved picture. Some tests rely on the pilot's marks in rules/course.stet, so a change
-to how birds fly may need new marks. On a player's course the pilot finds its own line, in
-rules/route.stet, and takes no notice of the falcon.
+Run `stet prove --thorough` to check the proofs, and `stet test --thorough --scripts` to run the
+tests, which need Chromium. A .tests file is named for its subject. The tests share courses and
+flights through rules/fixtures.tests, and steps on the page through helpers.tests. The scripts in
+test/ drive Chromium from node, for what a page test can't do, such as changing the browser's fonts.
+
+The demonstration's pilot follows the marks in rules/presets.stet, and tests pin its times and the
+counts of untouched races. So a change to how birds fly may need new marks, and would make saved
+records unfair. On a player's course, the pilot finds its own line in rules/route.stet, and takes no
+notice of the falcon.
 
 The page uses Stet's look, icons, data_table, dialog, shortcuts, toasts and tooltips. The race's
 advice and the maker's aren't toasts, because they have to last exactly as long as the trouble does.
